@@ -1,0 +1,148 @@
+// Which edges of a garden are dug, where that puts the molehills, and the verdict on the result.
+import random { Rng }
+import ./torus { Direction, Edge, Spot, Torus, east_edge, south_edge }
+
+pub type Percent = Int where 0 <= it <= 100
+
+// A set of edges. It may be what the moles dug, what a repair flips, or what both leave behind.
+pub type Tunnels { pub readonly torus: Torus, pub readonly dug: List<Bool> }
+  where dug.size == torus.edge_count()
+
+pub type Verdict = hills_left | safe | loop_east_west | loop_north_south | loop_both_ways
+
+pub fn Tunnels.new(torus: Torus) -> Tunnels {
+  claim result.torus == torus and not result.dug.has(true)
+
+  Tunnels { torus, dug: List.filled(torus.edge_count(), false) }
+}
+
+// Replaces the tunnels with new ones. Each edge is dug with the given chance.
+pub fn Tunnels.dig_at_random(edit self, edit rng: Rng, moles: Percent) {
+  for edit is_dug in @dug { is_dug = rng.below(100) < moles }
+}
+
+pub fn Tunnels.size(self) -> Int { @dug.count(is_dug => is_dug) }
+
+// Digs an edge that's filled, or fills one that's dug.
+pub inline fn Tunnels.flip(edit self, edge: Edge) {
+  require edge < @dug.size
+  claim @torus == old @torus
+  claim @dug == (old @dug).with_item_at(edge, not (old @dug)[edge])
+
+  @dug[edge] = not @dug[edge]
+}
+
+// Flips every edge of the repair.
+pub fn Tunnels.apply(edit self, repair: Tunnels) {
+  require repair.torus == @torus
+  claim @torus == old @torus
+  claim every edge, is_dug in @dug { is_dug == ((old @dug)[edge] != repair.dug[edge]) }
+
+  for edge, is_flipped in repair.dug { @dug[edge] = @dug[edge] != is_flipped }
+}
+
+pub inline fn Tunnels.has_hill(self, spot: Spot) -> Bool {
+  require spot < @torus.spot_count()
+  claim result == (tunnels_meeting(self, spot) % 2 == 1)
+
+  (@leaves(spot, :east) != @leaves(spot, :west)) != (@leaves(spot, :south) != @leaves(spot, :north))
+}
+
+// Returns whether a tunnel leaves the spot in that direction.
+pub inline fn Tunnels.leaves(self, spot: Spot, direction: Direction) -> Bool {
+  require spot < @torus.spot_count()
+
+  @dug[@torus.edge(spot, direction)]
+}
+
+// Returns the spots that have a molehill, in order.
+pub fn Tunnels.hills(self) -> List<Spot> {
+  claim every spot in result {
+    spot < @torus.spot_count() and tunnels_meeting(self, spot) % 2 == 1
+  }
+
+  claim every spot in 0..@torus.spot_count() {
+    if tunnels_meeting(self, spot) % 2 == 1 { result.has(spot) }
+  }
+
+  claim every i in 1..result.size { result[i - 1] < result[i] }
+
+  // Hills come at random, so a branch would often be mispredicted. Store each spot, and only move
+  // past it if it has a hill.
+  var hills = List.filled(@torus.spot_count(), Spot(0)), count = 0
+  for spot in 0..@torus.spot_count() {
+    hills[count] = spot
+    count += Int(@has_hill(spot))
+  }
+
+  hills.truncate(count)
+  hills
+}
+
+// Judges the tunnels that are left after a repair. This is the only judge, for both sides.
+pub fn Tunnels.verdict(self) -> Verdict {
+  claim (result == :hills_left)
+    == any spot in 0..@torus.spot_count() { tunnels_meeting(self, spot) % 2 == 1 }
+  claim if result != :hills_left {
+    (result is :loop_east_west | :loop_both_ways) == (east_seam_crossings(self) % 2 == 1)
+      and (result is :loop_north_south | :loop_both_ways) == (south_seam_crossings(self) % 2 == 1)
+  }
+
+  for spot in 0..@torus.spot_count() {
+    if @has_hill(spot) { return :hills_left }
+  }
+
+  last = @torus.side - 1
+  var east_west = false, north_south = false
+  for i in 0..@torus.side {
+    invariant east_west == (range_list(0, i).count(row => crosses_east(self, row)) % 2 == 1)
+    invariant north_south
+      == (range_list(0, i).count(column => crosses_south(self, column)) % 2 == 1)
+
+    east_west = east_west != @dug[east_edge(i * @torus.side + last)]
+    north_south = north_south != @dug[south_edge(last * @torus.side + i)]
+  }
+
+  loop_verdict(east_west, north_south)
+}
+
+table loop_verdict(east_west: Bool, north_south: Bool) -> Verdict {
+  false | false => :safe
+  true  | false => :loop_east_west
+  false | true  => :loop_north_south
+  true  | true  => :loop_both_ways
+}
+
+// The rules as plain counts, which the claims above compare the code with.
+
+spec fn tunnels_meeting(tunnels: Tunnels, spot: Spot) -> Int {
+  Direction.all.count(direction => tunnels.dug[tunnels.torus.edge(spot, direction)])
+}
+
+// Counts the tunnels that go east from the last column, and so come back in the first.
+spec fn east_seam_crossings(tunnels: Tunnels) -> Int {
+  range_list(0, tunnels.torus.side).count(row => crosses_east(tunnels, row))
+}
+
+spec fn south_seam_crossings(tunnels: Tunnels) -> Int {
+  range_list(0, tunnels.torus.side).count(column => crosses_south(tunnels, column))
+}
+
+spec fn crosses_east(tunnels: Tunnels, row: Int) -> Bool {
+  tunnels.leaves(tunnels.torus.spot_at(-1, row), :east)
+}
+
+spec fn crosses_south(tunnels: Tunnels, column: Int) -> Bool {
+  tunnels.leaves(tunnels.torus.spot_at(column, -1), :south)
+}
+
+// Flipping an edge changes the hills at its two ends, and nowhere else.
+pub fn flip_changes_only_its_ends(before: Tunnels, from: Spot, way: Direction, spot: Spot) -> Bool {
+  require from < before.torus.spot_count(), spot < before.torus.spot_count()
+  claim result
+
+  var after = copy before
+  after.flip(before.torus.edge(from, way))
+  is_end = spot == from or spot == before.torus.step(from, way)
+  (after.has_hill(spot) != before.has_hill(spot)) == is_end
+}
