@@ -1,0 +1,231 @@
+// The union-find decoder of Delfosse and Nickerson (2017), which is told only where the hills are.
+//
+// Each hill starts as a cluster. In each round, the smallest clusters that hold an odd number of
+// hills grow by half an edge, and clusters that touch are merged. The edges that merged them form a
+// forest. Once every cluster is even, the forest is peeled from its leaves, which pairs the hills.
+//
+// The time is nearly linear in the garden's area. A round visits only the frontiers of the clusters
+// that grow, a spot leaves its frontier after two visits, and frontiers are joined in constant
+// time. Clusters never shrink, so one pass over the sizes finds the smallest for all of the rounds.
+import arrays
+import ./torus { Direction, Edge, Spot, Torus }
+
+// How many half edges a cluster has grown out from a spot, in all four directions. An edge joins
+// its ends when their reaches add up to a whole edge.
+pub type Reach = u8 where it <= whole_edge
+pub const whole_edge = 2
+
+// Ends a linked list.
+const end = u32.max_value()
+
+type Node {
+  parent: u32,
+  next_in_frontier: u32 = end,
+  reach: Reach = 0,
+  forest_edges: u8 = 0,  // A bit for each Direction.
+  has_hill: Bool = false,
+
+  // These describe the whole cluster, and are kept up to date only at its root. The frontier lists
+  // the spots that can still grow.
+  is_odd: Bool = false,
+  is_queued: Bool = false,
+  size: u32 = 1,
+  frontier_first: u32,
+  frontier_last: u32,
+}
+
+// A cluster that's waiting to grow. If it's merged meanwhile, its entry is left to be skipped.
+type Entry { root: u32, next: u32 }
+
+// One Decoder can be used for many gardens of the same size, and keeps its memory between them.
+pub type Decoder {
+  torus: Torus,
+  neighbors: List<[u32; 4]>,  // By Direction, so that a step needs no division.
+  nodes: List<Node>,
+
+  // The queue has a list of entries for each size of cluster.
+  entries: List<Entry> = [],
+  first_entry_by_size: List<u32>,
+  smallest_size: Size = 1,
+  odd_clusters: Size = 0,
+
+  // The clusters and the spots that grow in the current round.
+  growing_roots: List<u32> = [],
+  growing_spots: List<u32> = [],
+}
+
+pub fn Decoder.new(torus: Torus) -> Decoder {
+  count = torus.spot_count()
+  Decoder {
+    torus,
+    neighbors: List.filled_by(
+      count,
+      spot => arrays.map(Direction.all, way => u32(torus.step(spot, way))),
+    ),
+    nodes: List.filled_by(count, spot => lone_node(u32(spot))),
+    first_entry_by_size: List.filled(count + 1, end),
+  }
+}
+
+fn lone_node(spot: u32) -> Node {
+  Node { parent: spot, frontier_first: spot, frontier_last: spot }
+}
+
+// Calls `flip` once for each edge of a repair that clears the hills.
+pub inline fn Decoder.decode(edit self, hills: [Spot], flip: fn(Edge)) {
+  @start(hills)
+  while @is_growing() { @grow() }
+  @peel(flip)
+}
+
+// Forgets the last garden, and makes each of these hills a cluster.
+pub fn Decoder.start(edit self, hills: [Spot]) {
+  require hills.size % 2 == 0  // Every tunnel has two ends.
+
+  for spot, edit node in @nodes { node = lone_node(u32(spot)) }
+  @entries.clear()
+  @first_entry_by_size.fill(end)
+  @smallest_size = 1
+  @odd_clusters = hills.size
+  for hill in hills {
+    if @nodes[hill].has_hill { panic("a hill is listed twice") }
+    @nodes[hill].has_hill = true
+    @nodes[hill].is_odd = true
+    @enqueue(u32(hill))
+  }
+}
+
+pub fn Decoder.is_growing(self) -> Bool { @odd_clusters > 0 }
+
+// Runs one round. All of the growth comes before any merging, so the clusters that result don't
+// depend on the order of the queue.
+pub fn Decoder.grow(edit self) {
+  require @is_growing()
+
+  @dequeue_smallest()
+  @growing_spots.clear()
+  for i in 0..@growing_roots.size { @extend_frontier(@growing_roots[i]) }
+  for i in 0..@growing_spots.size { @merge_neighbors(@growing_spots[i]) }
+
+  // Every merge involves a cluster that grew, so this finds each one that has changed.
+  for i in 0..@growing_roots.size {
+    root = @find_root(@growing_roots[i])
+    if @nodes[root].is_odd and not @nodes[root].is_queued { @enqueue(root) }
+  }
+}
+
+inline fn Decoder.enqueue(edit self, root: u32) {
+  edit node = @nodes[root]
+  node.is_queued = true
+  next = replace(edit @first_entry_by_size[node.size], u32(@entries.size))
+  @entries.push(Entry { root, next })
+}
+
+// Moves all of the odd clusters that have the smallest size to `growing_roots`.
+fn Decoder.dequeue_smallest(edit self) {
+  @growing_roots.clear()
+  loop {
+    var at = replace(edit @first_entry_by_size[@smallest_size], end)
+    while at != end {
+      Entry { root, next } = @entries[at]
+      edit node = @nodes[root]
+      if node.parent == root and node.size == @smallest_size {
+        node.is_queued = false
+        @growing_roots.push(root)
+      }
+
+      at = next
+    }
+
+    if not @growing_roots.is_empty() { return }
+    @smallest_size += 1
+  }
+}
+
+// Grows each spot of a cluster's frontier, and drops those that now reach all of their neighbors.
+inline fn Decoder.extend_frontier(edit self, root: u32) {
+  var spot = replace(edit @nodes[root].frontier_first, end)
+  while spot != end {
+    @growing_spots.push(spot)
+    @nodes[spot].reach += 1
+    next = replace(edit @nodes[spot].next_in_frontier, end)
+    if @nodes[spot].reach < whole_edge { @append_to_frontier(root, spot, spot) }
+    spot = next
+  }
+}
+
+inline fn Decoder.append_to_frontier(edit self, root: u32, first: u32, last: u32) {
+  if @nodes[root].frontier_first == end {
+    @nodes[root].frontier_first = first
+  } else {
+    @nodes[@nodes[root].frontier_last].next_in_frontier = first
+  }
+
+  @nodes[root].frontier_last = last
+}
+
+// Merges a spot's cluster with each one that it's now joined to by a whole edge.
+inline fn Decoder.merge_neighbors(edit self, spot: u32) {
+  reach = @nodes[spot].reach
+  var root = @find_root(spot)
+  for way in Direction.all {
+    neighbor = @neighbors[spot][Int(way)]
+    if reach + @nodes[neighbor].reach < whole_edge { continue }
+    other = @find_root(neighbor)
+    if other == root { continue }
+
+    @nodes[spot].forest_edges |= bit(way)
+    @nodes[neighbor].forest_edges |= bit(way.opposite)
+    root = @merge(root, other)
+  }
+}
+
+fn bit(way: Direction) -> u8 { u8(1) << Int(way) }
+
+// Halves the path to the root as it goes.
+inline fn Decoder.find_root(edit self, from: u32) -> u32 {
+  var spot = from
+  while @nodes[spot].parent != spot {
+    grandparent = @nodes[@nodes[spot].parent].parent
+    @nodes[spot].parent = grandparent
+    spot = grandparent
+  }
+
+  spot
+}
+
+// Puts the smaller cluster under the larger one, and returns the root of both.
+inline fn Decoder.merge(edit self, a: u32, b: u32) -> u32 {
+  (root, child) = if @nodes[a].size >= @nodes[b].size { (a, b) } else { (b, a) }
+  @nodes[child].parent = root
+  Node { size, is_odd, frontier_first, frontier_last, .. } = @nodes[child]
+  if frontier_first != end { @append_to_frontier(root, frontier_first, frontier_last) }
+
+  edit cluster = @nodes[root]
+  @odd_clusters -= 2 * Int(cluster.is_odd & is_odd)
+  cluster.is_odd = cluster.is_odd != is_odd
+  cluster.is_queued = false
+  cluster.size += size
+  root
+}
+
+// Takes the forest apart a leaf at a time. If a leaf has a hill, flipping its edge moves the hill
+// inward. Each tree has an even number of hills, so none is left on its last spot.
+pub inline fn Decoder.peel(edit self, flip: fn(Edge)) {
+  require not @is_growing()
+
+  for first in 0..@nodes.size {
+    var leaf = u32(first)
+    while @nodes[leaf].forest_edges.is_power_of_two() {
+      way = Direction.all[replace(edit @nodes[leaf].forest_edges, 0).trailing_zeros()]
+      inner = @neighbors[leaf][Int(way)]
+      @nodes[inner].forest_edges ^= bit(way.opposite)
+      if replace(edit @nodes[leaf].has_hill, false) {
+        @nodes[inner].has_hill = not @nodes[inner].has_hill
+        flip(@torus.edge(leaf, way))
+      }
+
+      leaf = inner
+    }
+  }
+}
