@@ -74,3 +74,92 @@ test "the last garden makes no difference to the next" (
   hills = random_garden(side, moles, seed).hills()
   expect used.repair(hills) == fresh.repair(hills)
 }
+
+// The plain version of the growth. It keeps how many halves of each edge are covered, and works the
+// clusters out from scratch in every round. Spots are numbered as on a Torus.
+type PlainGrowth { side: Int, hills: List<Spot>, edges: List<PlainEdge> }
+type PlainEdge { a: Int, b: Int, halves: Int = 0 }
+
+fn PlainGrowth.new(side: Int, hills: [Spot]) -> PlainGrowth {
+  var edges = List<PlainEdge>()
+  for y in 0..side {
+    for x in 0..side {
+      edges.push(PlainEdge { a: y * side + x, b: y * side + (x + 1) % side })
+      edges.push(PlainEdge { a: y * side + x, b: (y + 1) % side * side + x })
+    }
+  }
+
+  PlainGrowth { side, hills, edges }
+}
+
+// Names each spot's cluster by the lowest spot in it.
+fn PlainGrowth.clusters(self) -> List<Int> {
+  var names = List.filled_by(@side * @side, spot => spot)
+  while @edges.first_where(edge => edge.halves >= 2 and names[edge.a] != names[edge.b])
+      is some(edge) {
+    lowest = min(names[edge.a], names[edge.b])
+    names[edge.a] = lowest
+    names[edge.b] = lowest
+  }
+
+  names
+}
+
+// Returns false if no cluster was odd.
+fn PlainGrowth.grow(edit self) -> Bool {
+  names = @clusters()
+  odd = @hills
+    .map(hill => names[hill])
+    .filter(name => @hills.count(hill => names[hill] == name) % 2 == 1)
+  smallest = odd.map(name => names.count(each => each == name)).min() else return false
+  growing = odd.filter(name => names.count(each => each == name) == smallest)
+  for edit edge in @edges {
+    edge.halves += Int(growing.has(names[edge.a])) + Int(growing.has(names[edge.b]))
+  }
+
+  true
+}
+
+fn Decoder.clusters(edit self) -> List<Int> {
+  roots = List.filled_by(@nodes.size, spot => @find_root(u32(spot)))
+  roots.map(root => roots.find(root) else panic("a root is in its own list"))
+}
+
+test "each round gives the plain version's clusters" (side: SmallSide, moles: Percent, seed: u64) {
+  set_time_limit(120s)
+
+  // Sparse gardens take the most rounds.
+  hills = random_garden(side, moles / 4 + 2, seed).hills()
+  var decoder = Decoder(Torus { side }), plain = PlainGrowth(side, hills)
+  decoder.start(hills)
+  while plain.grow() {
+    expect decoder.is_growing()
+    decoder.grow()
+    expect decoder.clusters() == plain.clusters()
+  }
+
+  expect not decoder.is_growing()
+  decoder.peel(edge => { expect plain.edges[edge].halves >= 2 })
+}
+
+// Returns how many frontier spots and queue entries the growth goes through.
+fn growth_work(torus: Torus, hills: [Spot]) -> (Int, Int) {
+  var decoder = Decoder(torus), visits = 0
+  decoder.start(hills)
+  while decoder.is_growing() {
+    decoder.grow()
+    visits += decoder.growing_spots.size
+  }
+
+  (visits, decoder.entries.size)
+}
+
+test "growth takes two visits and two queue entries for each spot, at most" {
+  torus = Torus { side: 60 }
+  far_apart: List<Spot> = [0, torus.spot_at(30, 30)]
+  everywhere = List.filled_by(torus.spot_count(), i => Spot(i))
+  hills =
+    each(far_apart, everywhere, random_garden(60, 10, 1).hills(), random_garden(60, 50, 1).hills())
+  (visits, entries) = growth_work(torus, hills)
+  expect visits <= 2 * torus.spot_count() and entries <= 2 * torus.spot_count()
+}
