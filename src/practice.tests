@@ -1,0 +1,40 @@
+fn wins(side: Int, moles: Percent) -> Int {
+  Trial { torus: Torus { side }, moles, gardens: 1500, seed: 1 }.run().safe
+}
+
+test "the score is that of the gardens taken one at a time" (moles: Percent, seed: u64) {
+  trial = Trial { torus: Torus { side: 3 }, moles, gardens: each(1, batch_count + 3), seed }
+  verdicts = List.filled_by(trial.gardens, number => {
+    var garden = Tunnels.new(trial.torus), decoder = Decoder(trial.torus)
+    var rng = random.stream(seed, number), repair = Tunnels.new(trial.torus)
+    garden.dig_at_random(edit rng, moles)
+    decoder.decode(garden.hills(), edge => repair.flip(edge))
+    garden.apply(repair)
+    garden.verdict()
+  })
+
+  expect trial.run() == Tally {
+    safe: verdicts.count(verdict => verdict == :safe),
+    east_west: verdicts.count(verdict => verdict == :loop_east_west),
+    north_south: verdicts.count(verdict => verdict == :loop_north_south),
+    both_ways: verdicts.count(verdict => verdict == :loop_both_ways),
+  }
+}
+
+// The published threshold for this decoder is 9.9%.
+test "a larger garden is safer below the threshold, and less safe above it" {
+  set_time_limit(120s)
+  expect wins(13, 7) > wins(5, 7)
+  expect wins(13, 13) < wins(5, 13)
+}
+
+test "with no moles it always wins, and when the hills tell nothing it wins one in four" {
+  expect wins(5, 0) == 1500
+  expect 325 < wins(5, 50) < 425
+}
+
+test "one loss is never rounded up to a perfect score" {
+  trial = Trial { torus: Torus { side: 9 }, moles: 1, gardens: 50_000, seed: 1 }
+  expect trial.report(Tally { safe: 49_999, north_south: 1 })
+    == "    9     1%     50,000     49,999          0          1          0    99.99%"
+}
