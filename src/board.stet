@@ -1,0 +1,68 @@
+// A garden as the player has it: the hills, the cursor and the repair so far. The moles' tunnels
+// aren't here, so nothing that's drawn from a Board can give them away.
+import ./torus { Direction, Spot, Torus }
+import ./tunnels { Tunnels }
+
+type Step { from: Spot, direction: Direction }
+
+pub type Board {
+  pub readonly first_hills: List<Spot>,
+  pub readonly repair: Tunnels,
+  pub readonly cursor: Spot,
+  pub readonly is_digging: Bool = false,
+  trail: List<Step> = [],  // The steps that flipped an edge, for undo.
+} where cursor < repair.torus.spot_count()
+
+pub fn Board.new(torus: Torus, take hills: List<Spot>) -> Board {
+  cursor = hills.first() else 0
+  Board { first_hills: hills, repair: Tunnels.new(torus), cursor }
+}
+
+pub fn Board.torus(self) -> Torus { @repair.torus }
+
+pub fn Board.has_hill(self, spot: Spot) -> Bool {
+  require spot < @torus().spot_count()
+
+  @first_hills.has(spot) != @repair.has_hill(spot)
+}
+
+pub fn Board.hills(self) -> List<Spot> {
+  List.filled_by(@torus().spot_count(), spot => Spot(spot)).filter(spot => @has_hill(spot))
+}
+
+// A path joins two hills, so the spade only goes in at one.
+pub fn Board.toggle_spade(edit self) { @is_digging = not @is_digging and @has_hill(@cursor) }
+
+// While the spade is in, a step flips its edge, which pushes the hill along. The spade comes out
+// when that hill meets another, and both vanish.
+pub fn Board.walk(edit self, direction: Direction) {
+  claim @cursor == (old self).torus().step(old @cursor, direction)
+  claim every edge, is_flipped in @repair.dug {
+    (is_flipped != (old @repair).dug[edge])
+      == (old @is_digging and edge == @torus().edge(old @cursor, direction))
+  }
+
+  from = @cursor
+  @cursor = @torus().step(from, direction)
+  if @is_digging {
+    @repair.flip(@torus().edge(from, direction))
+    @trail.push(Step { from, direction })
+    @is_digging = @has_hill(@cursor)
+  }
+}
+
+// Takes back the last step that flipped an edge, and leaves the spade in where that step began.
+pub fn Board.undo(edit self) {
+  Step { from, direction } = @trail.pop() else return
+  @repair.flip(@torus().edge(from, direction))
+  @cursor = from
+  @is_digging = true
+}
+
+// Lifts the spade, and goes to the next hill in reading order.
+pub fn Board.jump_to_next_hill(edit self) {
+  hills = @hills()
+  next = hills.first_where(hill => hill > @cursor) else hills.first() else return
+  @cursor = next
+  @is_digging = false
+}
