@@ -1,0 +1,63 @@
+// How a garden ended: the two repairs, the verdict on each, and the points.
+import ./decoder { Decoder }
+import ./tunnels { Tunnels, Verdict }
+
+pub const points_for_safe = 3
+pub const points_for_shorter = 1
+
+// `ground` is what's dug once the repair has been made.
+pub type Attempt {
+  pub readonly repair: Tunnels,
+  pub readonly ground: Tunnels,
+  pub readonly verdict: Verdict,
+}
+
+pub type Outcome {
+  pub readonly moles: Tunnels,
+  pub readonly player: Attempt,
+  pub readonly decoder: Attempt,
+}
+  // Both sides repair the same tunnels, and have the same judge.
+  claim is_judged_fairly(@moles, @player), is_judged_fairly(@moles, @decoder)
+
+spec fn is_judged_fairly(moles: Tunnels, attempt: Attempt) -> Bool {
+  attempt.repair.torus == moles.torus
+    and attempt.ground.torus == moles.torus
+    and (every edge, is_dug in attempt.ground.dug {
+      is_dug == (moles.dug[edge] != attempt.repair.dug[edge])
+    })
+    and attempt.verdict == attempt.ground.verdict()
+}
+
+// Gives the decoder its turn, and judges both repairs.
+pub fn Outcome.new(moles: Tunnels, repair: Tunnels) -> Outcome {
+  require repair.torus == moles.torus
+  claim result.moles == moles and result.player.repair == repair
+  claim result.decoder.verdict != :hills_left
+
+  var rival = Decoder(moles.torus), rival_repair = Tunnels.new(moles.torus)
+  rival.decode(moles.hills(), edge => rival_repair.flip(edge))
+  rival_attempt = judge(moles, rival_repair)
+  if rival_attempt.verdict == :hills_left { panic("the decoder left a molehill") }
+  Outcome { moles, player: judge(moles, repair), decoder: rival_attempt }
+}
+
+fn judge(moles: Tunnels, repair: Tunnels) -> Attempt {
+  require repair.torus == moles.torus
+  claim is_judged_fairly(moles, result) and result.repair == repair
+
+  var ground = copy moles
+  ground.apply(repair)
+  Attempt { repair, verdict: ground.verdict(), ground }
+}
+
+pub fn Outcome.player_points(self) -> Int { points(@player, @decoder) }
+pub fn Outcome.decoder_points(self) -> Int { points(@decoder, @player) }
+
+// The shortest repair is the likeliest to be right, so the bonus rewards the habit that wins.
+fn points(own: Attempt, rival: Attempt) -> Int {
+  claim (result > 0) == (own.verdict == :safe)
+
+  if own.verdict != :safe { return 0 }
+  points_for_safe + if own.repair.size() < rival.repair.size() { points_for_shorter } else { 0 }
+}
