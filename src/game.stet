@@ -1,0 +1,126 @@
+// A game is a week, with a garden for each day. It uses no clock and no randomness but its seed, so
+// the same setup and moves always give the same game.
+import random
+import ./board { Board }
+import ./outcome { Outcome }
+import ./torus { Side, Spot, Torus }
+import ./tunnels { Tunnels }
+
+// These keep a garden playable by hand, and make sure that one with hills can be dealt.
+pub type PlaySide = Side where it <= 32
+pub type PlayMoles = Int where 1 <= it <= 50
+
+// The week ends a little above 10%, where a larger garden stops helping the decoder.
+pub table Day | title: Str  | side: PlaySide | moles: PlayMoles {
+  monday      | "Monday"    | 5              | 6
+  tuesday     | "Tuesday"   | 5              | 9
+  wednesday   | "Wednesday" | 7              | 7
+  thursday    | "Thursday"  | 7              | 10
+  friday      | "Friday"    | 9              | 8
+  saturday    | "Saturday"  | 9              | 10
+  sunday      | "Sunday"    | 9              | 12
+}
+
+// A garden with fewer hills has nothing to decide.
+const min_hills = 4
+
+// A side or a rate that's given here replaces each day's own.
+pub data Setup { seed: u64, side: PlaySide? = none, moles: PlayMoles? = none }
+
+pub table Move | letter: u8 {
+  west         | 'h'
+  south        | 'j'
+  north        | 'k'
+  east         | 'l'
+  spade        | 's'
+  next_hill    | 'n'
+  undo         | 'u'
+  enter        | 'e'
+}
+
+pub type Phase = digging | reviewing | over
+
+pub type Game {
+  pub readonly setup: Setup,
+  pub readonly day: Day = :monday,
+  pub readonly phase: Phase = :digging,
+  pub readonly board: Board,
+  pub readonly outcomes: List<Outcome> = [],  // One for each day that's been handed in.
+  pub readonly moves: List<Move> = [],
+
+  // Other modules see today's tunnels only in an Outcome, once the repair is handed in.
+  secret: Tunnels,
+}
+  claim @board.torus() == @secret.torus and @board.first_hills == @secret.hills()
+
+pub fn Game.new(setup: Setup) -> Game {
+  secret = setup.deal(:monday)
+  Game { setup, board: Board(secret.torus, secret.hills()), secret }
+}
+
+pub fn Game.replay(setup: Setup, moves: [Move]) -> Game {
+  var game = Game(setup)
+  for move in moves { game.play(move) }
+  game
+}
+
+pub fn Setup.moles_on(self, day: Day) -> PlayMoles { @moles else day.moles }
+
+// Each day has its own stream, so the gardens don't depend on how earlier ones were played.
+fn Setup.deal(self, day: Day) -> Tunnels {
+  var tunnels = Tunnels.new(Torus { side: @side else day.side })
+  var rng = random.stream(@seed, Int(day))
+  while tunnels.hills().size < min_hills { tunnels.dig_at_random(edit rng, @moles_on(day)) }
+  tunnels
+}
+
+pub fn Game.play(edit self, move: Move) {
+  @moves.push(move)
+  match @phase {
+    :digging => @dig(move)
+    :reviewing => if move == :enter { @start_next_day() }
+    :over => {}
+  }
+}
+
+fn Game.dig(edit self, move: Move) {
+  match move {
+    :west => @board.walk(:west)
+    :south => @board.walk(:south)
+    :north => @board.walk(:north)
+    :east => @board.walk(:east)
+    :spade => @board.toggle_spade()
+    :next_hill => @board.jump_to_next_hill()
+    :undo => @board.undo()
+    :enter => if @board.hills().is_empty() {
+      @outcomes.push(Outcome(@secret, @board.repair))
+      @phase = :reviewing
+    }
+  }
+}
+
+fn Game.start_next_day(edit self) {
+  day = Day.all.get(Int(@day) + 1) else {
+    @phase = :over
+    return
+  }
+
+  @secret = @setup.deal(day)
+  @board = Board(@secret.torus, @secret.hills())
+  @day = day
+  @phase = :digging
+}
+
+pub fn Game.player_points(self) -> Int { @outcomes.sum(day => day.player_points()) }
+pub fn Game.decoder_points(self) -> Int { @outcomes.sum(day => day.decoder_points()) }
+
+// The board never sees the tunnels, but at every point in a game, it has just the hills that the
+// tunnels and the repair leave between them.
+pub fn board_has_the_true_hills(game: Game, spot: Spot) -> Bool {
+  require spot < game.board.torus().spot_count()
+  claim result
+
+  var ground = copy game.secret
+  ground.apply(game.board.repair)
+  game.board.has_hill(spot) == ground.has_hill(spot)
+}

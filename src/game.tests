@@ -1,0 +1,67 @@
+import ./players { after_days, clear_hills }
+
+test "a garden can't be handed in while it has hills" {
+  game = Game.replay(Setup { seed: 1 }, [:enter])
+  expect game.phase == :digging and game.outcomes.is_empty()
+}
+
+test "a repair can't be changed once the tunnels are shown" {
+  var game = Game(Setup { seed: 1 })
+  clear_hills(edit game)
+  game.play(:enter)
+  handed_in = game.board
+  game.play(each(Move.all.filter(move => move != :enter)))
+  expect game.phase == :reviewing and game.board == handed_in
+  expect game.outcomes.size == 1 and game.outcomes[0].player.repair == handed_in.repair
+}
+
+test "a week has seven gardens, and then nothing changes" {
+  var game = after_days(Setup { seed: 1 }, 7)
+  game.play(each(Move.all))
+  expect game.phase == :over
+  expect game.outcomes.map(day => day.moles.torus.side) == [5, 5, 7, 7, 9, 9, 9]
+}
+
+test "any setup deals a garden with hills to join" (seed: u64) {
+  side = each(3, 8)
+  game = Game(Setup { seed, side, moles: each(1, 50) })
+  expect game.board.torus().side == side and game.board.hills().size >= 4
+}
+
+test "a seed and the moves give the same game again" (seed: u64, moves: List<Move>) {
+  var game = Game(Setup { seed })
+  for _ in 0..2 {
+    for move in moves { game.play(move) }
+    if game.phase == :digging { clear_hills(edit game) }
+    game.play(:enter)
+    game.play(:enter)
+  }
+
+  expect Game.replay(game.setup, game.moves) == game
+}
+
+// If this fails, the games that people have shared no longer replay.
+test "a seed keeps its gardens from one release to the next" {
+  game = after_days(Setup { seed: 1 }, 7)
+  expect game.outcomes[0].moles.hills() == [0, 5, 9, 15, 16, 20]
+  expect game.outcomes.map(day => day.moles.size()) == [3, 5, 9, 5, 14, 9, 17]
+  expect (game.player_points(), game.decoder_points()) == (9, 24)
+}
+
+test "the hills are where an odd number of tunnels meet" (seed: u64, moves: List<Move>) {
+  var game = Game(Setup { seed, side: 4, moles: 20 })
+  for move in [Move.spade] + moves {
+    game.play(move)
+
+    // Count the ends of each dug edge, with no help from the torus.
+    var ends = List.filled(16, 0)
+    for edge, is_dug in game.secret.dug {
+      if is_dug == game.board.repair.dug[edge] { continue }
+      (x, y) = (edge / 2 % 4, edge / 8)
+      ends[4 * y + x] += 1
+      ends[if edge % 2 == 0 { 4 * y + (x + 1) % 4 } else { 4 * ((y + 1) % 4) + x }] += 1
+    }
+
+    expect game.board.hills() == List.filled_by(16, i => Spot(i)).filter(i => ends[i] % 2 == 1)
+  }
+}

@@ -1,0 +1,41 @@
+// A simple player for tests, which sees only the board.
+import ./game { Game, Move, Setup }
+
+// Pushes a hill to another by the short way in each direction, until none is left.
+pub fn clear_hills(edit game: Game) {
+  torus = game.board.torus()
+  while not game.board.hills().is_empty() {
+    if not game.board.is_digging {
+      game.play(:next_hill)
+      game.play(:spade)
+    }
+
+    from = game.board.cursor
+    offsets = game.board.hills()
+      .filter(hill => hill != from)
+      .map(
+        hill => (
+          short_way(torus.column(hill) - torus.column(from), torus.side),
+          short_way(torus.row(hill) - torus.row(from), torus.side),
+        )
+      )
+    (dx, dy) = offsets.min_by(((x, y)) => x.abs() + y.abs()) else panic("hills come in pairs")
+    game.play(
+      if dx > 0 { :east } else if dx < 0 { :west } else if dy > 0 { :south } else { :north }
+    )
+  }
+}
+
+fn short_way(offset: Int, side: Int) -> Int { (offset + side / 2).floor_mod(side) - side / 2 }
+
+// Plays and hands in that many gardens, and moves on from each.
+pub fn after_days(setup: Setup, days: Int) -> Game {
+  var game = Game(setup)
+  for _ in 0..days {
+    clear_hills(edit game)
+    game.play(:enter)
+    game.play(:enter)
+  }
+
+  game
+}
