@@ -113,6 +113,37 @@ table loop_verdict(east_west: Bool, north_south: Bool) -> Verdict {
   true  | true  => :loop_both_ways
 }
 
+// Returns the tunnels that are to blame for a loss, which are the connected groups that would lose
+// by themselves. A safe garden has none, even if it has two loops that cancel.
+pub fn Tunnels.world_loops(self) -> Tunnels {
+  var loops = Tunnels.new(@torus)
+  if @verdict() == :safe { return loops }
+
+  var rest = copy self
+  for spot in 0..@torus.spot_count() {
+    if not Direction.all.any(way => rest.leaves(spot, way)) { continue }
+    group = rest.remove_group(spot)
+    if group.verdict() != :safe { loops.apply(group) }
+  }
+
+  loops
+}
+
+// Removes and returns all of the tunnels that can be reached from a spot.
+fn Tunnels.remove_group(edit self, start: Spot) -> Tunnels {
+  var group = Tunnels.new(@torus), pending: List<Spot> = [start]
+  while pending.pop() is some(spot) {
+    for way in Direction.all {
+      if not @leaves(spot, way) { continue }
+      @flip(@torus.edge(spot, way))
+      group.flip(@torus.edge(spot, way))
+      pending.push(@torus.step(spot, way))
+    }
+  }
+
+  group
+}
+
 // The rules as plain counts, which the claims above compare the code with.
 
 spec fn tunnels_meeting(tunnels: Tunnels, spot: Spot) -> Int {

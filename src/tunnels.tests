@@ -75,3 +75,12 @@ test "the moles dig their share of the edges" {
   tunnels.dig_at_random(edit rng, 0)
   expect tunnels.size() == 0
 }
+
+test "a loss is blamed on the loop around the world, and not on a harmless ring" {
+  var tunnels = dug_along("eeee")
+  tunnels.dig(5, "eswn")
+  expect tunnels.world_loops() == dug_along("eeee")
+
+  tunnels.dig(12, "wwww")
+  expect tunnels.world_loops().size() == 0
+}
