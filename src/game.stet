@@ -64,11 +64,12 @@ pub fn Game.replay(setup: Setup, moves: [Move]) -> Game {
   game
 }
 
+pub fn Setup.side_on(self, day: Day) -> PlaySide { @side else day.side }
 pub fn Setup.moles_on(self, day: Day) -> PlayMoles { @moles else day.moles }
 
 // Each day has its own stream, so the gardens don't depend on how earlier ones were played.
 fn Setup.deal(self, day: Day) -> Tunnels {
-  var tunnels = Tunnels.new(Torus { side: @side else day.side })
+  var tunnels = Tunnels.new(Torus { side: @side_on(day) })
   var rng = random.stream(@seed, Int(day))
   while tunnels.hills().size < min_hills { tunnels.dig_at_random(edit rng, @moles_on(day)) }
   tunnels

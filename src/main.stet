@@ -1,14 +1,26 @@
 import cli
 import io
+import screen_io { ScreenIo }
+import terminal
+import extra/term_ui as ui
+import ./game { Game, PlayMoles, PlaySide, Setup }
 import ./practice { GardenCount, Trial }
 import ./torus { Side, Torus }
 import ./tunnels { Percent }
+import ./view { App }
 
 // Moles on a Doughnut: close hidden mole tunnels from their ends alone, and beat the decoder.
-data Options { command: Command }
+data Options { command: Command? }
 
 type Command =
+  | play(Play)          // play a week of gardens, which is the default
   | practice(Practice)  // score the decoder on many random gardens
+
+data Play {
+  seed: u64? = none,         // which gardens to play, random by default
+  side: PlaySide? = none,    // spots along each side, for every day
+  moles: PlayMoles? = none,  // the chance that an edge is dug, for every day
+}
 
 data Practice {
   gardens: GardenCount = 50_000,  // how many gardens to score in each row
@@ -19,8 +31,38 @@ data Practice {
 
 Options is cli.Cli { command as "COMMAND" }
 
+Play is cli.Cli {
+  seed as "--seed N", side as "--side N", moles as "--moles PERCENT"
+}
+
 Practice is cli.Cli {
   gardens as "--gardens N", side as "--side N", moles as "--moles PERCENT", seed as "--seed N"
+}
+
+// How long the program has to finish after a signal such as SIGTERM.
+const time_to_stop = 5s
+
+// A random seed is below this, so that it's easy to pass on.
+const random_seeds = 1_000_000
+
+fn run_game(options: Play) -> u8 {
+  seed = options.seed else u64(Random.below(random_seeds))
+  var app = App { game: Game(Setup { seed, side: options.side, moles: options.moles }) }
+  (ending, received) = terminal.full_screen(time_to_stop, screen => with ScreenIo = screen.io() {
+    ui.run(edit app, ui.Options { uses_mouse: false }, (edit draft, edit provider) => {
+      with ui.View = edit provider { view.show(edit draft) }
+    })
+  }) catch e {
+    return io.report(1, "moles: can't use the terminal: {e}")
+  }
+
+  // This takes effect when main returns.
+  if received is some(signal) { Signals.exit_with_signal(signal) }
+
+  match ending {
+    :quit => 0
+    :interrupted => 130  // as a shell reports Ctrl-C
+  }
 }
 
 fn run_practice(options: Practice) -> u8 {
@@ -42,7 +84,8 @@ fn run_practice(options: Practice) -> u8 {
 
 fn main() -> u8 {
   options = cli.read<Options>("moles") catch e { return cli.report(e) }
-  match options.command {
+  match options.command else Command.play(Play {}) {
+    :play(chosen) => run_game(chosen)
     :practice(chosen) => run_practice(chosen)
   }
 }

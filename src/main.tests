@@ -1,4 +1,7 @@
 // These tests run the real main on a simulated machine.
+import sockets { FakeSignals }
+import system { FakeEnv, FakeLog, FakeStdin, FakeStdout }
+import unix { FakeTerminal }
 import server/scenarios { run_command }
 
 fn with_program(scene: fn()) { scenarios.run(main, autostart: false, scene) }
@@ -20,9 +23,51 @@ test "practice prints a row for each side at each rate" with scenarios {
 }
 
 test "a number that's out of range is refused" with scenarios {
-  option = each("--side 2", "--side 1025", "--moles 101", "--moles -1", "--gardens 0", "--seed -1")
+  (command, option) = each(
+    ("practice", "--side 2"),
+    ("practice", "--side 1025"),
+    ("practice", "--moles 101"),
+    ("practice", "--moles -1"),
+    ("practice", "--gardens 0"),
+    ("practice", "--seed -1"),
+    ("play", "--side 2"),
+    ("play", "--side 33"),
+    ("play", "--moles 0"),
+    ("play", "--moles 51"),
+  )
   with_program(() => {
-    run = run_command("practice {option}")
+    run = run_command("{command} {option}")
     expect run.exit_code == 2 and run.stdout == "" and run.stderr.contains(option.cut(' ').0)
   })
+}
+
+test "it says so if there's no terminal to play on" with scenarios {
+  with_program(() => {
+    run = run_command("")
+    expect run.exit_code == 1 and run.stderr.contains("can't use the terminal")
+  })
+}
+
+// Plays on a fake terminal, and returns the exit code and all that was written.
+fn play_with_keys(keys: Str) -> (u8, Text) {
+  var stdin = FakeStdin { input: [], stays_open: true }, stdout = FakeStdout.new()
+  var screen = FakeTerminal.new()
+  stdin.after(1s, keys)
+  code = with Env = FakeEnv { vars: Map(), arguments: ["play", "--seed", "1"] },
+      Log = FakeLog.new(),
+      Signals = FakeSignals.new(),
+      Stdin = edit stdin,
+      Stdout, Console = edit stdout,
+      Terminal = edit screen {
+    main()
+  }
+
+  expect screen.mode is :normal
+  (code, stdout.out.utf8_lossy())
+}
+
+test "q and Ctrl-C both end the game, and put the terminal back" {
+  run_as_written()  // If the key were lost, the program would rightly keep running.
+  expect play_with_keys("q").0 == 0
+  expect play_with_keys("\x03").0 == 130
 }

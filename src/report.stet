@@ -1,0 +1,72 @@
+// The words for how a game is going.
+import ./game { Day, Game }
+import ./outcome { Attempt, Outcome }
+import ./tunnels { Verdict }
+
+table verdict_text(verdict: Verdict) -> Str {
+  :hills_left       => "hills left"
+  :safe             => "safe"
+  :loop_east_west   => "east-west loop"
+  :loop_north_south => "north-south loop"
+  :loop_both_ways   => "loop both ways"
+}
+
+pub fn attempt_text(attempt: Attempt) -> Text {
+  "{verdict_text(attempt.verdict)}, {attempt.repair.size().with_noun("flip", "flips")}"
+}
+
+pub fn day_text(game: Game, day: Day) -> Text {
+  side = game.setup.side_on(day)
+  "{day.title}, {side}×{side}, {game.setup.moles_on(day)}% moles"
+}
+
+pub fn outcome_text(outcome: Outcome) -> Text {
+  remark = match (outcome.player.verdict == :safe, outcome.decoder.verdict == :safe) {
+    (true, true) => "Both gardens are safe."
+    (true, false) => "You saw what the decoder missed!"
+    (false, true) => "Your repair and the tunnels circle the world."
+    (false, false) => "The moles fooled you both."
+  }
+
+  "{remark} You +{outcome.player_points()}, decoder +{outcome.decoder_points()}."
+}
+
+// Returns a table of the days that have been played, and the result if the week is over.
+pub fn score_lines(game: Game) -> List<Text> {
+  var lines: List<Text> = [score_row("", "You", "Decoder")]
+  for index, day in game.outcomes {
+    lines.push(
+      score_row(
+        Day.all[index].title,
+        "{points_text(day.player_points())}  {attempt_text(day.player)}",
+        "{points_text(day.decoder_points())}  {attempt_text(day.decoder)}",
+      )
+    )
+  }
+
+  (yours, theirs) = (game.player_points(), game.decoder_points())
+  lines.push(score_row("Total", points_text(yours), points_text(theirs)))
+  if game.phase == :over {
+    lines.push("")
+    lines.push(week_result(yours, theirs))
+  }
+
+  lines
+}
+
+fn points_text(points: Int) -> Text { "{points}".pad_start(3) }
+
+fn score_row(title: Str, player: Str, decoder: Str) -> Text {
+  "{title.pad_end(10)}{player.pad_end(34)}{decoder}"
+}
+
+fn week_result(yours: Int, theirs: Int) -> Str {
+  if yours > theirs { return "You beat the decoder!" }
+  if yours < theirs { "The decoder wins the week." } else { "The week is a draw." }
+}
+
+test week_result {
+  22, 21 => "You beat the decoder!"
+  21, 21 => "The week is a draw."
+  20, 21 => "The decoder wins the week."
+}

@@ -1,0 +1,190 @@
+// What the screen shows, and what each key does. The game changes only through `Game.play`, so
+// everything else here can differ between a game and its replay.
+import extra/term_ui as ui
+import extra/tui { Frame, Key, Run, Style }
+import ./game { Game, Move }
+import ./outcome { Attempt, Outcome, points_for_safe, points_for_shorter }
+import ./picture { Pen, Window }
+import ./report
+import ./scenes
+import ./torus { Direction, Spot }
+
+// `corner` is the spot at the top left of the picture. A doughnut has no edge, so it can be any.
+pub data App { game: Game, corner: Spot = 0 }
+
+const bold = Style { bold: true }
+const dim = Style { dim: true }
+
+const guide_width = 39
+const guide = """
+  Moles dug tunnels that you can't see.
+  A hill ▲ stands where an odd number of
+  them meet. The garden wraps both ways.
+
+  Put your spade in at a hill, and push
+  it into another. Each step digs an
+  edge, or fills it if it was dug.
+
+  Clear every hill. You lose if your
+  paths and the tunnels together cross
+  a seam an odd number of times, as a
+  loop around the world does.
+
+  Short tunnels are likeliest, and the
+  short way may be over a seam.
+  """
+
+table Arrow | key: Key | letter: Char | move: Move | direction: Direction {
+  left      | :left    | 'h'          | :west      | :west
+  down      | :down    | 'j'          | :south     | :south
+  up        | :up      | 'k'          | :north     | :north
+  right     | :right   | 'l'          | :east      | :east
+}
+
+fn Arrow.is_pressed(self) -> Bool { ui.is_pressed(@key) or ui.is_pressed(:char(@letter)) }
+
+pub fn show(edit app: App) {
+  title_bar(app.game)
+  match app.game.phase {
+    :digging => digging_screen(edit app)
+    :reviewing => review_screen(edit app)
+    :over => final_screen(app.game)
+  }
+
+  if ui.is_pressed(:char('q')) { ui.quit() }
+}
+
+fn title_bar(game: Game) {
+  ui.row(gap: 2, style: Style { reverse: true }, () => {
+    ui.label(" Moles on a Doughnut", style: bold)
+    ui.label(report.day_text(game, game.day), width: :fill)
+    ui.label("You {game.player_points()}  Decoder {game.decoder_points()} ", style: bold)
+  })
+}
+
+fn digging_screen(edit app: App) {
+  ui.canvas((edit frame) => draw_digging(edit frame, app))
+  ui.label(advice(app.game), style: bold)
+  ui.label(
+    "arrows move  space spade  tab next hill  u undo  c center  enter hand in  q quit",
+    style: dim,
+  )
+
+  for arrow in Arrow.all {
+    if arrow.is_pressed() { app.game.play(arrow.move) }
+  }
+
+  if ui.is_pressed(:char(' ')) { app.game.play(:spade) }
+  if ui.is_pressed(:tab) or ui.is_pressed(:char('n')) { app.game.play(:next_hill) }
+  if ui.is_pressed(:backspace) or ui.is_pressed(:char('u')) { app.game.play(:undo) }
+  if ui.is_pressed(:enter) { app.game.play(:enter) }
+  if ui.is_pressed(:char('c')) {
+    (torus, cursor) = (app.game.board.torus(), app.game.board.cursor)
+    half = torus.side / 2
+    app.corner = torus.spot_at(torus.column(cursor) - half, torus.row(cursor) - half)
+  }
+}
+
+// The garden comes first, and the guide gets what room is left.
+fn draw_digging(edit frame: Frame, app: App) {
+  board = app.game.board
+  window = Window.fit(board.torus(), app.corner, board.cursor, frame.columns - 1, frame.rows - 1)
+  frame.put_frame(1, 1, scenes.digging(window, board))
+
+  left = window.width() + 4
+  if left + guide_width > frame.columns { return }
+  scoring = "Safe: {points_for_safe} points. Shorter too: {points_for_shorter} more."
+  for row, line in guide.lines() + ["", scoring[..]] { frame.put(left, row + 2, line, Style {}) }
+}
+
+fn advice(game: Game) -> Text {
+  board = game.board
+  hills = board.hills().size
+  flips = board.repair.size().with_noun("flip", "flips")
+  if hills == 0 {
+    return "No hills left, after {flips}. Press Enter to hand it in, or u to undo."
+  }
+
+  hint = if board.is_digging {
+    "Push this hill into another."
+  } else if board.has_hill(board.cursor) {
+    "Press Space to put the spade in."
+  } else {
+    "Walk to a hill, or press Tab."
+  }
+
+  "{hills} hills left, {flips}. {hint}"
+}
+
+fn review_screen(edit app: App) {
+  outcome = app.game.outcomes.last() else panic("a review follows a garden that was handed in")
+  ui.row(() => {
+    attempt_pane("You", app.corner, outcome, outcome.player)
+    attempt_pane("Decoder", app.corner, outcome, outcome.decoder)
+  })
+
+  legend()
+  ui.label(report.outcome_text(outcome), style: bold)
+  ui.label("enter go on  arrows turn the doughnut  q quit", style: dim)
+
+  for arrow in Arrow.all {
+    if arrow.is_pressed() {
+      app.corner = app.game.board.torus().step(app.corner, arrow.direction)
+    }
+  }
+
+  if ui.is_pressed(:enter) {
+    app.game.play(:enter)
+    app.corner = 0
+  }
+}
+
+fn attempt_pane(name: Str, corner: Spot, outcome: Outcome, attempt: Attempt) {
+  color: tui.Color = if attempt.verdict == :safe { :green } else { :red }
+  garden_pane(
+    "{name}: {report.attempt_text(attempt)}",
+    Style { color, bold: true },
+    corner,
+    outcome,
+    window => { scenes.revealed(window, outcome.moles, attempt) },
+  )
+}
+
+// Takes half of a row, for a picture with a title.
+fn garden_pane(
+  title: Str,
+  style: Style,
+  corner: Spot,
+  outcome: Outcome,
+  draw: fn(Window) -> Frame,
+) {
+  ui.canvas((edit frame) => {
+    frame.put(1, 0, title, style)
+    window = Window.fit(outcome.moles.torus, corner, corner, frame.columns - 1, frame.rows - 1)
+    frame.put_frame(1, 1, draw(window))
+  })
+}
+
+fn legend() {
+  entries: List<(Pen, Str)> = [
+    (:mole, "tunnel left open"),
+    (:filled, "tunnel filled"),
+    (:spade, "newly dug"),
+    (:world_loop, "world loop"),
+  ]
+  ui.styled_text(
+    entries.flat_map(((pen, meaning)) => [
+      Run { text: pen.across, style: pen.style },
+      Run { text: " {meaning}  " },
+    ]),
+    wraps: false,
+  )
+}
+
+fn final_screen(game: Game) {
+  ui.column(height: :fill, padding: (1, 1), () => {
+    for line in report.score_lines(game) { ui.label(line) }
+  })
+
+  ui.label("q quit", style: dim)
+}

@@ -1,0 +1,56 @@
+// A Session runs the view with no terminal.
+import ./game { Setup }
+import ./players { after_days, clear_hills }
+
+fn screen(edit app: App, keys: Str, size: (Int, Int) = (80, 24)) -> Text {
+  var session = ui.Session.new(size)
+  session.send_keys(keys)
+  session.render((edit provider) => with ui.View = edit provider { show(edit app) }).text()
+}
+
+fn monday() -> App { App { game: Game(Setup { seed: 1 }) } }
+
+// Fills each of the three tunnels that seed 1 has on Monday.
+const perfect_monday = " k\t h\t l"
+
+test "each key makes its move" {
+  var app = monday()
+  _ = screen(edit app, "\x1b[D\x1b[B\x1b[A\x1b[Chjkl \tnu\x7f\rcx")
+  expect app.game.moves.map(move => move.letter) == "hjklhjklsnnuue".bytes
+}
+
+test "the advice follows the spade" {
+  var app = monday()
+  expect screen(edit app, "").contains("6 hills left, 0 flips. Press Space")
+  expect screen(edit app, " l").contains("6 hills left, 1 flip. Push this hill")
+  expect screen(edit app, "uk").contains("4 hills left, 1 flip. Walk to a hill")
+}
+
+test "the tunnels are shown only after the repair is handed in" {
+  var app = monday()
+  cleared = screen(edit app, perfect_monday)
+  expect cleared.contains("No hills left, after 3 flips.") and not cleared.contains("╌")
+  review = screen(edit app, "\r")
+  expect review.contains("You: safe, 3 flips") and review.contains("▲╌╌╌▲")
+  expect screen(edit app, "\r").contains("Tuesday")
+}
+
+test "c puts the cursor in the middle" {
+  var app = monday()
+  expect screen(edit app, "c").lines()[7].starts_with("   ·   · │[▲]  ·   ·")
+}
+
+test "the last screen has the score" {
+  var app = App { game: after_days(Setup { seed: 1 }, 7) }
+  text = screen(edit app, "")
+  expect text.contains("You 9  Decoder 24") and text.contains("The decoder wins the week.")
+}
+
+test "any keys work on a screen of any size" (columns: u8, rows: u8, choices: List<u8>) {
+  var app = monday()
+  if each(false, true) { clear_hills(edit app.game) }
+  var keys = "\r"
+  for choice in choices.first_items(12) { keys.push("hjkl \tuc\r"[choice % 9]) }
+  _ = screen(edit app, keys, (columns % 100, rows % 30))
+  expect app.corner < app.game.board.torus().spot_count()
+}
