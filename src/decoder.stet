@@ -97,6 +97,13 @@ pub fn Decoder.start(edit self, hills: [Spot]) {
 
 pub fn Decoder.is_growing(self) -> Bool { @odd_clusters > 0 }
 
+pub fn Decoder.reach(self, spot: Spot) -> Reach { @nodes[spot].reach }
+
+pub fn Decoder.is_in_odd_cluster(edit self, spot: Spot) -> Bool {
+  root = @find_root(u32(spot))
+  @nodes[root].is_odd
+}
+
 // Runs one round. All of the growth comes before any merging, so the clusters that result don't
 // depend on the order of the queue.
 pub fn Decoder.grow(edit self) {

@@ -1,6 +1,8 @@
 // Draws a garden on a frame, a layer at a time. Spots are four columns and two rows apart, which is
 // about square. An edge that leaves one side of the picture is drawn again on the other.
 import extra/tui { Frame, Style }
+import ./decoder { whole_edge }
+import ./film { Patch }
 import ./torus { Direction, Edge, Spot, Torus }
 
 const spot_width = 4
@@ -8,6 +10,8 @@ const spot_height = 2
 
 pub const grass_style = Style { color: :green }
 pub const seam_style = Style { dim: true }
+pub const odd_style = Style { color: :yellow }
+pub const even_style = Style { color: :blue }
 pub const hill_style = Style { color: :yellow, bold: true }
 
 // Each pen has its own lines, so that a picture can be read without color. `joints` has a character
@@ -83,6 +87,31 @@ pub fn Window.draw_edges(self, edit frame: Frame, pen_for: fn(Edge) -> Pen?) {
     }
 
     frame.put(x, y, "{top_pen.joints.char_list()[directions]}", top_pen.style)
+  })
+}
+
+// The half of an edge that's nearest to a spot, and where it starts from that spot.
+table half_edge(way: Direction) -> (Int, Int, Str) {
+  :east  => (1, 0, "█▌")
+  :south => (0, 1, "▀")
+  :west  => (-2, 0, "▐█")
+  :north => (0, -1, "▄")
+}
+
+// Draws the decoder's clusters. `patches` has an item for each spot.
+pub fn Window.draw_clusters(self, edit frame: Frame, patches: [Patch], hills: [Spot]) {
+  @each_spot((spot, x, y) => {
+    Patch { reach, is_odd } = patches[spot]
+    style = if is_odd { odd_style } else { even_style }
+    for way in Direction.all {
+      is_whole = reach + patches[@torus.step(spot, way)].reach >= whole_edge
+      if not is_whole and reach == 0 { continue }
+      (dx, dy, half) = half_edge(way)
+      frame.put(x + dx, y + dy, if is_whole { "█".repeat(half.char_count()) } else { half }, style)
+      frame.put(x, y, "█", style)
+    }
+
+    if hills.has(spot) { frame.put(x, y, "▲", Style { ..style, reverse: reach > 0 }) }
   })
 }
 

@@ -1,16 +1,34 @@
 // The pictures of a garden at each stage of a day.
 import extra/tui { Frame }
 import ./board { Board }
+import ./film { Shot }
 import ./outcome { Attempt }
 import ./picture { Pen, Window }
+import ./torus { Spot }
 import ./tunnels { Tunnels }
 
 pub fn digging(window: Window, board: Board) -> Frame {
-  var frame = window.lawn()
-  window.draw_edges(edit frame, edge => if board.repair.dug[edge] { :spade } else { none })
-  window.draw_hills(edit frame, board.hills())
+  var frame = paths(window, board.repair, board.hills())
   window.draw_cursor(edit frame, board.cursor, board.is_digging)
   frame
+}
+
+pub fn paths(window: Window, repair: Tunnels, hills: [Spot]) -> Frame {
+  var frame = window.lawn()
+  window.draw_edges(edit frame, edge => if repair.dug[edge] { :spade } else { none })
+  window.draw_hills(edit frame, hills)
+  frame
+}
+
+pub fn decoding(window: Window, shot: Shot, hills: [Spot]) -> Frame {
+  match shot {
+    :peeling(repair) => paths(window, repair, hills)
+    :growing(patches) => {
+      var frame = window.lawn()
+      window.draw_clusters(edit frame, patches, hills)
+      frame
+    }
+  }
 }
 
 // Shows a repair together with the moles' tunnels.

@@ -67,3 +67,18 @@ test "the review tells filled tunnels, harmless rings and a loop around the worl
     ┼───────────────┼
     """
 }
+
+test "clusters are drawn to the half edge" {
+  hills: List<Spot> = [5, 7]
+  expect decoding(whole, film.record(small, hills)[1], hills).text().trim_end() == """
+    ┼───────────────┼
+    │ ·   ·   ·   · │
+    │     ▄       ▄ │
+    │ · ▐█▲█▌ · ▐█▲█▌
+    │     ▀       ▀ │
+    │ ·   ·   ·   · │
+    │               │
+    │ ·   ·   ·   · │
+    ┼───────────────┼
+    """
+}

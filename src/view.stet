@@ -2,15 +2,19 @@
 // everything else here can differ between a game and its replay.
 import extra/term_ui as ui
 import extra/tui { Frame, Key, Run, Style }
+import ./film { Shot }
 import ./game { Game, Move }
 import ./outcome { Attempt, Outcome, points_for_safe, points_for_shorter }
 import ./picture { Pen, Window }
 import ./report
 import ./scenes
-import ./torus { Direction, Spot }
+import ./torus { Direction, Spot, Torus }
 
-// `corner` is the spot at the top left of the picture. A doughnut has no edge, so it can be any.
-pub data App { game: Game, corner: Spot = 0 }
+pub data App {
+  game: Game,
+  corner: Spot = 0,  // The top left of the picture. A doughnut has no edge, so it can be any spot.
+  shots_to_show: List<Shot> = [],  // What's left of the decoder's film, while that's playing.
+}
 
 const bold = Style { bold: true }
 const dim = Style { dim: true }
@@ -34,6 +38,13 @@ const guide = """
   short way may be over a seam.
   """
 
+const revealed_pens: [(Pen, Str)] = [
+  (:mole, "tunnel left open"),
+  (:filled, "tunnel filled"),
+  (:spade, "newly dug"),
+  (:world_loop, "world loop"),
+]
+
 table Arrow | key: Key | letter: Char | move: Move | direction: Direction {
   left      | :left    | 'h'          | :west      | :west
   down      | :down    | 'j'          | :south     | :south
@@ -44,9 +55,10 @@ table Arrow | key: Key | letter: Char | move: Move | direction: Direction {
 fn Arrow.is_pressed(self) -> Bool { ui.is_pressed(@key) or ui.is_pressed(:char(@letter)) }
 
 pub fn show(edit app: App) {
-  title_bar(app.game)
+  title_bar(app)
   match app.game.phase {
     :digging => digging_screen(edit app)
+    :reviewing if not app.shots_to_show.is_empty() => film_screen(edit app)
     :reviewing => review_screen(edit app)
     :over => final_screen(app.game)
   }
@@ -54,11 +66,19 @@ pub fn show(edit app: App) {
   if ui.is_pressed(:char('q')) { ui.quit() }
 }
 
-fn title_bar(game: Game) {
+fn title_bar(app: App) {
+  // The score would give away the end of the film.
+  game = app.game
+  score = if app.shots_to_show.is_empty() {
+    "You {game.player_points()}  Decoder {game.decoder_points()} "
+  } else {
+    ""
+  }
+
   ui.row(gap: 2, style: Style { reverse: true }, () => {
     ui.label(" Moles on a Doughnut", style: bold)
     ui.label(report.day_text(game, game.day), width: :fill)
-    ui.label("You {game.player_points()}  Decoder {game.decoder_points()} ", style: bold)
+    ui.label(score, style: bold)
   })
 }
 
@@ -77,7 +97,11 @@ fn digging_screen(edit app: App) {
   if ui.is_pressed(:char(' ')) { app.game.play(:spade) }
   if ui.is_pressed(:tab) or ui.is_pressed(:char('n')) { app.game.play(:next_hill) }
   if ui.is_pressed(:backspace) or ui.is_pressed(:char('u')) { app.game.play(:undo) }
-  if ui.is_pressed(:enter) { app.game.play(:enter) }
+  if ui.is_pressed(:enter) {
+    app.game.play(:enter)
+    if app.game.phase == :reviewing { app.start_film() }
+  }
+
   if ui.is_pressed(:char('c')) {
     (torus, cursor) = (app.game.board.torus(), app.game.board.cursor)
     half = torus.side / 2
@@ -116,6 +140,47 @@ fn advice(game: Game) -> Text {
   "{hills} hills left, {flips}. {hint}"
 }
 
+fn App.start_film(edit self) {
+  @shots_to_show = film.record(@game.board.torus(), @game.board.first_hills)
+}
+
+fn film_screen(edit app: App) {
+  board = app.game.board
+  shot = app.shots_to_show[0]
+  ui.row(() => {
+    garden_pane(
+      "Your repair",
+      bold,
+      board.torus(),
+      app.corner,
+      window => scenes.paths(window, board.repair, board.first_hills),
+    )
+    garden_pane(
+      "The decoder's turn",
+      bold,
+      board.torus(),
+      app.corner,
+      window => scenes.decoding(window, shot, board.first_hills),
+    )
+  })
+
+  (caption, time) = match shot {
+    :growing(_) =>
+      ("The smallest odd clusters grow by half an edge, and merge when they touch.", 700ms)
+    :peeling(_) => ("Every cluster is even, so the decoder peels a repair out of them.", 250ms)
+  }
+
+  legend([
+    ("███", picture.odd_style, "odd number of hills"),
+    ("███", picture.even_style, "even number"),
+  ])
+  ui.label(caption, style: bold)
+  ui.label("enter skip  q quit", style: dim)
+
+  if ui.after("shot {app.shots_to_show.size}", time) { app.shots_to_show.remove(0) }
+  if ui.is_pressed(:enter) { app.shots_to_show.clear() }
+}
+
 fn review_screen(edit app: App) {
   outcome = app.game.outcomes.last() else panic("a review follows a garden that was handed in")
   ui.row(() => {
@@ -123,9 +188,9 @@ fn review_screen(edit app: App) {
     attempt_pane("Decoder", app.corner, outcome, outcome.decoder)
   })
 
-  legend()
+  legend(revealed_pens.map(((pen, meaning)) => (pen.across, pen.style, meaning)))
   ui.label(report.outcome_text(outcome), style: bold)
-  ui.label("enter go on  arrows turn the doughnut  q quit", style: dim)
+  ui.label("enter go on  arrows turn the doughnut  r watch the decoder again  q quit", style: dim)
 
   for arrow in Arrow.all {
     if arrow.is_pressed() {
@@ -133,6 +198,7 @@ fn review_screen(edit app: App) {
     }
   }
 
+  if ui.is_pressed(:char('r')) { app.start_film() }
   if ui.is_pressed(:enter) {
     app.game.play(:enter)
     app.corner = 0
@@ -144,41 +210,28 @@ fn attempt_pane(name: Str, corner: Spot, outcome: Outcome, attempt: Attempt) {
   garden_pane(
     "{name}: {report.attempt_text(attempt)}",
     Style { color, bold: true },
+    outcome.moles.torus,
     corner,
-    outcome,
     window => { scenes.revealed(window, outcome.moles, attempt) },
   )
 }
 
 // Takes half of a row, for a picture with a title.
-fn garden_pane(
-  title: Str,
-  style: Style,
-  corner: Spot,
-  outcome: Outcome,
-  draw: fn(Window) -> Frame,
-) {
+fn garden_pane(title: Str, style: Style, torus: Torus, corner: Spot, draw: fn(Window) -> Frame) {
   ui.canvas((edit frame) => {
     frame.put(1, 0, title, style)
-    window = Window.fit(outcome.moles.torus, corner, corner, frame.columns - 1, frame.rows - 1)
+    window = Window.fit(torus, corner, corner, frame.columns - 1, frame.rows - 1)
     frame.put_frame(1, 1, draw(window))
   })
 }
 
-fn legend() {
-  entries: List<(Pen, Str)> = [
-    (:mole, "tunnel left open"),
-    (:filled, "tunnel filled"),
-    (:spade, "newly dug"),
-    (:world_loop, "world loop"),
-  ]
-  ui.styled_text(
-    entries.flat_map(((pen, meaning)) => [
-      Run { text: pen.across, style: pen.style },
-      Run { text: " {meaning}  " },
-    ]),
-    wraps: false,
-  )
+// Each entry is a sample of a line, its style and its meaning.
+fn legend(entries: [(Str, Style, Str)]) {
+  runs = entries.flat_map(((sample, style, meaning)) => [
+    Run { text: sample, style },
+    Run { text: " {meaning}  " },
+  ])
+  ui.styled_text(runs, wraps: false)
 }
 
 fn final_screen(game: Game) {

@@ -30,9 +30,25 @@ test "the tunnels are shown only after the repair is handed in" {
   var app = monday()
   cleared = screen(edit app, perfect_monday)
   expect cleared.contains("No hills left, after 3 flips.") and not cleared.contains("╌")
-  review = screen(edit app, "\r")
+  review = screen(edit app, "\r\r")
   expect review.contains("You: safe, 3 flips") and review.contains("▲╌╌╌▲")
   expect screen(edit app, "\r").contains("Tuesday")
+}
+
+test "the film plays by itself up to the review, and r plays it again" {
+  var app = monday(), session = ui.Session.new((80, 24)), seen = List<Text>()
+  session.send_keys("{perfect_monday}\r")
+  for _ in 0..20 {
+    seen.push(
+      session.render((edit provider) => with ui.View = edit provider { show(edit app) }).text()
+    )
+    session.advance(1s)
+  }
+
+  seen.dedup()
+  expect seen[0].contains("clusters grow") and seen[seen.size - 2].contains("peels")
+  expect seen.find_where(text => text.contains("You 3")) == seen.size - 1
+  expect screen(edit app, "r") == seen[0]
 }
 
 test "c puts the cursor in the middle" {
@@ -50,7 +66,7 @@ test "any keys work on a screen of any size" (columns: u8, rows: u8, choices: Li
   var app = monday()
   if each(false, true) { clear_hills(edit app.game) }
   var keys = "\r"
-  for choice in choices.first_items(12) { keys.push("hjkl \tuc\r"[choice % 9]) }
+  for choice in choices.first_items(12) { keys.push("hjkl \tucr\r"[choice % 10]) }
   _ = screen(edit app, keys, (columns % 100, rows % 30))
   expect app.corner < app.game.board.torus().spot_count()
 }
