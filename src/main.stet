@@ -5,6 +5,8 @@ import terminal
 import extra/term_ui as ui
 import ./game { Game, PlayMoles, PlaySide, Setup }
 import ./practice { GardenCount, Trial }
+import ./replay
+import ./report
 import ./torus { Side, Torus }
 import ./tunnels { Percent }
 import ./view { App }
@@ -13,13 +15,20 @@ import ./view { App }
 data Options { command: Command? }
 
 type Command =
-  | play(Play)          // play a week of gardens, which is the default
-  | practice(Practice)  // score the decoder on many random gardens
+  | play(Play)                    // play a week of gardens, which is the default
+  | replay(moves: Text?, Replay)  // print a game again, from the line that it ended with
+  | practice(Practice)            // score the decoder on many random gardens
 
 data Play {
   seed: u64? = none,         // which gardens to play, random by default
   side: PlaySide? = none,    // spots along each side, for every day
   moles: PlayMoles? = none,  // the chance that an edge is dug, for every day
+}
+
+data Replay {
+  seed: u64,          // the game's seed
+  side: PlaySide?,    // the game's --side, if it had one
+  moles: PlayMoles?,  // the game's --moles, if it had one
 }
 
 data Practice {
@@ -32,6 +41,10 @@ data Practice {
 Options is cli.Cli { command as "COMMAND" }
 
 Play is cli.Cli {
+  seed as "--seed N", side as "--side N", moles as "--moles PERCENT"
+}
+
+Replay is cli.Cli {
   seed as "--seed N", side as "--side N", moles as "--moles PERCENT"
 }
 
@@ -59,10 +72,23 @@ fn run_game(options: Play) -> u8 {
   // This takes effect when main returns.
   if received is some(signal) { Signals.exit_with_signal(signal) }
 
+  for line in report.score_lines(app.game) { Console.print(line) }
+  Console.print("\nTo see this game again: moles {replay.arguments(app.game)}")
   match ending {
     :quit => 0
     :interrupted => 130  // as a shell reports Ctrl-C
   }
+}
+
+fn run_replay(letters: Str, options: Replay) -> u8 {
+  moves = replay.parse_moves(letters) catch e {
+    letter = "{e.letter}"
+    return io.report(2, "moles: {letter} isn't a move; the moves are h, j, k, l, s, n, u and e")
+  }
+
+  setup = Setup { seed: options.seed, side: options.side, moles: options.moles }
+  for line in replay.transcript(Game.replay(setup, moves)) { Console.print(line) }
+  0
 }
 
 fn run_practice(options: Practice) -> u8 {
@@ -86,6 +112,7 @@ fn main() -> u8 {
   options = cli.read<Options>("moles") catch e { return cli.report(e) }
   match options.command else Command.play(Play {}) {
     :play(chosen) => run_game(chosen)
+    :replay(letters, chosen) => run_replay(letters else "", chosen)
     :practice(chosen) => run_practice(chosen)
   }
 }

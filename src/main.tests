@@ -71,3 +71,24 @@ test "q and Ctrl-C both end the game, and put the terminal back" {
   expect play_with_keys("q").0 == 0
   expect play_with_keys("\x03").0 == 130
 }
+
+test "a game ends with a line that replays it" {
+  run_as_written()
+  (_, output) = play_with_keys(" k\t h\t l\r\r\r lq")
+  expect output.ends_with("To see this game again: moles replay --seed 1 sknshnsleesl\n")
+}
+
+test "a replay shows the verdicts and the score" with scenarios {
+  with_program(() => {
+    run = run_command("replay --seed 1 sknshnsleesl")
+    expect run.exit_code == 0 and run.stdout.contains("Tuesday, 5×5, 9% moles")
+    expect run.stdout.contains("Monday      3  safe, 3 flips                  3  safe, 3 flips\n")
+  })
+}
+
+test "a replay with an unknown move prints nothing" with scenarios {
+  with_program(() => {
+    run = run_command("replay --seed 1 skx")
+    expect run.exit_code == 2 and run.stdout == "" and run.stderr.contains("x isn't a move")
+  })
+}

@@ -1,0 +1,67 @@
+// A game as a command line, and as plain text.
+import extra/tui { Frame, Style }
+import ./game { Day, Game, Move }
+import ./outcome { Outcome }
+import ./picture { Window }
+import ./report
+import ./scenes
+import ./torus { Torus }
+
+pub data UnknownMove { letter: Char }
+
+pub fn parse_moves(letters: Str) -> List<Move> {
+  var moves = List<Move>()
+  for letter in letters.chars {
+    move = Move.all.first_where(each => Char(each.letter) == letter)
+      else fail UnknownMove { letter }
+    moves.push(move)
+  }
+
+  moves
+}
+
+// Returns the arguments that replay this game.
+pub fn arguments(game: Game) -> Text {
+  var line = "replay --seed {game.setup.seed}"
+  if game.setup.side is some(side) { line += " --side {side}" }
+  if game.setup.moles is some(moles) { line += " --moles {moles}" }
+  if not game.moves.is_empty() { line += " " }
+  for move in game.moves { line.push_char(Char(move.letter)) }
+  line
+}
+
+// Returns the lines that show each finished garden, any that's under way, and the score.
+pub fn transcript(game: Game) -> List<Text> {
+  var lines = List<Text>()
+  for index, day in game.outcomes {
+    lines.append(section(game, Day.all[index], side_by_side(day)))
+  }
+
+  if game.phase == :digging {
+    lines.append(section(game, game.day, scenes.digging(whole(game.board.torus()), game.board)))
+  }
+
+  lines + report.score_lines(game)
+}
+
+fn section(game: Game, day: Day, frame: Frame) -> List<Text> {
+  var lines: List<Text> = [report.day_text(game, day)]
+  for line in frame.text().trim_end().lines() { lines.push(line) }
+  lines.push("")
+  lines
+}
+
+fn whole(torus: Torus) -> Window {
+  Window { torus, corner: 0, columns: torus.side, rows: torus.side }
+}
+
+fn side_by_side(day: Outcome) -> Frame {
+  window = whole(day.moles.torus)
+  pane_width = max(window.width() + 3, 40)  // The longest title has to fit too.
+  var frame = Frame.new((2 * pane_width, window.height() + 1))
+  frame.put(0, 0, "You: {report.attempt_text(day.player)}", Style {})
+  frame.put(pane_width, 0, "Decoder: {report.attempt_text(day.decoder)}", Style {})
+  frame.put_frame(0, 1, scenes.revealed(window, day.moles, day.player))
+  frame.put_frame(pane_width, 1, scenes.revealed(window, day.moles, day.decoder))
+  frame
+}

@@ -1,0 +1,31 @@
+import ./game { Setup }
+
+test "the moves that are printed read back the same" (moves: List<Move>) {
+  line = arguments(Game.replay(Setup { seed: 7, side: 3, moles: 30 }, moves))
+  letters = line.strip_prefix("replay --seed 7 --side 3 --moles 30") else panic("it lost an option")
+  expect parse_moves(letters.trim()) == moves
+}
+
+test "a letter that isn't a move is refused" {
+  expect parse_moves("hjé") fails UnknownMove { letter: 'é' }
+}
+
+test "a garden that's under way shows its hills, and not its tunnels" {
+  expect transcript(Game.replay(Setup { seed: 1 }, parse_moves("sk"))).join("\n") == """
+    Monday, 5×5, 6% moles
+    ┼─┃─────────────────┼
+    │ ╹   ·   ·   ·   · │
+    │                   │
+    │ ▲   ·   ·   ·   ▲ │
+    │                   │
+    │ ·   ·   ·   ·   · │
+    │                   │
+    │ ▲   ▲   ·   ·   · │
+    │                   │
+    │[╻]  ·   ·   ·   · │
+    ┼─┃─────────────────┼
+
+              You                               Decoder
+    Total       0                                 0
+    """
+}
