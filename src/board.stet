@@ -27,6 +27,8 @@ pub fn Board.has_hill(self, spot: Spot) -> Bool {
 }
 
 pub fn Board.hills(self) -> List<Spot> {
+  claim every spot in 0..@torus().spot_count() { result.has(spot) == @has_hill(spot) }
+
   List.filled_by(@torus().spot_count(), spot => Spot(spot)).filter(spot => @has_hill(spot))
 }
 

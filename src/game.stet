@@ -3,11 +3,11 @@
 import random
 import ./board { Board }
 import ./outcome { Outcome }
-import ./torus { Side, Spot, Torus }
+import ./torus { Spot, Torus, min_side }
 import ./tunnels { Tunnels }
 
 // These keep a garden playable by hand, and make sure that one with hills can be dealt.
-pub type PlaySide = Side where it <= 32
+pub type PlaySide = Int where min_side <= it <= 32
 pub type PlayMoles = Int where 1 <= it <= 50
 
 // The week ends a little above 10%, where a larger garden stops helping the decoder.
@@ -53,6 +53,13 @@ pub type Game {
 }
   claim @board.torus() == @secret.torus and @board.first_hills == @secret.hills()
 
+  // What was judged is the garden that was played, and the repair that's on the board.
+  claim if @phase == :reviewing {
+    @outcomes.last() is some(today)
+      and today.moles == @secret
+      and today.player.repair == @board.repair
+  }
+
 pub fn Game.new(setup: Setup) -> Game {
   secret = setup.deal(:monday)
   Game { setup, board: Board(secret.torus, secret.hills()), secret }
@@ -85,6 +92,8 @@ pub fn Game.play(edit self, move: Move) {
 }
 
 fn Game.dig(edit self, move: Move) {
+  require @phase == :digging
+
   match move {
     :west => @board.walk(:west)
     :south => @board.walk(:south)
