@@ -7,7 +7,6 @@
 // The time is nearly linear in the garden's area. A round visits only the frontiers of the clusters
 // that grow, a spot leaves its frontier after two visits, and frontiers are joined in constant
 // time. Clusters never shrink, so one pass over the sizes finds the smallest for all of the rounds.
-import arrays
 import ./torus { Direction, Edge, Spot, Torus }
 
 // How many half edges a cluster has grown out from a spot, in all four directions. An edge joins
@@ -58,13 +57,16 @@ pub fn Decoder.new(torus: Torus) -> Decoder {
   count = torus.spot_count()
   Decoder {
     torus,
-    neighbors: List.filled_by(
-      count,
-      spot => arrays.map(Direction.all, way => u32(torus.step(spot, way))),
-    ),
+    neighbors: List.filled_by(count, spot => neighbors_of(torus, spot)),
     nodes: List.filled_by(count, spot => lone_node(u32(spot))),
     first_entry_by_size: List.filled(count + 1, end),
   }
+}
+
+fn neighbors_of(torus: Torus, spot: Spot) -> [u32; 4] {
+  var neighbors = [u32(0); 4]
+  for way in Direction.all { neighbors[Int(way)] = u32(torus.step(spot, way)) }
+  neighbors
 }
 
 fn lone_node(spot: u32) -> Node {
