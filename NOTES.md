@@ -10,3 +10,14 @@ None.
 4. Nobody peeks. The decoder sees only the hills, and so do I until I hand in my repair.
 5. The same seed and the same moves give the same game.
 6. Decoding takes nearly linear time, so fifty thousand small gardens are scored in seconds.
+
+## Other rules
+- Paths start only at a hill, and the spade comes out by itself when two hills meet.
+- A garden can't be handed in while it has hills, and its repair can't be changed afterward.
+- A repair's flips are the edges that it leaves changed, so going back over an edge costs nothing.
+- A garden in a game always starts with at least four hills. Practice takes gardens as they come, and one with no hills can still be lost to a loop that the moles dug.
+- A game's side is 3 to 32 and its rate 1% to 50%. In practice they're 3 to 1024 and 0% to 100%. Rates are whole percents.
+- A garden that's too large for the terminal scrolls with the cursor, or with the arrows once it's handed in.
+- Practice uses seed 1 unless it's given another, and its table is the same on any number of cores. Win rates round down, and the time goes to standard error.
+- A replay ignores a move that does nothing at that point, as the game does, and refuses a letter that isn't a move.
+- The exit code is 2 for a bad command line, 1 if there's no terminal to play on, and 130 after Ctrl-C, which still prints the score.
