@@ -106,7 +106,7 @@ pub fn Tunnels.verdict(self) -> Verdict {
   loop_verdict(east_west, north_south)
 }
 
-table loop_verdict(east_west: Bool, north_south: Bool) -> Verdict {
+pub table loop_verdict(east_west: Bool, north_south: Bool) -> Verdict {
   false | false => :safe
   true  | false => :loop_east_west
   false | true  => :loop_north_south

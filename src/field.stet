@@ -1,0 +1,102 @@
+// Many small gardens, stored as bits so that practice can work on all of them at once.
+//
+// A bed has as many gardens side by side as fit in 64 columns, so each of its rows is a u64. A
+// field has eight beds, so each of its rows is a vector. Gardens are numbered across the beds
+// first.
+import ./torus { min_side }
+import ./tunnels { Verdict, loop_verdict }
+
+pub const bed_width = 64
+pub const beds = 8
+
+pub type BedSide = Int where min_side <= it <= bed_width
+pub type Bed = Int where 0 <= it < beds
+pub type Column = Int where 0 <= it < bed_width
+
+// A Plane has a bit for each spot. Only as many of its rows are used as a garden has.
+pub type Row = [u64; beds]
+pub type Plane = [Row; bed_width]
+pub const empty_plane: Plane = [[0; beds]; bed_width]
+
+// A set of edges, as Tunnels is for one garden. Each spot has the edges to its east and its south.
+pub data Edges { east: Plane = empty_plane, south: Plane = empty_plane }
+
+pub type Field {
+  pub readonly side: BedSide,
+
+  // These have a bit for each garden of a bed.
+  pub readonly first_columns: u64,
+  pub readonly last_columns: u64,
+}
+
+pub fn Field.new(side: BedSide) -> Field {
+  var first_columns: u64 = 0
+  for place in 0..bed_width / side { first_columns |= u64(1) << (place * side) }
+  Field { side, first_columns, last_columns: first_columns << (side - 1) }
+}
+
+pub fn Field.garden_count(self) -> Int { beds * (bed_width / @side) }
+
+// Returns a garden's bed and its first column there.
+pub fn Field.locate(self, garden: Int) -> (Bed, Column) {
+  require 0 <= garden < @garden_count()
+
+  (garden % beds, garden / beds * @side)
+}
+
+// Moves each bit of a bed's row to the next spot, around its own garden.
+pub inline fn Field.shift_east(self, bits: u64) -> u64 {
+  ((bits & ~@last_columns) <<% 1) | ((bits & @last_columns) >> (@side - 1))
+}
+
+pub inline fn Field.shift_west(self, bits: u64) -> u64 {
+  ((bits & ~@first_columns) >> 1) | ((bits & @first_columns) <<% (@side - 1))
+}
+
+pub inline fn Field.row_above(self, row: Int) -> Int {
+  if row == 0 { @side - 1 } else { row - 1 }
+}
+
+pub inline fn Field.row_below(self, row: Int) -> Int {
+  if row == @side - 1 { 0 } else { row + 1 }
+}
+
+// Marks the spots where an odd number of tunnels meet.
+pub simd fn Field.find_hills(self, tunnels: Edges, edit hills: Plane) {
+  for row in 0..@side {
+    above = @row_above(row)
+    for bed in 0..beds {
+      east = tunnels.east[row][bed]
+      hills[row][bed] =
+        east ^ @shift_east(east) ^ tunnels.south[row][bed] ^ tunnels.south[above][bed]
+    }
+  }
+}
+
+// Gives each of the first `count` gardens the verdict that Tunnels.verdict would.
+pub inline fn Field.judge(self, tunnels: Edges, count: Int, report: fn(Verdict)) {
+  (hills, east_crossings) = @fold_rows(tunnels)
+  columns = u64.max_value() >> (bed_width - @side)
+  for garden in 0..count {
+    (bed, first) = @locate(garden)
+    east_west = (east_crossings[bed] >> (first + @side - 1)) & 1 == 1
+    north_south = ((tunnels.south[@side - 1][bed] >> first) & columns).count_ones() % 2 == 1
+    has_hills = (hills[bed] >> first) & columns != 0
+    report(if has_hills { :hills_left } else { loop_verdict(east_west, north_south) })
+  }
+}
+
+// Returns the columns that have a hill, and those that an odd number of tunnels leave to the east.
+simd fn Field.fold_rows(self, tunnels: Edges) -> (Row, Row) {
+  var hills = [u64(0); beds], east_crossings = [u64(0); beds]
+  for row in 0..@side {
+    above = @row_above(row)
+    for bed in 0..beds {
+      east = tunnels.east[row][bed]
+      hills[bed] |= east ^ @shift_east(east) ^ tunnels.south[row][bed] ^ tunnels.south[above][bed]
+      east_crossings[bed] ^= east
+    }
+  }
+
+  (hills, east_crossings)
+}
