@@ -101,6 +101,10 @@ pub fn Decoder.is_growing(self) -> Bool { @odd_clusters > 0 }
 
 pub fn Decoder.reach(self, spot: Spot) -> Reach { @nodes[spot].reach }
 
+pub fn Decoder.has_forest_edge(self, spot: Spot, way: Direction) -> Bool {
+  @nodes[spot].forest_edges & bit(way) != 0
+}
+
 pub fn Decoder.is_in_odd_cluster(edit self, spot: Spot) -> Bool {
   root = @find_root(u32(spot))
   @nodes[root].is_odd
