@@ -40,8 +40,7 @@ fn last_digging_draw(moles: Percent) -> u64 { u64(max((i128(moles) << 64) - 1, 0
 
 // Replaces the tunnels with those of the gardens from `first_number` on.
 pub fn dig(field: Field, seed: u64, first_number: Int, moles: Percent, edit tunnels: Edges) {
-  tunnels.east[..field.side].fill([0; beds])
-  tunnels.south[..field.side].fill([0; beds])
+  tunnels.clear(field)
   for garden in 0..field.garden_count() by beds {
     (_, column) = field.locate(garden)
     number = first_number + garden

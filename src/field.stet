@@ -21,6 +21,21 @@ pub const empty_plane: Plane = [[0; beds]; bed_width]
 // A set of edges, as Tunnels is for one garden. Each spot has the edges to its east and its south.
 pub data Edges { east: Plane = empty_plane, south: Plane = empty_plane }
 
+pub fn Edges.clear(edit self, field: Field) {
+  @east[..field.side].fill([0; beds])
+  @south[..field.side].fill([0; beds])
+}
+
+// Flips every edge of the repair.
+pub simd fn Edges.apply(edit self, field: Field, repair: Edges) {
+  for row in 0..field.side {
+    for bed in 0..beds {
+      @east[row][bed] ^= repair.east[row][bed]
+      @south[row][bed] ^= repair.south[row][bed]
+    }
+  }
+}
+
 pub type Field {
   pub readonly side: BedSide,
 

@@ -70,7 +70,14 @@ pub type Growth {
 
 const no_entry = u16.max_value()
 
-pub fn Growth.set_field(edit self, field: Field) {
+// A Growth is large, so it's set up where it will stay.
+pub fn Growth.boxed(field: Field) -> Box<Growth> {
+  var growth = Box.of(Growth {})
+  growth.set_field(field)
+  growth
+}
+
+fn Growth.set_field(edit self, field: Field) {
   @field = field
   side = field.side
   for row in 0..side {

@@ -19,8 +19,7 @@ fn plain_forest(torus: Torus, hills: [Spot]) -> Tunnels {
 }
 
 fn expect_plain_forests(field: Field, hills: Plane) {
-  var growth = Box.of(Growth {}), forest = Edges {}
-  growth.set_field(field)
+  var growth = Growth.boxed(field), forest = Edges {}
   for bed in 0..beds { growth.grow_forest(hills, bed, edit forest) }
   for garden in 0..field.garden_count() {
     expect tunnels_in(field, forest, garden)

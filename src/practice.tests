@@ -2,12 +2,11 @@ fn wins(side: Int, moles: Percent) -> Int {
   Trial { torus: Torus { side }, moles, gardens: 1500, seed: 1 }.run().safe
 }
 
-test "the score is that of the gardens taken one at a time" (moles: Percent, seed: u64) {
-  trial = Trial { torus: Torus { side: 3 }, moles, gardens: each(1, batch_count + 3), seed }
+fn expect_plain_score(trial: Trial) {
   verdicts = List.filled_by(trial.gardens, number => {
     var garden = Tunnels.new(trial.torus), decoder = Decoder(trial.torus)
-    var rng = random.stream(seed, number), repair = Tunnels.new(trial.torus)
-    garden.dig_at_random(edit rng, moles)
+    var rng = random.stream(trial.seed, number), repair = Tunnels.new(trial.torus)
+    garden.dig_at_random(edit rng, trial.moles)
     decoder.decode(garden.hills(), edge => repair.flip(edge))
     garden.apply(repair)
     garden.verdict()
@@ -19,6 +18,16 @@ test "the score is that of the gardens taken one at a time" (moles: Percent, see
     north_south: verdicts.count(verdict => verdict == :loop_north_south),
     both_ways: verdicts.count(verdict => verdict == :loop_both_ways),
   }
+}
+
+test "the score is that of the gardens taken one at a time" (moles: Percent, seed: u64) {
+  expect_plain_score(Trial { torus: Torus { side: 3 }, moles, gardens: each(1, 259), seed })
+}
+
+test "so it is when a batch has several turns, in fields or in gardens too wide for a bed" {
+  set_time_limit(120s)
+  (side, gardens) = each((33, 8 * batch_count + 3), (64, 9), (65, batch_count + 3))
+  expect_plain_score(Trial { torus: Torus { side }, moles: 10, gardens, seed: 2 })
 }
 
 // The published threshold for this decoder is 9.9%.

@@ -1,0 +1,71 @@
+import ./decoder { Decoder }
+import ./field { BedSide, bed_width }
+import ./gardens { as_edges, plain_garden, tunnels_in }
+import ./torus { Torus }
+import ./tunnels { Percent, Tunnels }
+
+fn FieldDecoder.expect_plain_repairs(edit self, gardens: [Tunnels]) {
+  torus = Torus { side: @field.side }
+  var hills = empty_plane, repair = Edges {}, plain = Decoder(torus)
+  @field.find_hills(as_edges(@field, gardens), edit hills)
+  @decode(edit hills, edit repair)
+  for number, garden in gardens {
+    var plain_repair = Tunnels.new(torus)
+    plain.decode(garden.hills(), edge => plain_repair.flip(edge))
+    expect tunnels_in(@field, repair, number) == plain_repair
+  }
+}
+
+test "each garden gets Decoder's repair, whatever came before it" (
+  side: BedSide,
+  moles: Percent,
+  seed: u64,
+) {
+  set_time_limit(120s)
+  field = Field(side)
+  var decoder = FieldDecoder(field)
+  for rate in [moles, moles / 8 + 1] {
+    decoder.expect_plain_repairs(List.filled_by(field.garden_count(), number => {
+      plain_garden(side, rate, seed, number)
+    }))
+  }
+}
+
+// Digs from the first spot to each of the others whose bit is set, which leaves a hill there.
+fn garden_with_hills(torus: Torus, pattern: Int) -> Tunnels {
+  var garden = Tunnels.new(torus)
+  for hill in 1..torus.spot_count() {
+    if (pattern >> (hill - 1)) & 1 == 0 { continue }
+    for column in 0..torus.column(hill) { garden.flip(torus.edge(column, :east)) }
+    for row in 0..torus.row(hill) {
+      garden.flip(torus.edge(torus.spot_at(torus.column(hill), row), :south))
+    }
+  }
+
+  garden
+}
+
+test "so does every pattern of hills on the two smallest gardens" {
+  set_time_limit(120s)
+  field = Field(each(3, 4))
+  torus = Torus { side: field.side }
+  var decoder = FieldDecoder(field)
+  gardens = List.filled_by(1 << (torus.spot_count() - 1), n => garden_with_hills(torus, n))
+  for some_gardens in gardens.chunks(field.garden_count()) {
+    decoder.expect_plain_repairs(some_gardens)
+  }
+}
+
+test "so do the fullest and the emptiest gardens that fit in a bed" {
+  set_time_limit(120s)
+  torus = Torus { side: each(bed_width / 2, bed_width) }
+  var everywhere = Tunnels.new(torus), far_apart = Tunnels.new(torus)
+  for spot in 0..torus.spot_count() by 2 { everywhere.flip(torus.edge(spot, :east)) }
+  for i in 0..torus.side / 2 {
+    far_apart.flip(torus.edge(torus.spot_at(i, i), :east))
+    far_apart.flip(torus.edge(torus.spot_at(i + 1, i), :south))
+  }
+
+  var decoder = FieldDecoder(Field(torus.side))
+  decoder.expect_plain_repairs([everywhere, far_apart, Tunnels.new(torus)])
+}
