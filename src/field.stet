@@ -38,16 +38,14 @@ pub simd fn Edges.apply(edit self, field: Field, repair: Edges) {
 
 pub type Field {
   pub readonly side: BedSide,
-
-  // These have a bit for each garden of a bed.
-  pub readonly first_columns: u64,
-  pub readonly last_columns: u64,
+  pub readonly last_columns: u64,  // A bit for each garden of a bed.
+  starts: u64,                     // Where each garden starts, and where the unused columns do.
 }
 
 pub fn Field.new(side: BedSide) -> Field {
-  var first_columns: u64 = 0
-  for place in 0..bed_width / side { first_columns |= u64(1) << (place * side) }
-  Field { side, first_columns, last_columns: first_columns << (side - 1) }
+  var last_columns: u64 = 0
+  for column in side - 1..bed_width by side { last_columns |= u64(1) << column }
+  Field { side, last_columns, starts: (last_columns <<% 1) | 1 }
 }
 
 pub fn Field.garden_count(self) -> Int { beds * (bed_width / @side) }
@@ -61,12 +59,15 @@ pub fn Field.locate(self, garden: Int) -> (Bed, Column) {
 
 // Moves each bit of a bed's row to the next spot, around its own garden.
 pub inline fn Field.shift_east(self, bits: u64) -> u64 {
-  ((bits & ~@last_columns) <<% 1) | ((bits & @last_columns) >> (@side - 1))
+  blend(bits <<% 1, bits >> (@side - 1), @starts)
 }
 
 pub inline fn Field.shift_west(self, bits: u64) -> u64 {
-  ((bits & ~@first_columns) >> 1) | ((bits & @first_columns) <<% (@side - 1))
+  blend(bits >> 1, bits <<% (@side - 1), @last_columns)
 }
+
+// Takes b's bits where the mask is set, and a's elsewhere. Written this way, it's one instruction.
+inline fn blend(a: u64, b: u64, mask: u64) -> u64 { a ^ ((a ^ b) & mask) }
 
 pub inline fn Field.row_above(self, row: Int) -> Int {
   if row == 0 { @side - 1 } else { row - 1 }

@@ -56,6 +56,15 @@ test "so does every pattern of hills on the two smallest gardens" {
   }
 }
 
+// In a full field, the other gardens could hide a peel that stops too soon.
+test "so does a garden that's alone in its field" {
+  set_time_limit(120s)
+  var decoder = FieldDecoder(Field(5))
+  for number in 0..2000 {
+    decoder.expect_plain_repairs([plain_garden(5, 15, 1, number)])
+  }
+}
+
 test "so do the fullest and the emptiest gardens that fit in a bed" {
   set_time_limit(120s)
   torus = Torus { side: each(bed_width / 2, bed_width) }
