@@ -38,6 +38,7 @@ pub simd fn Edges.apply(edit self, field: Field, repair: Edges) {
 
 pub type Field {
   pub readonly side: BedSide,
+  pub readonly width: BedSide,     // How many of a bed's columns are used.
   pub readonly last_columns: u64,  // A bit for each garden of a bed.
   starts: u64,                     // Where each garden starts, and where the unused columns do.
 }
@@ -45,7 +46,7 @@ pub type Field {
 pub fn Field.new(side: BedSide) -> Field {
   var last_columns: u64 = 0
   for column in side - 1..bed_width by side { last_columns |= u64(1) << column }
-  Field { side, last_columns, starts: (last_columns <<% 1) | 1 }
+  Field { side, width: bed_width / side * side, last_columns, starts: (last_columns <<% 1) | 1 }
 }
 
 pub fn Field.garden_count(self) -> Int { beds * (bed_width / @side) }
@@ -75,6 +76,43 @@ pub inline fn Field.row_above(self, row: Int) -> Int {
 
 pub inline fn Field.row_below(self, row: Int) -> Int {
   if row == @side - 1 { 0 } else { row + 1 }
+}
+
+// How many rows a packed plane has.
+pub inline fn Field.packed_rows(self) -> Int {
+  claim 1 <= result <= bed_width
+
+  (@side * @width).ceil_div(bed_width)
+}
+
+// Closes up the unused columns, so that a bed's bits are numbered `row * width + column`.
+pub simd fn Field.pack(self, edit plane: Plane) {
+  var pending = [u64(0); beds], filled: Column = 0, count = 0
+  for row in 0..@side {
+    bits = plane[row]
+    for bed in 0..beds { pending[bed] |= bits[bed] <<% filled }
+    plane[count] = pending
+    if filled + @width >= bed_width {
+      for bed in 0..beds { pending[bed] = (bits[bed] >> 1) >> (bed_width - 1 - filled) }
+      count += 1
+    }
+
+    filled = (filled + @width) % bed_width
+  }
+
+  if filled > 0 { plane[count] = pending }
+}
+
+pub simd fn Field.unpack(self, edit plane: Plane) {
+  columns = u64.max_value() >> (bed_width - @width)
+  for row in reverse 0..@side {
+    start = row * @width
+    (low, high) = (plane[start / bed_width], plane[(start + @width - 1) / bed_width])
+    skipped = start % bed_width
+    for bed in 0..beds {
+      plane[row][bed] = ((low[bed] >> skipped) | ((high[bed] <<% 1) <<% (63 - skipped))) & columns
+    }
+  }
 }
 
 // Marks the spots where an odd number of tunnels meet.

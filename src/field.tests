@@ -1,3 +1,4 @@
+import random
 import ./decoder { Decoder }
 import ./gardens { as_edges, plain_garden, spots_in }
 import ./tunnels { Percent }
@@ -22,4 +23,23 @@ test "each garden has the hills and the verdict that it would have alone" (
   field.judge(tunnels, gardens.size, verdict => verdicts.push(verdict))
   for number, garden in gardens { expect spots_in(field, hills, number) == garden.hills() }
   expect verdicts == gardens.map(garden => garden.verdict())
+}
+
+test "packing closes up the unused columns, and can be undone" (side: BedSide, seed: u64) {
+  field = Field(side)
+  var plane = empty_plane, rng = random.new(seed)
+  for row in 0..side { plane[row][3] = rng.next() >> (bed_width - field.width) }
+  var packed = copy plane
+  field.pack(edit packed)
+  for at in 0..field.packed_rows() * bed_width {
+    expect (packed[at / bed_width][3] >> (at % bed_width)) & 1
+      == if at < side * field.width {
+        (plane[at / field.width][3] >> (at % field.width)) & 1
+      } else {
+        0
+      }
+  }
+
+  field.unpack(edit packed)
+  expect packed[..side] == plane[..side]
 }

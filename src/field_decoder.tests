@@ -1,5 +1,5 @@
 import ./decoder { Decoder }
-import ./field { BedSide, bed_width }
+import ./field { BedSide, bed_width, empty_plane }
 import ./gardens { as_edges, plain_garden, tunnels_in }
 import ./torus { Torus }
 import ./tunnels { Percent, Tunnels }

@@ -3,72 +3,76 @@
 // If a cluster goes around the world, the verdict depends on which of its edges are in the forest.
 // So every merge here has to come in the same order as Decoder's. A bed's gardens never touch, so
 // they can share one queue and still each get the rounds that it would have alone.
+//
+// Most choices here are toss-ups, so they choose between values and take no branch. That's why
+// there are stores whose only effect is to be overwritten.
 import masks
-import ./field { Bed, Edges, Field, Plane, bed_width }
+import ./decoder { Reach, whole_edge }
+import ./field { Bed, Field, bed_width }
+import ./forest { Forest }
+import ./marks { Marks }
 import ./torus { Direction }
+import ./waiting { Queue, Slot, even, odd }
 
-// A bed's spots are numbered row by row, with `bed_width` to a row.
+// A bed's spots are numbered as in a packed plane, from `first_spot` on. A row's margin at each end
+// lets vector code add or subtract a row in every lane.
+const first_spot = bed_width
 const max_spots = bed_width * bed_width
-
-// This is the parent of a spot that's in no cluster, and the end of a list in the queue.
-const nobody = max_spots
-
-// The spare items are for `nobody`, and for stores that go past the end of a list.
-const capacity = max_spots + bed_width
+const capacity = max_spots + 2 * bed_width
 
 type Place = u16 where it < capacity
 type Places = [Place; capacity]
 
-// A Direction's number.
+// Labels that name no spot. While a cluster grows, both have its root as their parent.
+const free = 0
+const ungrown = 1
+
+// `labels` has two halves, and a spot that grows looks at its neighbors in one of them. A whole
+// edge meets any neighbor, so it sees their parents, or `free`. Half an edge meets only those that
+// have grown, so it sees a spot of their cluster, or `ungrown`.
+type View = u16 where it <= capacity
+const whole_view = 0
+const half_view = capacity
+
+// A Direction's number. An edge is numbered by a spot and a Way from it, as `4 * spot + way`.
 type Way = Int where 0 <= it < 4
+type EdgeNumber = u16 where it < 4 * capacity
 
 const east = Int(Direction.east)
 const south = Int(Direction.south)
 const west = Int(Direction.west)
 const north = Int(Direction.north)
 
-// A spot has a bit for each half edge that its cluster has grown out from it.
-const half_edge = 1
-const whole_edge = 3
-
-// A cluster that's waiting to grow. If it's merged meanwhile, its entry is left to be skipped.
-type Entry { root: Place, next: u16 }
-
 pub type Growth {
   field: Field = Field(bed_width),
-  neighbors: [[Place; 4]; capacity] = [[0; 4]; capacity],  // By Direction.
+  neighbors: [Place; 4 * capacity] = [0; 4 * capacity],  // By EdgeNumber.
 
-  parent: Places = [0; capacity],
-  reach: [u8; capacity] = [0; capacity],
-
-  // A bit for each Direction whose edge differs from the joins below, at either end of the edge.
-  forest_changes: [u8; capacity] = [0; capacity],
+  labels: [Place; 2 * capacity] = [0; 2 * capacity],
+  reach: [Reach; capacity] = [0; capacity],
+  forest_edges: [u8; capacity] = [0; capacity],  // A bit for each Way, at one end of the edge.
 
   // A cluster's frontier is a ring, whose last spot leads to its first. It's never empty, so it
   // may have spots that can't grow any more.
   next: Places = [0; capacity],
 
-  // These describe a whole cluster, and are kept up to date only at its root.
+  // These describe a whole cluster, and are kept up to date only at its root. Elsewhere size is 0.
   last: Places = [0; capacity],
   size: [u16; capacity] = [0; capacity],
-  is_odd: [u8; capacity] = [0; capacity],
-  is_queued: [u8; capacity] = [0; capacity],
+  slot: [Slot; capacity] = [even; capacity],
 
-  // The queue has a list of entries for each size of cluster, and a bit for each that has any.
-  entries: List<Entry> = [],
-  first_entry_by_size: [u16; capacity] = [no_entry; capacity],
-  queued_sizes: [u64; bed_width + 1] = [0; bed_width + 1],
+  queue: Queue = Queue(),
 
-  // The clusters and the spots that grow in the current round.
+  // What's to be done in the first round.
+  marked: Marks = Marks(),  // The spots that have joins, and then the odd clusters that they make.
+  joins: [EdgeNumber; 2 * capacity] = [0; 2 * capacity],
+  lone_hills: Marks = Marks(),
+
+  // The clusters and the spots that grow in a later round, and where each cluster's spots end.
   roots: Places = [0; capacity],
+  ends: Places = [0; capacity],
   spots: Places = [0; capacity],
-
-  // The edges that the first round tried to add to the forest.
-  east_joins: [u64; bed_width] = [0; bed_width],
-  south_joins: [u64; bed_width] = [0; bed_width],
+  views: [View; capacity] = [0; capacity],
 }
-
-const no_entry = u16.max_value()
 
 // A Growth is large, so it's set up where it will stay.
 pub fn Growth.boxed(field: Field) -> Box<Growth> {
@@ -79,97 +83,162 @@ pub fn Growth.boxed(field: Field) -> Box<Growth> {
 
 fn Growth.set_field(edit self, field: Field) {
   @field = field
-  side = field.side
+  (side, width) = (field.side, field.width)
   for row in 0..side {
-    for first in 0..bed_width / side * side by side {
+    (to_south, to_north) = (field.row_below(row) - row, field.row_above(row) - row)
+    for first_column in 0..width by side {
       for column in 0..side {
-        start = row * bed_width + first
-        @neighbors[start + column] = [
-          Place(start + if column == side - 1 { 0 } else { column + 1 }),
-          Place(field.row_below(row) * bed_width + first + column),
-          Place(start + if column == 0 { side - 1 } else { column - 1 }),
-          Place(field.row_above(row) * bed_width + first + column),
-        ]
+        spot = first_spot + row * width + first_column + column
+        @neighbors[4 * spot + east] = Place(spot + if column == side - 1 { 1 - side } else { 1 })
+        @neighbors[4 * spot + south] = Place(spot + to_south * width)
+        @neighbors[4 * spot + west] = Place(spot + if column == 0 { side - 1 } else { -1 })
+        @neighbors[4 * spot + north] = Place(spot + to_north * width)
       }
     }
   }
 }
 
-// Writes the forest for one bed.
-pub fn Growth.grow_forest(edit self, hills: Plane, bed: Bed, edit forest: Edges) {
-  @start(hills, bed)
-  @join_hills(hills, bed)
-  @enqueue_odd()
-  @grow()
-  @write_forest(bed, edit forest)
+// Completes one bed of a forest that's been begun.
+pub fn Growth.complete(edit self, edit forest: Forest, bed: Bed) {
+  @start(forest, bed)
+  @join_hills(@list_joins())
+  var growing = @extend_lone_hills()
+  loop {
+    @merge_frontiers(growing)
+    growing = @extend_smallest()
+    if growing == 0 { break }
+  }
+
+  @write_edges(edit forest, bed)
 }
 
-// Makes each hill a cluster, which has grown by half an edge.
-simd fn Growth.start(edit self, hills: Plane, bed: Bed) {
-  for row in 0..@field.side {
-    bits = hills[row][bed]
-    for column in 0..bed_width {
-      spot = row * bed_width + column
-      has_hill = (bits >> column) & 1 == 1
-      @parent[spot] = if has_hill { Place(spot) } else { nobody }
-      @next[spot] = Place(spot)
-      @last[spot] = Place(spot)
-      @size[spot] = if has_hill { 1 } else { 0 }
-      @reach[spot] = if has_hill { half_edge } else { 0 }
-      @forest_changes[spot] = 0
-      @is_queued[spot] = 0
+inline fn spot_at(row: Int, column: Int) -> Int { first_spot + row * bed_width + column }
+inline fn has(bits: u64, column: Int) -> Bool { (bits >> column) & 1 == 1 }
+
+// Makes a cluster of each hill and the neighbors that it takes, whose frontier is that hill, then
+// the one to its west, then the one to its north. Each hill has grown by half an edge.
+simd fn Growth.start(edit self, forest: Forest, bed: Bed) {
+  width = @field.width
+  rows = @field.packed_rows()
+  for row in 0..rows {
+    hills = forest.hills[row][bed]
+    (takes_west, takes_north) = (forest.takes_west[row][bed], forest.takes_north[row][bed])
+    later_west = if row + 1 < rows { forest.takes_west[row + 1][bed] } else { 0 }
+    later_north = if row + 1 < rows { forest.takes_north[row + 1][bed] } else { 0 }
+    taken_west = (takes_west >> 1) | (later_west <<% 63)
+    taken_north = ((takes_north >> 1) >> (width - 1)) | (later_north <<% (bed_width - width))
+    in_middle = taken_west & ((takes_north >> 1) | (later_north <<% 63))
+    roots = hills & ~(taken_west | taken_north)
+
+    // These loops are only vectorized if they're kept apart.
+    var root = [Place(0); bed_width], last = [Place(0); bed_width], size = [u16(0); bed_width]
+    for k in 0..bed_width {
+      spot = u16(spot_at(row, k))
+      root[k] = if has(taken_north, k) { spot + u16(width) } else { spot }
+      root[k] = if has(taken_west, k) { spot + 1 } else { root[k] }
+    }
+
+    for k in 0..bed_width {
+      spot = u16(spot_at(row, k))
+      last[k] = if has(takes_west, k) { spot - 1 } else { root[k] }
+      last[k] = if has(takes_north, k) { spot - u16(width) } else { last[k] }
+    }
+
+    for k in 0..bed_width {
+      size[k] = if has(roots, k) { 2 } else { 0 }
+      size[k] = if has(roots & ~(takes_west | takes_north), k) { 1 } else { size[k] }
+      size[k] = if has(takes_west & takes_north, k) { 3 } else { size[k] }
+    }
+
+    for k in 0..bed_width {
+      spot = u16(spot_at(row, k))
+      next = if has(in_middle, k) { spot + 1 - u16(width) } else { last[k] }
+      @next[spot_at(row, k)] = if has(takes_west, k) { spot - 1 } else { next }
+    }
+
+    for k in 0..bed_width {
+      @labels[whole_view + spot_at(row, k)] = if has(hills, k) { root[k] } else { free }
+      @labels[half_view + spot_at(row, k)] = if has(hills, k) { root[k] } else { ungrown }
+      @last[spot_at(row, k)] = last[k]
+      @size[spot_at(row, k)] = size[k]
+      @slot[spot_at(row, k)] = even
+    }
+
+    (to_east, to_south) = (forest.east[row][bed], forest.south[row][bed])
+    (to_west, to_north) = (forest.west[row][bed], forest.north[row][bed])
+    for k in 0..bed_width {
+      @reach[spot_at(row, k)] = if has(hills, k) { 1 } else { 0 }
+      @forest_edges[spot_at(row, k)] = bit_if(has(to_east, k), east)
+        | bit_if(has(to_south, k), south)
+        | bit_if(has(to_west, k), west)
+        | bit_if(has(to_north, k), north)
+    }
+
+    @marked.add(u16(spot_at(row, 0)), to_east | to_south | to_west | to_north)
+  }
+}
+
+inline fn bit(way: Way) -> u8 { u8(1) << way }
+
+inline fn bit_if(is_set: Bool, way: Way) -> u8 {
+  if is_set { bit(way) } else { 0 }
+}
+
+// The Ways in each set of them, from the last to the first.
+const ways_in: [[u16; 4]; 16] = list_ways()
+
+fn list_ways() -> [[u16; 4]; 16] {
+  var lists = [[u16(0); 4]; 16]
+  for bits in 0..16 {
+    for way in 0..4 {
+      if has(u64(bits), way) { lists[bits][(bits >> (way + 1)).count_ones()] = u16(way) }
+    }
+  }
+
+  lists
+}
+
+// Lists the first round's other edges, from the last that's met to the first. Returns their count.
+simd fn Growth.list_joins(edit self) -> Int {
+  var count = 0
+  @marked.drain(spot => {
+    ways = @forest_edges[spot]
+    for i in 0..4 { @joins[count + i] = 4 * u16(spot) + ways_in[ways][i] }
+    count += ways.count_ones()
+  })
+
+  count
+}
+
+// Runs the rest of the first round. A cluster's last spot is made its root, so that the roots are
+// in the order in which Decoder would queue them.
+simd fn Growth.join_hills(edit self, count: Int) {
+  require count <= @joins.size
+
+  for i in reverse 0..count {
+    edge = @joins[i]
+    (a, b) = (@find_root(edge / 4), @find_root(@neighbors[edge]))
+    if a == b {
+      @forest_edges[edge / 4] ^= bit(edge % 4)
+    } else {
+      @link(a, b, max(a, b), min(a, b))
     }
   }
 }
 
-// Runs the first round, in which hills that are neighbors merge. Decoder takes them from the last
-// spot to the first, so it meets each edge going west or north, unless it's on a seam.
-simd fn Growth.join_hills(edit self, hills: Plane, bed: Bed) {
-  field = @field
-  bottom = field.side - 1
-  var joined_below: u64 = 0
-  for row in reverse 0..field.side {
-    here = hills[row][bed]
-    joined = here & field.shift_west(here)
-
-    // The top of a square of four hills would only close a cycle.
-    @east_joins[row] = joined & ~joined_below
-    @south_joins[row] = here & hills[field.row_below(row)][bed]
-    joined_below = joined
-    var wraps = @east_joins[row] & field.last_columns
-    while wraps != 0 {
-      @join(Place(row * bed_width + masks.first_set_bit(wraps)), east)
-      wraps = masks.clear_first_set_bit(wraps)
-    }
-
-    to_south = if row == bottom { @south_joins[row] } else { 0 }
-    to_west = (@east_joins[row] & ~field.last_columns) <<% 1
-    to_north = if row == 0 { 0 } else { here & hills[row - 1][bed] }
-    var rest = to_south | to_west | to_north
-    while rest != 0 {
-      column = 63 - rest.leading_zeros()
-      rest ^= u64(1) << column
-      spot = Place(row * bed_width + column)
-      if (to_south >> column) & 1 == 1 { @join(spot, south) }
-      if (to_west >> column) & 1 == 1 { @join(spot, west) }
-      if (to_north >> column) & 1 == 1 { @join(spot, north) }
-    }
-  }
-}
-
-// A cluster's last spot is made its root, so that `enqueue_odd` finds them in Decoder's order.
-inline fn Growth.join(edit self, spot: Place, way: Way) {
-  a = @find_root(spot)
-  b = @find_root(@neighbors[spot][way])
-  if a == b {
-    @forest_changes[spot] ^= u8(1) << way
-    return
+// Takes two steps before it tests anything, since the root is seldom farther than that.
+inline fn Growth.find_root(edit self, from: Place) -> Place {
+  var spot: Place = @labels[@labels[from]]
+  while @labels[spot] != spot {
+    grandparent = @labels[@labels[spot]]
+    @labels[spot] = grandparent
+    spot = grandparent
   }
 
-  @link(a, b, max(a, b), min(a, b))
+  spot
 }
 
-// Makes one cluster of two. The larger one's frontier comes first, or a's if they're equal.
+// Makes one cluster of a and b. The larger one's frontier comes first, or a's if they're equal.
 inline fn Growth.link(edit self, a: Place, b: Place, root: Place, child: Place) {
   (last_a, last_b) = (@last[a], @last[b])
   (size_a, size_b) = (@size[a], @size[b])
@@ -179,82 +248,75 @@ inline fn Growth.link(edit self, a: Place, b: Place, root: Place, child: Place) 
   @last[root] = if size_a >= size_b { last_b } else { last_a }
   @size[root] = size_a + size_b
   @size[child] = 0
-  @parent[child] = root
+  @labels[child] = root
 }
 
-inline fn Growth.find_root(edit self, from: Place) -> Place {
-  var spot = @parent[from], above = @parent[spot]
-  while above != spot {
-    grandparent = @parent[above]
-    @parent[spot] = grandparent
-    spot = grandparent
-    above = @parent[spot]
+// Starts the second round, in which the hills that are still alone grow again, and queues the other
+// odd clusters. Returns how many clusters grow.
+simd fn Growth.extend_lone_hills(edit self) -> Int {
+  for row in 0..@field.packed_rows() {
+    var sizes = [u16(0); bed_width]
+    for k in 0..bed_width { sizes[k] = @size[spot_at(row, k)] }
+    lone = masks.bitmask_x64(k => sizes[k] == 1)
+    @lone_hills.add(u16(spot_at(row, 0)), lone)
+    @marked.add(u16(spot_at(row, 0)), masks.bitmask_x64(k => sizes[k] & 1 != 0) ^ lone)
   }
 
-  spot
-}
+  var count = 0
+  @marked.drain(root => {
+    @roots[count] = Place(root)
+    count += 1
+  })
 
-simd fn Growth.enqueue_odd(edit self) {
-  @entries.clear()
-  for row in reverse 0..@field.side {
-    for column in 0..bed_width {
-      @is_odd[row * bed_width + column] = u8(@size[row * bed_width + column] & 1)
-    }
-
-    var rest = masks.bitmask_x64(column => @size[row * bed_width + column] & 1 != 0)
-    while rest != 0 {
-      column = 63 - rest.leading_zeros()
-      rest ^= u64(1) << column
-      @enqueue(Place(row * bed_width + column))
-    }
+  @queue.restart()
+  @queue.reserve(count)
+  for i in reverse 0..count {
+    @slot[@roots[i]] = @queue.offer(@roots[i], @size[@roots[i]], odd)
   }
+
+  count = 0
+  @lone_hills.drain(hill => {
+    @reach[hill] = whole_edge
+    @slot[hill] = odd
+    @spots[count] = Place(hill)
+    @views[count] = whole_view
+    @roots[count] = Place(hill)
+    @ends[count] = Place(count + 1)
+    count += 1
+  })
+
+  count
 }
 
-inline fn Growth.enqueue(edit self, root: Place) {
-  size = @size[root]
-  @is_queued[root] = 1
-  @queued_sizes[size >> 6] |= u64(1) << Int(size & 63)
-  next = replace(edit @first_entry_by_size[size], u16(@entries.size))
-  @entries.push(Entry { root, next })
-}
+// Starts any later round. Returns how many clusters grow, which is 0 once they're all even.
+simd fn Growth.extend_smallest(edit self) -> Int {
+  var count = 0, end = 0
+  @queue.drain_smallest(root => {
+    @roots[count] = Place(root)
+    count += 1
+  })
 
-// Runs the other rounds.
-simd fn Growth.grow(edit self) {
-  for word in 0..=@field.side {
-    while @queued_sizes[word] != 0 {
-      size = word * 64 + masks.first_set_bit(@queued_sizes[word])
-      @queued_sizes[word] = masks.clear_first_set_bit(@queued_sizes[word])
-      var at = replace(edit @first_entry_by_size[size], no_entry), root_count = 0
-      while at != no_entry {
-        Entry { root, next } = @entries[at]
-        @roots[root_count] = root
-        root_count += Int(@size[root] == u16(size))
-        at = next
-      }
-
-      var spot_count = 0
-      for i in 0..root_count { spot_count = @extend_frontier(@roots[i], spot_count) }
-      for i in 0..spot_count { @merge_neighbors(@spots[i]) }
-      for i in 0..root_count {
-        root = @find_root(@roots[i])
-        if @is_odd[root] > @is_queued[root] { @enqueue(root) }
-      }
-    }
+  for i in 0..count {
+    @slot[@roots[i]] = odd
+    end = @extend_frontier(@roots[i], end)
+    @ends[i] = Place(end)
   }
+
+  count
 }
 
 // Grows a cluster's frontier, and adds it to `spots` from `start` on. Returns where that ends.
 inline fn Growth.extend_frontier(edit self, root: Place, start: Int) -> Int {
-  @is_queued[root] = 0
   last = @last[root]
   first = @next[last]
   var spot = first, kept = first, count = start
   loop {
-    reach = @reach[spot]
-    following = @next[spot]
-    @reach[spot] = (reach <<% 1 | 1) & whole_edge
-    @parent[spot] = root
+    (reach, following) = (@reach[spot], @next[spot])
+    @reach[spot] = if reach == 0 { 1 } else { whole_edge }
+    @labels[whole_view + spot] = root
+    @labels[half_view + spot] = root
     @spots[count] = spot
+    @views[count] = if reach == 0 { half_view } else { whole_view }
     count += Int(reach != whole_edge)
     @next[kept] = spot
     kept = if reach == 0 { spot } else { kept }
@@ -267,72 +329,105 @@ inline fn Growth.extend_frontier(edit self, root: Place, start: Int) -> Int {
   count
 }
 
-inline fn Growth.merge_neighbors(edit self, spot: Place) {
-  var root = @find_root(spot)
-  if @reach[spot] == half_edge {
-    for way in 0..4 {
-      neighbor = @neighbors[spot][way]
-      parent = @parent[neighbor]
-      if @parent[if @reach[neighbor] == 0 { root } else { parent }] != root {
-        root = @merge(root, spot, way)
-      }
+// The cluster whose spots are meeting their neighbors. It's kept in registers meanwhile, and its
+// ring is open. `taken` has a bit for each free neighbor of this spot that isn't counted yet.
+type Grower { root: Place, first: Place, last: Place, size: Int, taken: u64 = 0 }
+
+inline fn Growth.open(edit self, root: Place) -> Grower {
+  @labels[free] = root
+  @labels[ungrown] = root
+  Grower { root, first: @next[@last[root]], last: @last[root], size: @size[root] }
+}
+
+inline fn Growth.count_taken(edit self, edit grower: Grower, spot: Place) {
+  @forest_edges[spot] |= u8(grower.taken)
+  grower.size += replace(edit grower.taken, 0).count_ones()
+}
+
+inline fn Growth.close(edit self, grower: Grower) {
+  @next[grower.last] = grower.first
+  @last[grower.root] = grower.last
+  @size[grower.root] = u16(grower.size)
+}
+
+// Ends a round. Merges each cluster that grew with all that it now meets, and queues the odd ones.
+simd fn Growth.merge_frontiers(edit self, count: Int) {
+  require 0 <= count <= capacity
+
+  var start = 0
+  for i in 0..count {
+    var grower = @open(@find_root(@roots[i]))
+    for at in replace(edit start, @ends[i])..Int(@ends[i]) {
+      @meet_neighbors(edit grower, @spots[at], @views[at])
+    }
+
+    @close(grower)
+  }
+
+  @queue.reserve(count)
+  for i in 0..count {
+    root = @find_root(@roots[i])
+    @slot[root] = @queue.offer(root, @size[root], @slot[root])
+  }
+}
+
+// All four labels are read first, or each read would wait to learn where the last store went.
+inline fn Growth.meet_neighbors(edit self, edit grower: Grower, spot: Place, view: View) {
+  to_east = @labels[Int(view) + @neighbor(spot, east)]
+  to_south = @labels[Int(view) + @neighbor(spot, south)]
+  to_west = @labels[Int(view) + @neighbor(spot, west)]
+  to_north = @labels[Int(view) + @neighbor(spot, north)]
+  @meet(edit grower, spot, east, to_east)
+  @meet(edit grower, spot, south, to_south)
+  @meet(edit grower, spot, west, to_west)
+  @meet(edit grower, spot, north, to_north)
+  @count_taken(edit grower, spot)
+}
+
+inline fn Growth.neighbor(self, spot: Place, way: Way) -> Place { @neighbors[4 * Int(spot) + way] }
+
+inline fn Growth.meet(edit self, edit grower: Grower, spot: Place, way: Way, label: Place) {
+  if @labels[label] != grower.root {
+    other = @find_root(label)
+    @labels[label] = other
+    if other != grower.root {
+      @forest_edges[spot] |= bit(way)
+      @count_taken(edit grower, spot)
+      @close(grower)
+      grower = @open(@merge(grower.root, other))
     }
 
     return
   }
 
-  // Whether a neighbor is free is a toss-up, so it's taken in without a branch.
-  var last = @last[root], first = @next[last], size = @size[root], taken: u8 = 0
-  for way in 0..4 {
-    neighbor = @neighbors[spot][way]
-    parent = @parent[neighbor]
-    is_free = parent == nobody
-    if @parent[if is_free { root } else { parent }] != root {
-      @next[last] = first
-      @last[root] = last
-      @size[root] = size
-      root = @merge(root, spot, way)
-      last = @last[root]
-      first = @next[last]
-      size = @size[root]
-    }
-
-    @parent[neighbor] = root
-    @next[last] = neighbor
-    last = if is_free { neighbor } else { last }
-    size += u16(Int(is_free))
-    taken |= u8(Int(is_free)) << way
-  }
-
-  @next[last] = first
-  @last[root] = last
-  @size[root] = size
-  @forest_changes[spot] ^= taken
+  // The neighbor is in this cluster already, or is out of reach, or is free and is taken in.
+  neighbor = @neighbor(spot, way)
+  @next[grower.last] = neighbor
+  grower.last = if label == free { neighbor } else { grower.last }
+  grower.taken = if label == free { grower.taken + bit(way) } else { grower.taken }
+  @labels[grower.last] = grower.root
 }
 
-inline fn Growth.merge(edit self, a: Place, spot: Place, way: Way) -> Place {
-  b = @find_root(@neighbors[spot][way])
-  if a == b { return a }
-  @forest_changes[spot] ^= u8(1) << way
+// Puts the smaller cluster under the larger one, and returns the root of both.
+inline fn Growth.merge(edit self, a: Place, b: Place) -> Place {
   root = if @size[a] >= @size[b] { a } else { b }
   child = if @size[a] >= @size[b] { b } else { a }
   @link(a, b, root, child)
-  @is_odd[root] = @is_odd[a] ^ @is_odd[b]
-  @is_queued[root] = 0
+  @slot[root] = @queue.merge(@slot[a], @slot[b])
   root
 }
 
-simd fn Growth.write_forest(self, bed: Bed, edit forest: Edges) {
-  for row in 0..@field.side {
-    forest.east[row][bed] =
-      @east_joins[row] ^ @changes(row, east) ^ @field.shift_west(@changes(row, west))
-    forest.south[row][bed] =
-      @south_joins[row] ^ @changes(row, south) ^ @changes(@field.row_below(row), north)
+simd fn Growth.write_edges(self, edit forest: Forest, bed: Bed) {
+  for row in 0..@field.packed_rows() {
+    forest.east[row][bed] = @edges_in(row, east)
+    forest.south[row][bed] = @edges_in(row, south)
+    forest.west[row][bed] = @edges_in(row, west) | forest.takes_west[row][bed]
+    forest.north[row][bed] = @edges_in(row, north) | forest.takes_north[row][bed]
   }
 }
 
-inline fn Growth.changes(self, row: Int, way: Way) -> u64 {
+inline fn Growth.edges_in(self, row: Int, way: Way) -> u64 {
   require 0 <= row < bed_width
 
-  masks.bitmask_x64(column => @forest_changes[row * bed_width + column] & (u8(1) << way) != 0)
+  masks.bitmask_x64(k => @forest_edges[spot_at(row, k)] & bit(way) != 0)
 }

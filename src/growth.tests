@@ -1,6 +1,6 @@
 import ./decoder { Decoder }
 import ./digging { dig }
-import ./field { BedSide, beds, empty_plane }
+import ./field { BedSide, Edges, Plane, beds, empty_plane }
 import ./gardens { spots_in, tunnels_in }
 import ./torus { Spot, Torus }
 import ./tunnels { Percent, Tunnels }
@@ -19,10 +19,12 @@ fn plain_forest(torus: Torus, hills: [Spot]) -> Tunnels {
 }
 
 fn expect_plain_forests(field: Field, hills: Plane) {
-  var growth = Growth.boxed(field), forest = Edges {}
-  for bed in 0..beds { growth.grow_forest(hills, bed, edit forest) }
+  var growth = Growth.boxed(field), forest = Forest {}
+  forest.begin(field, hills)
+  for bed in 0..beds { growth.complete(edit forest, bed) }
+  forest.finish(field)
   for garden in 0..field.garden_count() {
-    expect tunnels_in(field, forest, garden)
+    expect tunnels_in(field, Edges { east: forest.east, south: forest.south }, garden)
       == plain_forest(Torus { side: field.side }, spots_in(field, hills, garden))
   }
 }
