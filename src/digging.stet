@@ -1,7 +1,7 @@
 // Digs the gardens of a field, eight at a time. Garden number n gets just the tunnels that
 // Tunnels.dig_at_random would dig with `random.stream(seed, n)`.
 import random
-import ./field { Column, Edges, Field, Row, beds }
+import ./field { Column, Edges, Field, Plane, Row, beds, empty_plane }
 import ./tunnels { Percent }
 
 // The state of a `random.Rng`, which is xoshiro256**, for each bed.
@@ -38,72 +38,89 @@ const least_fair_remainder = 16
 // Returns the largest draw that digs an edge. At 0% that's 0, which is always drawn again.
 fn last_digging_draw(moles: Percent) -> u64 { u64(max((i128(moles) << 64) - 1, 0) / 100) }
 
-// Replaces the tunnels with those of the gardens from `first_number` on.
-pub fn dig(field: Field, seed: u64, first_number: Int, moles: Percent, edit tunnels: Edges) {
-  tunnels.clear(field)
-  for garden in 0..field.garden_count() by beds {
-    (_, column) = field.locate(garden)
-    number = first_number + garden
-    if not dig_together(field, seed, number, last_digging_draw(moles), column, edit tunnels) {
-      dig_in_turn(field, seed, number, moles, column, edit tunnels)
-    }
-  }
+// A field's tunnels at one rate.
+pub type Dig { moles: Percent, last_draw: u64, pub tunnels: Edges = Edges {} }
+
+pub fn Dig.new(moles: Percent) -> Dig { Dig { moles, last_draw: last_digging_draw(moles) } }
+
+// Replaces each Dig's tunnels with those of the gardens from `first_number` on. A garden has the
+// same draws at every rate, so they're made just once.
+pub fn dig(field: Field, seed: u64, first_number: Int, edit digs: [Dig]) {
+  if dig_together(field, seed, first_number, edit digs) { return }
+  for edit each_dig in digs { each_dig.dig_in_turn(field, seed, first_number) }
 }
 
-// Digs one garden in each bed. Returns false, having dug nothing that can be used, if a draw may
-// have been an unfair one. Only 32 bits are tested, so that's about one draw in 2^28.
-simd fn dig_together(
-  field: Field,
-  seed: u64,
-  first_number: Int,
-  last_draw: u64,
-  first_column: Column,
-  edit tunnels: Edges,
-) -> Bool {
-  var generators = Generators.new(seed, first_number), least = [u64.max_value(); beds]
-  for row in 0..field.side {
-    var east = tunnels.east[row], south = tunnels.south[row], bit = [u64(1) << first_column; beds]
-    for _ in 0..field.side {
-      for_east = generators.next()
-      for_south = generators.next()
-      for bed in 0..beds {
-        east[bed] = if for_east[bed] <= last_draw { east[bed] | bit[bed] } else { east[bed] }
-        south[bed] = if for_south[bed] <= last_draw { south[bed] | bit[bed] } else { south[bed] }
-        least[bed] = min(least[bed], min(remainder(for_east[bed]), remainder(for_south[bed])))
-        bit[bed] = bit[bed] <<% 1
+// Digs a garden in each bed at a time. Returns false if a draw may have been an unfair one. Only 32
+// bits are tested, so that's about one draw in 2^28.
+simd fn dig_together(field: Field, seed: u64, first_number: Int, edit digs: [Dig]) -> Bool {
+  for edit each_dig in digs { each_dig.tunnels.clear(field) }
+  var least = [u64.max_value(); beds]
+  var east_draws = empty_plane, south_draws = empty_plane  // For one row of a garden, by column.
+  for garden in 0..field.garden_count() by beds {
+    (_, first_column) = field.locate(garden)
+    var generators = Generators.new(seed, first_number + garden)
+    for row in 0..field.side {
+      for column in 0..field.side {
+        (east, south) = (generators.next(), generators.next())
+        (east_draws[column], south_draws[column]) = (east, south)
+        for bed in 0..beds {
+          least[bed] = min(least[bed], min(remainder(east[bed]), remainder(south[bed])))
+        }
+      }
+
+      for edit each_dig in digs {
+        each_dig.dig_row(field, row, first_column, east_draws, south_draws)
       }
     }
-
-    tunnels.east[row] = east
-    tunnels.south[row] = south
   }
 
   least.all(low_bits => low_bits >= least_fair_remainder)
+}
+
+inline fn Dig.dig_row(
+  edit self,
+  field: Field,
+  row: Int,
+  first_column: Column,
+  east_draws: Plane,
+  south_draws: Plane,
+) {
+  var east = @tunnels.east[row], south = @tunnels.south[row], bit = [u64(1) << first_column; beds]
+  for column in 0..field.side {
+    for bed in 0..beds {
+      east[bed] = if east_draws[column][bed] <= @last_draw {
+        east[bed] | bit[bed]
+      } else {
+        east[bed]
+      }
+
+      south[bed] = if south_draws[column][bed] <= @last_draw {
+        south[bed] | bit[bed]
+      } else {
+        south[bed]
+      }
+
+      bit[bed] = bit[bed] <<% 1
+    }
+  }
+
+  (@tunnels.east[row], @tunnels.south[row]) = (east, south)
 }
 
 // Returns the low 32 bits of draw * 100.
 inline fn remainder(draw: u64) -> u64 { ((draw & 0xffff_ffff) * 100) & 0xffff_ffff }
 
 // Does the same with an Rng for each garden, so it's right for any draws.
-fn dig_in_turn(
-  field: Field,
-  seed: u64,
-  first_number: Int,
-  moles: Percent,
-  first_column: Column,
-  edit tunnels: Edges,
-) {
-  for bed in 0..beds {
-    var rng = random.stream(seed, first_number + bed)
+fn Dig.dig_in_turn(edit self, field: Field, seed: u64, first_number: Int) {
+  @tunnels.clear(field)
+  for garden in 0..field.garden_count() {
+    (bed, first_column) = field.locate(garden)
+    var rng = random.stream(seed, first_number + garden)
     for row in 0..field.side {
       for column in first_column..first_column + field.side {
-        set_bit(edit tunnels.east[row][bed], column, rng.below(100) < moles)
-        set_bit(edit tunnels.south[row][bed], column, rng.below(100) < moles)
+        if rng.below(100) < @moles { @tunnels.east[row][bed] |= u64(1) << column }
+        if rng.below(100) < @moles { @tunnels.south[row][bed] |= u64(1) << column }
       }
     }
   }
-}
-
-fn set_bit(edit bits: u64, column: Column, is_set: Bool) {
-  bits = (bits & ~(u64(1) << column)) | (u64(Int(is_set)) << column)
 }

@@ -1,14 +1,16 @@
 import ./field { BedSide }
 import ./gardens { plain_garden, tunnels_in }
 
-fn expect_plain_gardens(side: BedSide, moles: Percent, seed: u64, first_number: Int) {
+fn expect_plain_gardens(side: BedSide, rates: [Percent], seed: u64, first_number: Int) {
   field = Field(side)
-  var tunnels = Edges {}
-  dig(field, seed ^ 1, 0, 50, edit tunnels)  // None of these may be left.
-  dig(field, seed, first_number, moles, edit tunnels)
-  for garden in 0..field.garden_count() {
-    expect tunnels_in(field, tunnels, garden)
-      == plain_garden(side, moles, seed, first_number + garden)
+  var digs = rates.map(moles => Dig(moles))
+  dig(field, seed ^ 1, 0, edit digs)  // None of these may be left.
+  dig(field, seed, first_number, edit digs)
+  for i, moles in rates {
+    for garden in 0..field.garden_count() {
+      expect tunnels_in(field, digs[i].tunnels, garden)
+        == plain_garden(side, moles, seed, first_number + garden)
+    }
   }
 }
 
@@ -19,7 +21,7 @@ test "each garden is dug as it would be alone" (
   first_number: u32,
 ) {
   set_time_limit(120s)
-  expect_plain_gardens(side, moles, seed, first_number)
+  expect_plain_gardens(side, [moles, 100 - moles], seed, first_number)
 }
 
 // These seeds were found by undoing the generator.
@@ -27,7 +29,7 @@ test "a draw that's unfair is replaced, as it is for one garden" {
   seed: u64 = each(14_092_058_508_772_706_262, 3_850_798_399_583_777_765)
   var rng = random.stream(seed, 0)
   expect rng.next() *% 100 < least_fair_remainder
-  expect_plain_gardens(9, each(0, 30, 100), seed, 0)
+  expect_plain_gardens(9, [0, 30, 100], seed, 0)
 }
 
 test "the last draw that digs is the last whose roll is below the rate" {

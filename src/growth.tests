@@ -1,5 +1,5 @@
 import ./decoder { Decoder }
-import ./digging { dig }
+import ./digging { Dig, dig }
 import ./field { BedSide, Edges, Plane, beds, empty_plane }
 import ./gardens { spots_in, tunnels_in }
 import ./torus { Spot, Torus }
@@ -30,9 +30,9 @@ fn expect_plain_forests(field: Field, hills: Plane) {
 }
 
 fn random_hills(field: Field, moles: Percent, seed: u64) -> Plane {
-  var tunnels = Edges {}, hills = empty_plane
-  dig(field, seed, 0, moles, edit tunnels)
-  field.find_hills(tunnels, edit hills)
+  var digs = [Dig(moles)], hills = empty_plane
+  dig(field, seed, 0, edit digs)
+  field.find_hills(digs[0].tunnels, edit hills)
   hills
 }
 

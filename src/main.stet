@@ -4,10 +4,10 @@ import screen_io { ScreenIo }
 import terminal
 import extra/term_ui as ui
 import ./game { Game, PlayMoles, PlaySide, Setup }
-import ./practice { GardenCount, Trial }
+import ./practice { GardenCount }
 import ./replay
 import ./report
-import ./torus { Side, Torus }
+import ./torus { Side }
 import ./tunnels { Percent }
 import ./view { App }
 
@@ -96,13 +96,10 @@ fn run_practice(options: Practice) -> u8 {
   rates: List<Percent> = if options.moles.is_empty() { [8] } else { options.moles }
   start = Clock.monotonic()
   Console.print(practice.heading)
-  for moles in rates {
-    for side in sides {
-      trial = Trial { torus: Torus { side }, moles, gardens: options.gardens, seed: options.seed }
-      Console.print(trial.report(trial.run()))
-      _ = Stdout.flush()  // A large table takes a while, so show each row as it's ready.
-    }
-  }
+  practice.run_table(sides, rates, options.gardens, options.seed, line => {
+    Console.print(line)
+    _ = Stdout.flush()  // A large table takes a while, so show each row as it's ready.
+  })
 
   // The time goes to standard error, so that the output depends only on the options.
   io.report(0, "Scored in {(Clock.monotonic() - start).ms()} ms.")

@@ -2,18 +2,18 @@
 import parallel
 import random
 import ./decoder { Decoder }
-import ./digging
+import ./digging { Dig }
 import ./field { BedSide, Edges, Field, empty_plane }
 import ./field_decoder { FieldDecoder }
-import ./torus { Torus }
+import ./torus { Side, Torus }
 import ./tunnels { Percent, Tunnels, Verdict }
 
 pub type GardenCount = Int where it >= 1, "has to be at least 1"
 
-pub data Trial { torus: Torus, moles: Percent, gardens: GardenCount, seed: u64 }
+data Trial { torus: Torus, moles: Percent, gardens: GardenCount, seed: u64 }
 
 // How many gardens got each verdict.
-pub data Tally { safe: Size = 0, east_west: Size = 0, north_south: Size = 0, both_ways: Size = 0 }
+data Tally { safe: Size = 0, east_west: Size = 0, north_south: Size = 0, both_ways: Size = 0 }
 
 fn Tally.add(edit self, verdict: Verdict) {
   match verdict {
@@ -26,18 +26,40 @@ fn Tally.add(edit self, verdict: Verdict) {
 }
 
 // The gardens are shared out in this many batches, each of which sets up one decoder.
-const batch_count = 64
+const batch_count = 256
 
-pub fn Trial.run(self) -> Tally {
-  tallies = if BedSide.of(@torus.side) is some(side) {
-    field = Field(side)
-    batches = min(batch_count, @gardens.ceil_div(field.garden_count()))
-    parallel.filled_by(batches, batch => @run_in_fields(field, batch, batches))
-  } else {
+// Small gardens are scored at up to this many rates at once. More would save little, and would make
+// the table's rows wait longer.
+const max_shared_rates = 8
+
+// Calls `show` with a line for each side at each rate, as soon as that line is ready.
+pub fn run_table(sides: [Side], rates: [Percent], gardens: GardenCount, seed: u64, show: fn(Text)) {
+  var ready = List.filled(sides.size, List<Tally>())  // Each side's next tallies.
+  for i, moles in rates {
+    for j, side in sides {
+      trial = Trial { torus: Torus { side }, moles, gardens, seed }
+      if ready[j].is_empty() { ready[j] = trial.run_ahead(rates[i + 1..]) }
+      show(trial.report(ready[j].remove(0)))
+    }
+  }
+}
+
+// Returns this trial's tally, and then those of the later rates that could share its work.
+fn Trial.run_ahead(self, later_rates: [Percent]) -> List<Tally> {
+  side = BedSide.of(@torus.side) else {
     batches = min(batch_count, @gardens)
-    parallel.filled_by(batches, batch => @run_one_by_one(batch, batches))
+    return [total(parallel.filled_by(batches, batch => @run_one_by_one(batch, batches)))]
   }
 
+  field = Field(side)
+  var rates: List<Percent> = [@moles]
+  rates.extend(later_rates.first_items(max_shared_rates - 1))
+  batches = min(batch_count, @gardens.ceil_div(field.garden_count()))
+  by_batch = parallel.filled_by(batches, batch => @run_in_fields(field, rates, batch, batches))
+  List.filled_by(rates.size, i => total(by_batch.map(tallies => tallies[i])))
+}
+
+fn total(tallies: [Tally]) -> Tally {
   Tally {
     safe: tallies.sum(tally => tally.safe),
     east_west: tallies.sum(tally => tally.east_west),
@@ -62,29 +84,37 @@ fn Trial.run_one_by_one(self, batch: Int, batches: Int) -> Tally {
   tally
 }
 
-// Scores the same gardens much faster, if they fit in a bed.
-fn Trial.run_in_fields(self, field: Field, batch: Int, batches: Int) -> Tally {
+// Scores the same gardens much faster, if they fit in a bed. Returns a tally for each rate.
+fn Trial.run_in_fields(
+  self,
+  field: Field,
+  rates: [Percent],
+  batch: Int,
+  batches: Int,
+) -> List<Tally> {
   require batches > 0
 
-  var decoder = FieldDecoder(field), tally = Tally {}
-  var tunnels = Edges {}, hills = empty_plane, repair = Edges {}
+  var decoder = FieldDecoder(field), hills = empty_plane, repair = Edges {}
+  var digs = rates.map(moles => Dig(moles)), tallies = List.filled(rates.size, Tally {})
   for index in batch..@gardens.ceil_div(field.garden_count()) by batches {
     first_number = index * field.garden_count()
-    digging.dig(field, @seed, first_number, @moles, edit tunnels)
-    field.find_hills(tunnels, edit hills)
-    decoder.decode(edit hills, edit repair)
-    tunnels.apply(field, repair)
     count = min(field.garden_count(), @gardens - first_number)
-    field.judge(tunnels, count, verdict => tally.add(verdict))
+    digging.dig(field, @seed, first_number, edit digs)
+    for i, edit dig in digs {
+      field.find_hills(dig.tunnels, edit hills)
+      decoder.decode(edit hills, edit repair)
+      dig.tunnels.apply(field, repair)
+      field.judge(dig.tunnels, count, verdict => tallies[i].add(verdict))
+    }
   }
 
-  tally
+  tallies
 }
 
 pub const heading = " side  moles    gardens       safe   loop E-W   loop N-S  both ways  win rate"
 
 // Returns a line to go under `heading`.
-pub fn Trial.report(self, tally: Tally) -> Text {
+fn Trial.report(self, tally: Tally) -> Text {
   var line = "{@torus.side}".pad_start(5) + "{@moles}%".pad_start(7)
   for count in [@gardens, tally.safe, tally.east_west, tally.north_south, tally.both_ways] {
     line += " " + count.with_commas().pad_start(10)

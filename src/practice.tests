@@ -1,3 +1,5 @@
+fn Trial.run(self) -> Tally { @run_ahead([])[0] }
+
 fn wins(side: Int, moles: Percent) -> Int {
   Trial { torus: Torus { side }, moles, gardens: 1500, seed: 1 }.run().safe
 }
@@ -28,6 +30,22 @@ test "so it is when a batch has several turns, in fields or in gardens too wide 
   set_time_limit(120s)
   (side, gardens) = each((33, 8 * batch_count + 3), (64, 9), (65, batch_count + 3))
   expect_plain_score(Trial { torus: Torus { side }, moles: 10, gardens, seed: 2 })
+}
+
+test "rates that share their draws get the rows that they would alone" (seed: u64) {
+  set_time_limit(120s)
+  sides: List<Side> = [4, 65, 4, 7]
+  rates: List<Percent> = [12, 0, 5, 12, 100, 30, 1, 20, 9, 50]
+  var lines = List<Text>(), expected = List<Text>()
+  run_table(sides, rates, 2, seed, line => lines.push(line))
+  for moles in rates {
+    for side in sides {
+      trial = Trial { torus: Torus { side }, moles, gardens: 2, seed }
+      expected.push(trial.report(trial.run()))
+    }
+  }
+
+  expect rates.size > max_shared_rates and lines == expected
 }
 
 // The published threshold for this decoder is 9.9%.
