@@ -21,18 +21,11 @@ const max_spots = bed_width * bed_width
 const capacity = max_spots + 2 * bed_width
 
 type Place = u16 where it < capacity
+type SpotCount = u16 where it <= max_spots
 type Places = [Place; capacity]
 
-// Labels that name no spot. While a cluster grows, both have its root as their parent.
+// The parent of a spot that's in no cluster. While a cluster grows, its root is the parent of this.
 const free = 0
-const ungrown = 1
-
-// `labels` has two halves, and a spot that grows looks at its neighbors in one of them. A whole
-// edge meets any neighbor, so it sees their parents, or `free`. Half an edge meets only those that
-// have grown, so it sees a spot of their cluster, or `ungrown`.
-type View = u16 where it <= capacity
-const whole_view = 0
-const half_view = capacity
 
 // A Direction's number. An edge is numbered by a spot and a Way from it, as `4 * spot + way`.
 type Way = Int where 0 <= it < 4
@@ -47,7 +40,7 @@ pub type Growth {
   field: Field = Field(bed_width),
   neighbors: [Place; 4 * capacity] = [0; 4 * capacity],  // By EdgeNumber.
 
-  labels: [Place; 2 * capacity] = [0; 2 * capacity],
+  parent: Places = [0; capacity],
   reach: [Reach; capacity] = [0; capacity],
   forest_edges: [u8; capacity] = [0; capacity],  // A bit for each Way, at one end of the edge.
 
@@ -57,10 +50,11 @@ pub type Growth {
 
   // These describe a whole cluster, and are kept up to date only at its root. Elsewhere size is 0.
   last: Places = [0; capacity],
-  size: [u16; capacity] = [0; capacity],
+  size: [SpotCount; capacity] = [0; capacity],
   slot: [Slot; capacity] = [even; capacity],
 
   queue: Queue = Queue(),
+  odd_clusters: Size = 0,
 
   // What's to be done in the first round.
   marked: Marks = Marks(),  // The spots that have joins, and then the odd clusters that they make.
@@ -71,7 +65,6 @@ pub type Growth {
   roots: Places = [0; capacity],
   ends: Places = [0; capacity],
   spots: Places = [0; capacity],
-  views: [View; capacity] = [0; capacity],
 }
 
 // A Growth is large, so it's set up where it will stay.
@@ -105,8 +98,8 @@ pub fn Growth.complete(edit self, edit forest: Forest, bed: Bed) {
   var growing = @extend_lone_hills()
   loop {
     @merge_frontiers(growing)
+    if @odd_clusters == 0 { break }
     growing = @extend_smallest()
-    if growing == 0 { break }
   }
 
   @write_edges(edit forest, bed)
@@ -131,7 +124,7 @@ simd fn Growth.start(edit self, forest: Forest, bed: Bed) {
     roots = hills & ~(taken_west | taken_north)
 
     // These loops are only vectorized if they're kept apart.
-    var root = [Place(0); bed_width], last = [Place(0); bed_width], size = [u16(0); bed_width]
+    var root = [Place(0); bed_width], last = [Place(0); bed_width], size = [SpotCount(0); bed_width]
     for k in 0..bed_width {
       spot = u16(spot_at(row, k))
       root[k] = if has(taken_north, k) { spot + u16(width) } else { spot }
@@ -157,8 +150,7 @@ simd fn Growth.start(edit self, forest: Forest, bed: Bed) {
     }
 
     for k in 0..bed_width {
-      @labels[whole_view + spot_at(row, k)] = if has(hills, k) { root[k] } else { free }
-      @labels[half_view + spot_at(row, k)] = if has(hills, k) { root[k] } else { ungrown }
+      @parent[spot_at(row, k)] = if has(hills, k) { root[k] } else { free }
       @last[spot_at(row, k)] = last[k]
       @size[spot_at(row, k)] = size[k]
       @slot[spot_at(row, k)] = even
@@ -228,10 +220,10 @@ simd fn Growth.join_hills(edit self, count: Int) {
 
 // Takes two steps before it tests anything, since the root is seldom farther than that.
 inline fn Growth.find_root(edit self, from: Place) -> Place {
-  var spot: Place = @labels[@labels[from]]
-  while @labels[spot] != spot {
-    grandparent = @labels[@labels[spot]]
-    @labels[spot] = grandparent
+  var spot: Place = @parent[@parent[from]]
+  while @parent[spot] != spot {
+    grandparent = @parent[@parent[spot]]
+    @parent[spot] = grandparent
     spot = grandparent
   }
 
@@ -248,7 +240,7 @@ inline fn Growth.link(edit self, a: Place, b: Place, root: Place, child: Place) 
   @last[root] = if size_a >= size_b { last_b } else { last_a }
   @size[root] = size_a + size_b
   @size[child] = 0
-  @labels[child] = root
+  @parent[child] = root
 }
 
 // Starts the second round, in which the hills that are still alone grow again, and queues the other
@@ -274,21 +266,22 @@ simd fn Growth.extend_lone_hills(edit self) -> Int {
     @slot[@roots[i]] = @queue.offer(@roots[i], @size[@roots[i]], odd)
   }
 
+  @odd_clusters = count
   count = 0
   @lone_hills.drain(hill => {
     @reach[hill] = whole_edge
     @slot[hill] = odd
     @spots[count] = Place(hill)
-    @views[count] = whole_view
     @roots[count] = Place(hill)
     @ends[count] = Place(count + 1)
     count += 1
   })
 
+  @odd_clusters += count
   count
 }
 
-// Starts any later round. Returns how many clusters grow, which is 0 once they're all even.
+// Starts any later round. Returns how many clusters grow.
 simd fn Growth.extend_smallest(edit self) -> Int {
   var count = 0, end = 0
   @queue.drain_smallest(root => {
@@ -296,6 +289,7 @@ simd fn Growth.extend_smallest(edit self) -> Int {
     count += 1
   })
 
+  if count == 0 { panic("an odd cluster isn't in the queue") }
   for i in 0..count {
     @slot[@roots[i]] = odd
     end = @extend_frontier(@roots[i], end)
@@ -313,10 +307,8 @@ inline fn Growth.extend_frontier(edit self, root: Place, start: Int) -> Int {
   loop {
     (reach, following) = (@reach[spot], @next[spot])
     @reach[spot] = if reach == 0 { 1 } else { whole_edge }
-    @labels[whole_view + spot] = root
-    @labels[half_view + spot] = root
+    @parent[spot] = root
     @spots[count] = spot
-    @views[count] = if reach == 0 { half_view } else { whole_view }
     count += Int(reach != whole_edge)
     @next[kept] = spot
     kept = if reach == 0 { spot } else { kept }
@@ -334,8 +326,7 @@ inline fn Growth.extend_frontier(edit self, root: Place, start: Int) -> Int {
 type Grower { root: Place, first: Place, last: Place, size: Int, taken: u64 = 0 }
 
 inline fn Growth.open(edit self, root: Place) -> Grower {
-  @labels[free] = root
-  @labels[ungrown] = root
+  @parent[free] = root
   Grower { root, first: @next[@last[root]], last: @last[root], size: @size[root] }
 }
 
@@ -347,7 +338,7 @@ inline fn Growth.count_taken(edit self, edit grower: Grower, spot: Place) {
 inline fn Growth.close(edit self, grower: Grower) {
   @next[grower.last] = grower.first
   @last[grower.root] = grower.last
-  @size[grower.root] = u16(grower.size)
+  @size[grower.root] = SpotCount(grower.size)
 }
 
 // Ends a round. Merges each cluster that grew with all that it now meets, and queues the odd ones.
@@ -358,7 +349,18 @@ simd fn Growth.merge_frontiers(edit self, count: Int) {
   for i in 0..count {
     var grower = @open(@find_root(@roots[i]))
     for at in replace(edit start, @ends[i])..Int(@ends[i]) {
-      @meet_neighbors(edit grower, @spots[at], @views[at])
+      spot = @spots[at]
+      if @reach[spot] == whole_edge {
+        @meet_all(edit grower, spot)
+      } else {
+        @meet_half_way(edit grower, spot, east)
+        @meet_half_way(edit grower, spot, south)
+        @meet_half_way(edit grower, spot, west)
+        @meet_half_way(edit grower, spot, north)
+      }
+
+      // The rest of the last round would only join even clusters, which changes no repair.
+      if @odd_clusters == 0 { return }
     }
 
     @close(grower)
@@ -371,12 +373,18 @@ simd fn Growth.merge_frontiers(edit self, count: Int) {
   }
 }
 
-// All four labels are read first, or each read would wait to learn where the last store went.
-inline fn Growth.meet_neighbors(edit self, edit grower: Grower, spot: Place, view: View) {
-  to_east = @labels[Int(view) + @neighbor(spot, east)]
-  to_south = @labels[Int(view) + @neighbor(spot, south)]
-  to_west = @labels[Int(view) + @neighbor(spot, west)]
-  to_north = @labels[Int(view) + @neighbor(spot, north)]
+// Half an edge meets only the neighbors that have grown too, so none of them is free.
+inline fn Growth.meet_half_way(edit self, edit grower: Grower, spot: Place, way: Way) {
+  neighbor = @neighbor(spot, way)
+  parent = @parent[neighbor]
+  met = if @reach[neighbor] == 0 { grower.root } else { parent }
+  if @parent[met] != grower.root { @merge_with(edit grower, spot, way, met) }
+}
+
+// All four parents are read first, or each read would wait to learn where the last store went.
+inline fn Growth.meet_all(edit self, edit grower: Grower, spot: Place) {
+  (to_east, to_south) = (@parent[@neighbor(spot, east)], @parent[@neighbor(spot, south)])
+  (to_west, to_north) = (@parent[@neighbor(spot, west)], @parent[@neighbor(spot, north)])
   @meet(edit grower, spot, east, to_east)
   @meet(edit grower, spot, south, to_south)
   @meet(edit grower, spot, west, to_west)
@@ -386,26 +394,30 @@ inline fn Growth.meet_neighbors(edit self, edit grower: Grower, spot: Place, vie
 
 inline fn Growth.neighbor(self, spot: Place, way: Way) -> Place { @neighbors[4 * Int(spot) + way] }
 
-inline fn Growth.meet(edit self, edit grower: Grower, spot: Place, way: Way, label: Place) {
-  if @labels[label] != grower.root {
-    other = @find_root(label)
-    @labels[label] = other
-    if other != grower.root {
-      @forest_edges[spot] |= bit(way)
-      @count_taken(edit grower, spot)
-      @close(grower)
-      grower = @open(@merge(grower.root, other))
-    }
-
+inline fn Growth.meet(edit self, edit grower: Grower, spot: Place, way: Way, parent: Place) {
+  if @parent[parent] != grower.root {
+    @count_taken(edit grower, spot)
+    @merge_with(edit grower, spot, way, parent)
     return
   }
 
-  // The neighbor is in this cluster already, or is out of reach, or is free and is taken in.
+  // The neighbor is in this cluster already, or else it's free and is taken in.
   neighbor = @neighbor(spot, way)
   @next[grower.last] = neighbor
-  grower.last = if label == free { neighbor } else { grower.last }
-  grower.taken = if label == free { grower.taken + bit(way) } else { grower.taken }
-  @labels[grower.last] = grower.root
+  grower.last = if parent == free { neighbor } else { grower.last }
+  grower.taken = if parent == free { grower.taken + bit(way) } else { grower.taken }
+  @parent[neighbor] = grower.root
+}
+
+// Merges with the cluster of a spot that's been met, unless that turns out to be this one.
+inline fn Growth.merge_with(edit self, edit grower: Grower, spot: Place, way: Way, met: Place) {
+  other = @find_root(met)
+  @parent[met] = other
+  if other == grower.root { return }
+
+  @forest_edges[spot] |= bit(way)
+  @close(grower)
+  grower = @open(@merge(grower.root, other))
 }
 
 // Puts the smaller cluster under the larger one, and returns the root of both.
@@ -413,6 +425,7 @@ inline fn Growth.merge(edit self, a: Place, b: Place) -> Place {
   root = if @size[a] >= @size[b] { a } else { b }
   child = if @size[a] >= @size[b] { b } else { a }
   @link(a, b, root, child)
+  @odd_clusters -= 2 * Int(min(min(@slot[a], @slot[b]), odd))
   @slot[root] = @queue.merge(@slot[a], @slot[b])
   root
 }

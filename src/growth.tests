@@ -5,10 +5,8 @@ import ./gardens { spots_in, tunnels_in }
 import ./torus { Spot, Torus }
 import ./tunnels { Percent, Tunnels }
 
-fn plain_forest(torus: Torus, hills: [Spot]) -> Tunnels {
-  var decoder = Decoder(torus), forest = Tunnels.new(torus)
-  decoder.start(hills)
-  while decoder.is_growing() { decoder.grow() }
+fn forest_of(decoder: Decoder, torus: Torus) -> Tunnels {
+  var forest = Tunnels.new(torus)
   for spot in 0..torus.spot_count() {
     for way in [Direction.east, Direction.south] {
       if decoder.has_forest_edge(spot, way) { forest.flip(torus.edge(spot, way)) }
@@ -18,14 +16,30 @@ fn plain_forest(torus: Torus, hills: [Spot]) -> Tunnels {
   forest
 }
 
+fn is_within(part: Tunnels, whole: Tunnels) -> Bool {
+  List.filled_by(part.dug.size, edge => not part.dug[edge] or whole.dug[edge]).all(is_so => is_so)
+}
+
+// A bed stops as soon as its clusters are all even, so it may leave out some of the last round.
+fn expect_plain_forest(forest: Tunnels, hills: [Spot]) {
+  var decoder = Decoder(forest.torus)
+  decoder.start(hills)
+  while decoder.is_growing() {
+    expect is_within(forest_of(decoder, forest.torus), forest)
+    decoder.grow()
+  }
+
+  expect is_within(forest, forest_of(decoder, forest.torus))
+}
+
 fn expect_plain_forests(field: Field, hills: Plane) {
   var growth = Growth.boxed(field), forest = Forest {}
   forest.begin(field, hills)
   for bed in 0..beds { growth.complete(edit forest, bed) }
   forest.finish(field)
   for garden in 0..field.garden_count() {
-    expect tunnels_in(field, Edges { east: forest.east, south: forest.south }, garden)
-      == plain_forest(Torus { side: field.side }, spots_in(field, hills, garden))
+    edges = Edges { east: forest.east, south: forest.south }
+    expect_plain_forest(tunnels_in(field, edges, garden), spots_in(field, hills, garden))
   }
 }
 
