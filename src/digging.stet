@@ -39,23 +39,32 @@ const least_fair_remainder = 16
 fn last_digging_draw(moles: Percent) -> u64 { u64(max((i128(moles) << 64) - 1, 0) / 100) }
 
 // A field's tunnels at one rate.
-pub type Dig { moles: Percent, last_draw: u64, pub tunnels: Edges = Edges {} }
+pub type Dig<room> { moles: Percent, last_draw: u64, pub tunnels: Edges<room> = Edges<room> {} }
 
-pub fn Dig.new(moles: Percent) -> Dig { Dig { moles, last_draw: last_digging_draw(moles) } }
+pub fn Dig.new<room>(moles: Percent) -> Dig<room> {
+  Dig { moles, last_draw: last_digging_draw(moles) }
+}
 
 // Replaces each Dig's tunnels with those of the gardens from `first_number` on. A garden has the
 // same draws at every rate, so they're made just once.
-pub fn dig(field: Field, seed: u64, first_number: Int, edit digs: [Dig]) {
+pub fn dig<room>(field: Field<room>, seed: u64, first_number: Int, edit digs: [Dig<room>]) {
   if dig_together(field, seed, first_number, edit digs) { return }
   for edit each_dig in digs { each_dig.dig_in_turn(field, seed, first_number) }
 }
 
 // Digs a garden in each bed at a time. Returns false if a draw may have been an unfair one. Only 32
 // bits are tested, so that's about one draw in 2^28.
-simd fn dig_together(field: Field, seed: u64, first_number: Int, edit digs: [Dig]) -> Bool {
+simd fn dig_together<room>(
+  field: Field<room>,
+  seed: u64,
+  first_number: Int,
+  edit digs: [Dig<room>],
+) -> Bool {
   for edit each_dig in digs { each_dig.tunnels.clear(field) }
   var least = [u64.max_value(); beds]
-  var east_draws = empty_plane, south_draws = empty_plane  // For one row of a garden, by column.
+
+  // For one row of a garden, by column.
+  var east_draws = empty_plane<room>(), south_draws = empty_plane<room>()
   for garden in 0..field.garden_count() by beds {
     (_, first_column) = field.locate(garden)
     var generators = Generators.new(seed, first_number + garden)
@@ -79,11 +88,11 @@ simd fn dig_together(field: Field, seed: u64, first_number: Int, edit digs: [Dig
 
 inline fn Dig.dig_row(
   edit self,
-  field: Field,
+  field: Field<room>,
   row: Int,
   first_column: Column,
-  east_draws: Plane,
-  south_draws: Plane,
+  east_draws: Plane<room>,
+  south_draws: Plane<room>,
 ) {
   var east = @tunnels.east[row], south = @tunnels.south[row], bit = [u64(1) << first_column; beds]
   for column in 0..field.side {
@@ -111,7 +120,7 @@ inline fn Dig.dig_row(
 inline fn remainder(draw: u64) -> u64 { ((draw & 0xffff_ffff) * 100) & 0xffff_ffff }
 
 // Does the same with an Rng for each garden, so it's right for any draws.
-fn Dig.dig_in_turn(edit self, field: Field, seed: u64, first_number: Int) {
+fn Dig.dig_in_turn(edit self, field: Field<room>, seed: u64, first_number: Int) {
   @tunnels.clear(field)
   for garden in 0..field.garden_count() {
     (bed, first_column) = field.locate(garden)

@@ -1,9 +1,9 @@
-import ./field { BedSide }
+import ./field { BedSide, bed_width }
 import ./gardens { plain_garden, tunnels_in }
 
 fn expect_plain_gardens(side: BedSide, rates: [Percent], seed: u64, first_number: Int) {
-  field = Field(side)
-  var digs = rates.map(moles => Dig(moles))
+  field = Field.new<bed_width>(side)
+  var digs = rates.map(moles => Dig.new<bed_width>(moles))
   dig(field, seed ^ 1, 0, edit digs)  // None of these may be left.
   dig(field, seed, first_number, edit digs)
   for i, moles in rates {

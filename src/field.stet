@@ -15,19 +15,23 @@ pub type Column = Int where 0 <= it < bed_width
 
 // A Plane has a bit for each spot. Only as many of its rows are used as a garden has.
 pub type Row = [u64; beds]
-pub type Plane = [Row; bed_width]
-pub const empty_plane: Plane = [[0; beds]; bed_width]
+pub type Plane<room> = [Row; room]
+
+pub inline fn empty_plane<room>() -> Plane<room> { [[0; beds]; room] }
 
 // A set of edges, as Tunnels is for one garden. Each spot has the edges to its east and its south.
-pub data Edges { east: Plane = empty_plane, south: Plane = empty_plane }
+pub data Edges<room> {
+  east: Plane<room> = empty_plane<room>(),
+  south: Plane<room> = empty_plane<room>(),
+}
 
-pub fn Edges.clear(edit self, field: Field) {
+pub fn Edges.clear(edit self, field: Field<room>) {
   @east[..field.side].fill([0; beds])
   @south[..field.side].fill([0; beds])
 }
 
 // Flips every edge of the repair.
-pub simd fn Edges.apply(edit self, field: Field, repair: Edges) {
+pub simd fn Edges.apply(edit self, field: Field<room>, repair: Edges<room>) {
   for row in 0..field.side {
     for bed in 0..beds {
       @east[row][bed] ^= repair.east[row][bed]
@@ -36,20 +40,34 @@ pub simd fn Edges.apply(edit self, field: Field, repair: Edges) {
   }
 }
 
-pub type Field {
-  pub readonly side: BedSide,
+// A Field<room> and all that goes with it have room for beds with as many spots as a garden of that
+// side. This much is enough for most small gardens, and takes half of the memory that `bed_width`
+// does.
+pub const small_room = 36
+
+pub fn has_room(room: BedSide, side: BedSide) -> Bool { side * used_width(side) <= room * room }
+
+fn used_width(side: BedSide) -> BedSide { bed_width / side * side }
+
+type FieldSide<room> = Int where min_side <= it <= min(room, bed_width)
+
+pub type Field<room> {
+  pub readonly side: FieldSide<room>,
   pub readonly width: BedSide,     // How many of a bed's columns are used.
   pub readonly last_columns: u64,  // A bit for each garden of a bed.
   starts: u64,                     // Where each garden starts, and where the unused columns do.
 }
 
-pub fn Field.new(side: BedSide) -> Field {
+pub fn Field.new<room>(side: BedSide) -> Field<room> {
+  require has_room(room, side)
+
   var last_columns: u64 = 0
   for column in side - 1..bed_width by side { last_columns |= u64(1) << column }
-  Field { side, width: bed_width / side * side, last_columns, starts: (last_columns <<% 1) | 1 }
+  Field { side, width: used_width(side), last_columns, starts: (last_columns <<% 1) | 1 }
 }
 
-pub fn Field.garden_count(self) -> Int { beds * (bed_width / @side) }
+pub fn gardens_per_field(side: BedSide) -> Int { beds * (bed_width / side) }
+pub fn Field.garden_count(self) -> Int { gardens_per_field(@side) }
 
 // Returns a garden's bed and its first column there.
 pub fn Field.locate(self, garden: Int) -> (Bed, Column) {
@@ -86,7 +104,7 @@ pub inline fn Field.packed_rows(self) -> Int {
 }
 
 // Closes up the unused columns, so that a bed's bits are numbered `row * width + column`.
-pub simd fn Field.pack(self, edit plane: Plane) {
+pub simd fn Field.pack(self, edit plane: Plane<room>) {
   var pending = [u64(0); beds], filled: Column = 0, count = 0
   for row in 0..@side {
     bits = plane[row]
@@ -103,7 +121,7 @@ pub simd fn Field.pack(self, edit plane: Plane) {
   if filled > 0 { plane[count] = pending }
 }
 
-pub simd fn Field.unpack(self, edit plane: Plane) {
+pub simd fn Field.unpack(self, edit plane: Plane<room>) {
   columns = u64.max_value() >> (bed_width - @width)
   for row in reverse 0..@side {
     start = row * @width
@@ -116,7 +134,7 @@ pub simd fn Field.unpack(self, edit plane: Plane) {
 }
 
 // Marks the spots where an odd number of tunnels meet.
-pub simd fn Field.find_hills(self, tunnels: Edges, edit hills: Plane) {
+pub simd fn Field.find_hills(self, tunnels: Edges<room>, edit hills: Plane<room>) {
   for row in 0..@side {
     above = @row_above(row)
     for bed in 0..beds {
@@ -128,7 +146,7 @@ pub simd fn Field.find_hills(self, tunnels: Edges, edit hills: Plane) {
 }
 
 // Gives each of the first `count` gardens the verdict that Tunnels.verdict would.
-pub inline fn Field.judge(self, tunnels: Edges, count: Int, report: fn(Verdict)) {
+pub inline fn Field.judge(self, tunnels: Edges<room>, count: Int, report: fn(Verdict)) {
   (hills, east_crossings) = @fold_rows(tunnels)
   columns = u64.max_value() >> (bed_width - @side)
   for garden in 0..count {
@@ -141,7 +159,7 @@ pub inline fn Field.judge(self, tunnels: Edges, count: Int, report: fn(Verdict))
 }
 
 // Returns the columns that have a hill, and those that an odd number of tunnels leave to the east.
-simd fn Field.fold_rows(self, tunnels: Edges) -> (Row, Row) {
+simd fn Field.fold_rows(self, tunnels: Edges<room>) -> (Row, Row) {
   var hills = [u64(0); beds], east_crossings = [u64(0); beds]
   for row in 0..@side {
     above = @row_above(row)

@@ -9,7 +9,7 @@ test "each garden has the hills and the verdict that it would have alone" (
   seed: u64,
 ) {
   set_time_limit(120s)
-  field = Field(side)
+  field = Field.new<bed_width>(side)
   gardens = List.filled_by(field.garden_count(), number => {
     // Most are repaired, since the others nearly all have the same verdict.
     var garden = plain_garden(side, moles, seed, number), decoder = Decoder(garden.torus)
@@ -18,7 +18,7 @@ test "each garden has the hills and the verdict that it would have alone" (
   })
 
   tunnels = as_edges(field, gardens)
-  var hills = empty_plane, verdicts = List<Verdict>()
+  var hills = empty_plane<bed_width>(), verdicts = List<Verdict>()
   field.find_hills(tunnels, edit hills)
   field.judge(tunnels, gardens.size, verdict => verdicts.push(verdict))
   for number, garden in gardens { expect spots_in(field, hills, number) == garden.hills() }
@@ -26,8 +26,8 @@ test "each garden has the hills and the verdict that it would have alone" (
 }
 
 test "packing closes up the unused columns, and can be undone" (side: BedSide, seed: u64) {
-  field = Field(side)
-  var plane = empty_plane, rng = random.new(seed)
+  field = Field.new<bed_width>(side)
+  var plane = empty_plane<bed_width>(), rng = random.new(seed)
   for row in 0..side { plane[row][3] = rng.next() >> (bed_width - field.width) }
   var packed = copy plane
   field.pack(edit packed)

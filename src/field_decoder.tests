@@ -1,12 +1,12 @@
 import ./decoder { Decoder }
-import ./field { BedSide, bed_width, empty_plane }
+import ./field { BedSide, bed_width, empty_plane, has_room, small_room }
 import ./gardens { as_edges, plain_garden, tunnels_in }
 import ./torus { Torus }
 import ./tunnels { Percent, Tunnels }
 
 fn FieldDecoder.expect_plain_repairs(edit self, gardens: [Tunnels]) {
   torus = Torus { side: @field.side }
-  var hills = empty_plane, repair = Edges {}, plain = Decoder(torus)
+  var hills = empty_plane<room>(), repair = Edges<room> {}, plain = Decoder(torus)
   @field.find_hills(as_edges(@field, gardens), edit hills)
   @decode(edit hills, edit repair)
   for number, garden in gardens {
@@ -22,7 +22,7 @@ test "each garden gets Decoder's repair, whatever came before it" (
   seed: u64,
 ) {
   set_time_limit(120s)
-  field = Field(side)
+  field = Field.new<bed_width>(side)
   var decoder = FieldDecoder(field)
   for rate in [moles, moles / 8 + 1] {
     decoder.expect_plain_repairs(List.filled_by(field.garden_count(), number => {
@@ -47,7 +47,7 @@ fn garden_with_hills(torus: Torus, pattern: Int) -> Tunnels {
 
 test "so does every pattern of hills on the two smallest gardens" {
   set_time_limit(120s)
-  field = Field(each(3, 4))
+  field = Field.new<small_room>(each(3, 4))
   torus = Torus { side: field.side }
   var decoder = FieldDecoder(field)
   gardens = List.filled_by(1 << (torus.spot_count() - 1), n => garden_with_hills(torus, n))
@@ -59,15 +59,14 @@ test "so does every pattern of hills on the two smallest gardens" {
 // In a full field, the other gardens could hide a peel that stops too soon.
 test "so does a garden that's alone in its field" {
   set_time_limit(120s)
-  var decoder = FieldDecoder(Field(5))
+  var decoder = FieldDecoder(Field.new<small_room>(5))
   for number in 0..2000 {
     decoder.expect_plain_repairs([plain_garden(5, 15, 1, number)])
   }
 }
 
-test "so do the fullest and the emptiest gardens that fit in a bed" {
-  set_time_limit(120s)
-  torus = Torus { side: each(bed_width / 2, bed_width) }
+fn expect_extremes<room>(side: BedSide) {
+  torus = Torus { side }
   var everywhere = Tunnels.new(torus), far_apart = Tunnels.new(torus)
   for spot in 0..torus.spot_count() by 2 { everywhere.flip(torus.edge(spot, :east)) }
   for i in 0..torus.side / 2 {
@@ -75,6 +74,17 @@ test "so do the fullest and the emptiest gardens that fit in a bed" {
     far_apart.flip(torus.edge(torus.spot_at(i + 1, i), :south))
   }
 
-  var decoder = FieldDecoder(Field(torus.side))
+  var decoder = FieldDecoder(Field.new<room>(side))
   decoder.expect_plain_repairs([everywhere, far_apart, Tunnels.new(torus)])
+}
+
+test "so do the fullest and the emptiest gardens that fit in a bed" {
+  set_time_limit(120s)
+  expect_extremes<bed_width>(each(bed_width / 2, bed_width))
+}
+
+test "and those that just fit in the small room" {
+  set_time_limit(120s)
+  expect has_room(small_room, 24) and not has_room(small_room, 26)
+  expect_extremes<small_room>(each(20, 24, small_room))
 }

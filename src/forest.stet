@@ -3,25 +3,25 @@
 import ./field { Edges, Field, Plane, beds, empty_plane }
 
 // `begin` leaves the planes packed, as by Field.pack. A Growth then completes each bed's edges.
-pub data Forest {
-  hills: Plane = empty_plane,
+pub data Forest<room> {
+  hills: Plane<room> = empty_plane<room>(),
 
   // The hills that are still alone at their turn in the first round, and take in a neighbor that's
   // alone too. That's about half of the round's merges, and they need no search.
-  takes_west: Plane = empty_plane,
-  takes_north: Plane = empty_plane,
+  takes_west: Plane<room> = empty_plane<room>(),
+  takes_north: Plane<room> = empty_plane<room>(),
 
   // Each edge is marked at the end that it's met from. At first these are the round's other edges.
-  east: Plane = empty_plane,
-  south: Plane = empty_plane,
-  west: Plane = empty_plane,
-  north: Plane = empty_plane,
+  east: Plane<room> = empty_plane<room>(),
+  south: Plane<room> = empty_plane<room>(),
+  west: Plane<room> = empty_plane<room>(),
+  north: Plane<room> = empty_plane<room>(),
 }
 
 // In the first round each hill grows by half an edge, so it merges with the hills beside it.
 // Decoder takes them from the last spot to the first, so it meets each edge going west or north,
 // unless the edge is on a seam.
-pub simd fn Forest.begin(edit self, field: Field, hills: Plane) {
+pub simd fn Forest.begin(edit self, field: Field<room>, hills: Plane<room>) {
   bottom = field.side - 1
   for row in 0..field.side {
     (above, below) = (field.row_above(row), field.row_below(row))
@@ -63,7 +63,7 @@ pub simd fn Forest.begin(edit self, field: Field, hills: Plane) {
 }
 
 // Unpacks the edges, and leaves them all in `east` and `south`, as in Edges.
-pub simd fn Forest.finish(edit self, field: Field) {
+pub simd fn Forest.finish(edit self, field: Field<room>) {
   field.unpack(edit @east)
   field.unpack(edit @south)
   field.unpack(edit @west)
@@ -79,7 +79,12 @@ pub simd fn Forest.finish(edit self, field: Field) {
 
 // Takes a finished forest apart, a row's leaves at a time. If a leaf has a hill, flipping its edge
 // moves the hill inward. Only one repair lies within a forest, so the order makes no difference.
-pub simd fn Forest.peel(edit self, field: Field, edit hills: Plane, edit repair: Edges) {
+pub simd fn Forest.peel(
+  edit self,
+  field: Field<room>,
+  edit hills: Plane<room>,
+  edit repair: Edges<room>,
+) {
   repair.clear(field)
 
   // Each pair of sweeps takes a leaf from every tree. So this is enough, and a hill that was still
@@ -94,10 +99,10 @@ pub simd fn Forest.peel(edit self, field: Field, edit hills: Plane, edit repair:
 // ahead. Returns whether any hill is left.
 inline fn Forest.sweep(
   edit self,
-  field: Field,
+  field: Field<room>,
   is_southward: Bool,
-  edit hills: Plane,
-  edit repair: Edges,
+  edit hills: Plane<room>,
+  edit repair: Edges<room>,
 ) -> Bool {
   bottom = field.side - 1
   var behind = @south[bottom], arriving = [u64(0); beds], left = [u64(0); beds]

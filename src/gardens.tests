@@ -10,7 +10,7 @@ pub fn plain_garden(side: Int, moles: Percent, seed: u64, number: Int) -> Tunnel
   tunnels
 }
 
-pub fn spots_in(field: Field, plane: Plane, garden: Int) -> List<Spot> {
+pub fn spots_in<room>(field: Field<room>, plane: Plane<room>, garden: Int) -> List<Spot> {
   (bed, first) = field.locate(garden)
   var spots = List<Spot>()
   for row in 0..field.side {
@@ -22,15 +22,15 @@ pub fn spots_in(field: Field, plane: Plane, garden: Int) -> List<Spot> {
   spots
 }
 
-pub fn tunnels_in(field: Field, edges: Edges, garden: Int) -> Tunnels {
+pub fn tunnels_in<room>(field: Field<room>, edges: Edges<room>, garden: Int) -> Tunnels {
   var tunnels = Tunnels.new(Torus { side: field.side })
   for spot in spots_in(field, edges.east, garden) { tunnels.flip(east_edge(spot)) }
   for spot in spots_in(field, edges.south, garden) { tunnels.flip(south_edge(spot)) }
   tunnels
 }
 
-pub fn as_edges(field: Field, gardens: [Tunnels]) -> Edges {
-  var edges = Edges {}
+pub fn as_edges<room>(field: Field<room>, gardens: [Tunnels]) -> Edges<room> {
+  var edges = Edges<room> {}
   for garden, tunnels in gardens {
     (bed, first) = field.locate(garden)
     for spot in 0..tunnels.torus.spot_count() {

@@ -8,7 +8,7 @@
 // there are stores whose only effect is to be overwritten.
 import masks
 import ./decoder { Reach, whole_edge }
-import ./field { Bed, Field, bed_width }
+import ./field { Bed, BedSide, Field, bed_width }
 import ./forest { Forest }
 import ./marks { Marks }
 import ./torus { Direction }
@@ -17,82 +17,83 @@ import ./waiting { Queue, Slot, even, odd }
 // A bed's spots are numbered as in a packed plane, from `first_spot` on. A row's margin at each end
 // lets vector code add or subtract a row in every lane.
 const first_spot = bed_width
-const max_spots = bed_width * bed_width
-const capacity = max_spots + 2 * bed_width
 
-type Place = u16 where it < capacity
-type SpotCount = u16 where it <= max_spots
-type Places = [Place; capacity]
+type Place<n> = u16 where it < n
+type RowCount<n> = Int where 0 <= it <= n / bed_width - 2
+type SpotCount = u16 where it <= bed_width * bed_width
+type Places<n> = [Place<n>; n]
 
 // The parent of a spot that's in no cluster. While a cluster grows, its root is the parent of this.
 const free = 0
 
 // A Direction's number. An edge is numbered by a spot and a Way from it, as `4 * spot + way`.
 type Way = Int where 0 <= it < 4
-type EdgeNumber = u16 where it < 4 * capacity
+type EdgeNumber<n> = u16 where it < 4 * n
 
 const east = Int(Direction.east)
 const south = Int(Direction.south)
 const west = Int(Direction.west)
 const north = Int(Direction.north)
 
-pub type Growth {
-  field: Field = Field(bed_width),
-  neighbors: [Place; 4 * capacity] = [0; 4 * capacity],  // By EdgeNumber.
+// The Growth for a Field<room>. It has n places, which are a bed's packed rows and the two margins.
+pub type BedGrowth<room> = Growth<room, ((room * room - 1) / bed_width + 3) * bed_width>
 
-  parent: Places = [0; capacity],
-  reach: [Reach; capacity] = [0; capacity],
-  forest_edges: [u8; capacity] = [0; capacity],  // A bit for each Way, at one end of the edge.
+pub type Growth<room, n> {
+  width: BedSide,
+  rows: RowCount<n>,                          // As in a packed plane.
+  neighbors: [Place<n>; 4 * n] = [0; 4 * n],  // By EdgeNumber.
+
+  parent: Places<n> = [0; n],
+  reach: [Reach; n] = [0; n],
+  forest_edges: [u8; n] = [0; n],  // A bit for each Way, at one end of the edge.
 
   // A cluster's frontier is a ring, whose last spot leads to its first. It's never empty, so it
   // may have spots that can't grow any more.
-  next: Places = [0; capacity],
+  next: Places<n> = [0; n],
 
   // These describe a whole cluster, and are kept up to date only at its root. Elsewhere size is 0.
-  last: Places = [0; capacity],
-  size: [SpotCount; capacity] = [0; capacity],
-  slot: [Slot; capacity] = [even; capacity],
+  last: Places<n> = [0; n],
+  size: [SpotCount; n] = [0; n],
+  slot: [Slot; n] = [even; n],
 
   queue: Queue = Queue(),
   odd_clusters: Size = 0,
 
   // What's to be done in the first round.
   marked: Marks = Marks(),  // The spots that have joins, and then the odd clusters that they make.
-  joins: [EdgeNumber; 2 * capacity] = [0; 2 * capacity],
+  joins: [EdgeNumber<n>; 2 * n] = [0; 2 * n],
   lone_hills: Marks = Marks(),
 
   // The clusters and the spots that grow in a later round, and where each cluster's spots end.
-  roots: Places = [0; capacity],
-  ends: Places = [0; capacity],
-  spots: Places = [0; capacity],
+  roots: Places<n> = [0; n],
+  ends: Places<n> = [0; n],
+  spots: Places<n> = [0; n],
 }
 
-// A Growth is large, so it's set up where it will stay.
-pub fn Growth.boxed(field: Field) -> Box<Growth> {
-  var growth = Box.of(Growth {})
-  growth.set_field(field)
+pub inline fn Growth.new<room, n>(field: Field<room>) -> Growth<room, n> {
+  var growth = Growth<room, n> { width: field.width, rows: field.packed_rows() }
+  growth.list_neighbors(field)
   growth
 }
 
-fn Growth.set_field(edit self, field: Field) {
-  @field = field
+fn Growth.list_neighbors(edit self, field: Field<room>) {
   (side, width) = (field.side, field.width)
   for row in 0..side {
     (to_south, to_north) = (field.row_below(row) - row, field.row_above(row) - row)
     for first_column in 0..width by side {
       for column in 0..side {
         spot = first_spot + row * width + first_column + column
-        @neighbors[4 * spot + east] = Place(spot + if column == side - 1 { 1 - side } else { 1 })
-        @neighbors[4 * spot + south] = Place(spot + to_south * width)
-        @neighbors[4 * spot + west] = Place(spot + if column == 0 { side - 1 } else { -1 })
-        @neighbors[4 * spot + north] = Place(spot + to_north * width)
+        @neighbors[4 * spot + east] = Place<n>(spot + if column == side - 1 { 1 - side } else { 1 })
+        @neighbors[4 * spot + south] = Place<n>(spot + to_south * width)
+        @neighbors[4 * spot + west] = Place<n>(spot + if column == 0 { side - 1 } else { -1 })
+        @neighbors[4 * spot + north] = Place<n>(spot + to_north * width)
       }
     }
   }
 }
 
 // Completes one bed of a forest that's been begun.
-pub fn Growth.complete(edit self, edit forest: Forest, bed: Bed) {
+pub fn Growth.complete(edit self, edit forest: Forest<room>, bed: Bed) {
   @start(forest, bed)
   @join_hills(@list_joins())
   var growing = @extend_lone_hills()
@@ -110,9 +111,8 @@ inline fn has(bits: u64, column: Int) -> Bool { (bits >> column) & 1 == 1 }
 
 // Makes a cluster of each hill and the neighbors that it takes, whose frontier is that hill, then
 // the one to its west, then the one to its north. Each hill has grown by half an edge.
-simd fn Growth.start(edit self, forest: Forest, bed: Bed) {
-  width = @field.width
-  rows = @field.packed_rows()
+simd fn Growth.start(edit self, forest: Forest<room>, bed: Bed) {
+  (width, rows) = (@width, @rows)
   for row in 0..rows {
     hills = forest.hills[row][bed]
     (takes_west, takes_north) = (forest.takes_west[row][bed], forest.takes_north[row][bed])
@@ -124,7 +124,9 @@ simd fn Growth.start(edit self, forest: Forest, bed: Bed) {
     roots = hills & ~(taken_west | taken_north)
 
     // These loops are only vectorized if they're kept apart.
-    var root = [Place(0); bed_width], last = [Place(0); bed_width], size = [SpotCount(0); bed_width]
+    var root = [Place<n>(0); bed_width]
+    var last = [Place<n>(0); bed_width]
+    var size = [SpotCount(0); bed_width]
     for k in 0..bed_width {
       spot = u16(spot_at(row, k))
       root[k] = if has(taken_north, k) { spot + u16(width) } else { spot }
@@ -219,8 +221,8 @@ simd fn Growth.join_hills(edit self, count: Int) {
 }
 
 // Takes two steps before it tests anything, since the root is seldom farther than that.
-inline fn Growth.find_root(edit self, from: Place) -> Place {
-  var spot: Place = @parent[@parent[from]]
+inline fn Growth.find_root(edit self, from: Place<n>) -> Place<n> {
+  var spot: Place<n> = @parent[@parent[from]]
   while @parent[spot] != spot {
     grandparent = @parent[@parent[spot]]
     @parent[spot] = grandparent
@@ -231,7 +233,7 @@ inline fn Growth.find_root(edit self, from: Place) -> Place {
 }
 
 // Makes one cluster of a and b. The larger one's frontier comes first, or a's if they're equal.
-inline fn Growth.link(edit self, a: Place, b: Place, root: Place, child: Place) {
+inline fn Growth.link(edit self, a: Place<n>, b: Place<n>, root: Place<n>, child: Place<n>) {
   (last_a, last_b) = (@last[a], @last[b])
   (size_a, size_b) = (@size[a], @size[b])
   (first_a, first_b) = (@next[last_a], @next[last_b])
@@ -246,7 +248,7 @@ inline fn Growth.link(edit self, a: Place, b: Place, root: Place, child: Place) 
 // Starts the second round, in which the hills that are still alone grow again, and queues the other
 // odd clusters. Returns how many clusters grow.
 simd fn Growth.extend_lone_hills(edit self) -> Int {
-  for row in 0..@field.packed_rows() {
+  for row in 0..@rows {
     var sizes = [u16(0); bed_width]
     for k in 0..bed_width { sizes[k] = @size[spot_at(row, k)] }
     lone = masks.bitmask_x64(k => sizes[k] == 1)
@@ -256,7 +258,7 @@ simd fn Growth.extend_lone_hills(edit self) -> Int {
 
   var count = 0
   @marked.drain(root => {
-    @roots[count] = Place(root)
+    @roots[count] = Place<n>(root)
     count += 1
   })
 
@@ -271,9 +273,9 @@ simd fn Growth.extend_lone_hills(edit self) -> Int {
   @lone_hills.drain(hill => {
     @reach[hill] = whole_edge
     @slot[hill] = odd
-    @spots[count] = Place(hill)
-    @roots[count] = Place(hill)
-    @ends[count] = Place(count + 1)
+    @spots[count] = Place<n>(hill)
+    @roots[count] = Place<n>(hill)
+    @ends[count] = Place<n>(count + 1)
     count += 1
   })
 
@@ -285,7 +287,7 @@ simd fn Growth.extend_lone_hills(edit self) -> Int {
 simd fn Growth.extend_smallest(edit self) -> Int {
   var count = 0, end = 0
   @queue.drain_smallest(root => {
-    @roots[count] = Place(root)
+    @roots[count] = Place<n>(root)
     count += 1
   })
 
@@ -293,14 +295,14 @@ simd fn Growth.extend_smallest(edit self) -> Int {
   for i in 0..count {
     @slot[@roots[i]] = odd
     end = @extend_frontier(@roots[i], end)
-    @ends[i] = Place(end)
+    @ends[i] = Place<n>(end)
   }
 
   count
 }
 
 // Grows a cluster's frontier, and adds it to `spots` from `start` on. Returns where that ends.
-inline fn Growth.extend_frontier(edit self, root: Place, start: Int) -> Int {
+inline fn Growth.extend_frontier(edit self, root: Place<n>, start: Int) -> Int {
   last = @last[root]
   first = @next[last]
   var spot = first, kept = first, count = start
@@ -323,19 +325,19 @@ inline fn Growth.extend_frontier(edit self, root: Place, start: Int) -> Int {
 
 // The cluster whose spots are meeting their neighbors. It's kept in registers meanwhile, and its
 // ring is open. `taken` has a bit for each free neighbor of this spot that isn't counted yet.
-type Grower { root: Place, first: Place, last: Place, size: Int, taken: u64 = 0 }
+type Grower<n> { root: Place<n>, first: Place<n>, last: Place<n>, size: Int, taken: u64 = 0 }
 
-inline fn Growth.open(edit self, root: Place) -> Grower {
+inline fn Growth.open(edit self, root: Place<n>) -> Grower<n> {
   @parent[free] = root
   Grower { root, first: @next[@last[root]], last: @last[root], size: @size[root] }
 }
 
-inline fn Growth.count_taken(edit self, edit grower: Grower, spot: Place) {
+inline fn Growth.count_taken(edit self, edit grower: Grower<n>, spot: Place<n>) {
   @forest_edges[spot] |= u8(grower.taken)
   grower.size += replace(edit grower.taken, 0).count_ones()
 }
 
-inline fn Growth.close(edit self, grower: Grower) {
+inline fn Growth.close(edit self, grower: Grower<n>) {
   @next[grower.last] = grower.first
   @last[grower.root] = grower.last
   @size[grower.root] = SpotCount(grower.size)
@@ -343,7 +345,7 @@ inline fn Growth.close(edit self, grower: Grower) {
 
 // Ends a round. Merges each cluster that grew with all that it now meets, and queues the odd ones.
 simd fn Growth.merge_frontiers(edit self, count: Int) {
-  require 0 <= count <= capacity
+  require 0 <= count <= n
 
   var start = 0
   for i in 0..count {
@@ -374,7 +376,7 @@ simd fn Growth.merge_frontiers(edit self, count: Int) {
 }
 
 // Half an edge meets only the neighbors that have grown too, so none of them is free.
-inline fn Growth.meet_half_way(edit self, edit grower: Grower, spot: Place, way: Way) {
+inline fn Growth.meet_half_way(edit self, edit grower: Grower<n>, spot: Place<n>, way: Way) {
   neighbor = @neighbor(spot, way)
   parent = @parent[neighbor]
   met = if @reach[neighbor] == 0 { grower.root } else { parent }
@@ -382,7 +384,7 @@ inline fn Growth.meet_half_way(edit self, edit grower: Grower, spot: Place, way:
 }
 
 // All four parents are read first, or each read would wait to learn where the last store went.
-inline fn Growth.meet_all(edit self, edit grower: Grower, spot: Place) {
+inline fn Growth.meet_all(edit self, edit grower: Grower<n>, spot: Place<n>) {
   (to_east, to_south) = (@parent[@neighbor(spot, east)], @parent[@neighbor(spot, south)])
   (to_west, to_north) = (@parent[@neighbor(spot, west)], @parent[@neighbor(spot, north)])
   @meet(edit grower, spot, east, to_east)
@@ -392,9 +394,17 @@ inline fn Growth.meet_all(edit self, edit grower: Grower, spot: Place) {
   @count_taken(edit grower, spot)
 }
 
-inline fn Growth.neighbor(self, spot: Place, way: Way) -> Place { @neighbors[4 * Int(spot) + way] }
+inline fn Growth.neighbor(self, spot: Place<n>, way: Way) -> Place<n> {
+  @neighbors[4 * Int(spot) + way]
+}
 
-inline fn Growth.meet(edit self, edit grower: Grower, spot: Place, way: Way, parent: Place) {
+inline fn Growth.meet(
+  edit self,
+  edit grower: Grower<n>,
+  spot: Place<n>,
+  way: Way,
+  parent: Place<n>,
+) {
   if @parent[parent] != grower.root {
     @count_taken(edit grower, spot)
     @merge_with(edit grower, spot, way, parent)
@@ -410,7 +420,13 @@ inline fn Growth.meet(edit self, edit grower: Grower, spot: Place, way: Way, par
 }
 
 // Merges with the cluster of a spot that's been met, unless that turns out to be this one.
-inline fn Growth.merge_with(edit self, edit grower: Grower, spot: Place, way: Way, met: Place) {
+inline fn Growth.merge_with(
+  edit self,
+  edit grower: Grower<n>,
+  spot: Place<n>,
+  way: Way,
+  met: Place<n>,
+) {
   other = @find_root(met)
   @parent[met] = other
   if other == grower.root { return }
@@ -421,7 +437,7 @@ inline fn Growth.merge_with(edit self, edit grower: Grower, spot: Place, way: Wa
 }
 
 // Puts the smaller cluster under the larger one, and returns the root of both.
-inline fn Growth.merge(edit self, a: Place, b: Place) -> Place {
+inline fn Growth.merge(edit self, a: Place<n>, b: Place<n>) -> Place<n> {
   root = if @size[a] >= @size[b] { a } else { b }
   child = if @size[a] >= @size[b] { b } else { a }
   @link(a, b, root, child)
@@ -430,8 +446,8 @@ inline fn Growth.merge(edit self, a: Place, b: Place) -> Place {
   root
 }
 
-simd fn Growth.write_edges(self, edit forest: Forest, bed: Bed) {
-  for row in 0..@field.packed_rows() {
+simd fn Growth.write_edges(self, edit forest: Forest<room>, bed: Bed) {
+  for row in 0..@rows {
     forest.east[row][bed] = @edges_in(row, east)
     forest.south[row][bed] = @edges_in(row, south)
     forest.west[row][bed] = @edges_in(row, west) | forest.takes_west[row][bed]
@@ -440,7 +456,7 @@ simd fn Growth.write_edges(self, edit forest: Forest, bed: Bed) {
 }
 
 inline fn Growth.edges_in(self, row: Int, way: Way) -> u64 {
-  require 0 <= row < bed_width
+  require 0 <= row < @rows
 
   masks.bitmask_x64(k => @forest_edges[spot_at(row, k)] & bit(way) != 0)
 }

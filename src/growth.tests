@@ -1,6 +1,6 @@
 import ./decoder { Decoder }
 import ./digging { Dig, dig }
-import ./field { BedSide, Edges, Plane, beds, empty_plane }
+import ./field { Edges, Plane, beds, empty_plane }
 import ./gardens { spots_in, tunnels_in }
 import ./torus { Spot, Torus }
 import ./tunnels { Percent, Tunnels }
@@ -32,8 +32,8 @@ fn expect_plain_forest(forest: Tunnels, hills: [Spot]) {
   expect is_within(forest, forest_of(decoder, forest.torus))
 }
 
-fn expect_plain_forests(field: Field, hills: Plane) {
-  var growth = Growth.boxed(field), forest = Forest {}
+fn expect_plain_forests<room>(field: Field<room>, hills: Plane<room>) {
+  var growth: BedGrowth<room> = Growth(field), forest = Forest<room> {}
   forest.begin(field, hills)
   for bed in 0..beds { growth.complete(edit forest, bed) }
   forest.finish(field)
@@ -43,8 +43,8 @@ fn expect_plain_forests(field: Field, hills: Plane) {
   }
 }
 
-fn random_hills(field: Field, moles: Percent, seed: u64) -> Plane {
-  var digs = [Dig(moles)], hills = empty_plane
+fn random_hills<room>(field: Field<room>, moles: Percent, seed: u64) -> Plane<room> {
+  var digs = [Dig.new<room>(moles)], hills = empty_plane<room>()
   dig(field, seed, 0, edit digs)
   field.find_hills(digs[0].tunnels, edit hills)
   hills
@@ -54,6 +54,6 @@ test "each garden gets the forest that Decoder grows" (side: BedSide, moles: Per
   set_time_limit(120s)
 
   // Sparse gardens take the most rounds.
-  field = Field(side)
+  field = Field.new<bed_width>(side)
   expect_plain_forests(field, random_hills(field, each(moles, moles / 8 + 1), seed))
 }

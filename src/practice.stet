@@ -3,7 +3,9 @@ import parallel
 import random
 import ./decoder { Decoder }
 import ./digging { Dig }
-import ./field { BedSide, Edges, Field, empty_plane }
+import ./field {
+  BedSide, Edges, Field, bed_width, empty_plane, gardens_per_field, has_room, small_room,
+}
 import ./field_decoder { FieldDecoder }
 import ./torus { Side, Torus }
 import ./tunnels { Percent, Tunnels, Verdict }
@@ -51,11 +53,17 @@ fn Trial.run_ahead(self, later_rates: [Percent]) -> List<Tally> {
     return [total(parallel.filled_by(batches, batch => @run_one_by_one(batch, batches)))]
   }
 
-  field = Field(side)
   var rates: List<Percent> = [@moles]
   rates.extend(later_rates.first_items(max_shared_rates - 1))
-  batches = min(batch_count, @gardens.ceil_div(field.garden_count()))
-  by_batch = parallel.filled_by(batches, batch => @run_in_fields(field, rates, batch, batches))
+  batches = min(batch_count, @gardens.ceil_div(gardens_per_field(side)))
+  by_batch = parallel.filled_by(batches, batch => {
+    if has_room(small_room, side) {
+      @run_in_fields<small_room>(side, rates, batch, batches)
+    } else {
+      @run_in_fields<bed_width>(side, rates, batch, batches)
+    }
+  })
+
   List.filled_by(rates.size, i => total(by_batch.map(tallies => tallies[i])))
 }
 
@@ -85,17 +93,18 @@ fn Trial.run_one_by_one(self, batch: Int, batches: Int) -> Tally {
 }
 
 // Scores the same gardens much faster, if they fit in a bed. Returns a tally for each rate.
-fn Trial.run_in_fields(
+fn Trial.run_in_fields<room>(
   self,
-  field: Field,
+  side: BedSide,
   rates: [Percent],
   batch: Int,
   batches: Int,
-) -> List<Tally> {
-  require batches > 0
+) -> [Tally; max_shared_rates] {
+  require batches > 0, rates.size <= max_shared_rates
 
-  var decoder = FieldDecoder(field), hills = empty_plane, repair = Edges {}
-  var digs = rates.map(moles => Dig(moles)), tallies = List.filled(rates.size, Tally {})
+  field = Field.new<room>(side)
+  var decoder = FieldDecoder(field), hills = empty_plane<room>(), repair = Edges<room> {}
+  var digs = rates.map(moles => Dig.new<room>(moles)), tallies = [Tally {}; max_shared_rates]
   for index in batch..@gardens.ceil_div(field.garden_count()) by batches {
     first_number = index * field.garden_count()
     count = min(field.garden_count(), @gardens - first_number)
