@@ -4,7 +4,7 @@
 // So every merge here has to come in the same order as Decoder's. A bed's gardens never touch, so
 // they can share one queue and still each get the rounds that it would have alone.
 //
-// Most choices here are toss-ups, so they choose between values and take no branch. That's why
+// Many choices here are toss-ups, so they choose between values and take no branch. That's why
 // there are stores whose only effect is to be overwritten.
 import masks
 import ./decoder { Reach, whole_edge }
@@ -25,6 +25,9 @@ type Places<n> = [Place<n>; n]
 
 // The parent of a spot that's in no cluster. While a cluster grows, its root is the parent of this.
 const free = 0
+
+// A place in the margin, with no spots, for a merge that does nothing.
+const spare = 1
 
 // A Direction's number. An edge is numbered by a spot and a Way from it, as `4 * spot + way`.
 type Way = Int where 0 <= it < 4
@@ -209,15 +212,21 @@ simd fn Growth.list_joins(edit self) -> Int {
 simd fn Growth.join_hills(edit self, count: Int) {
   require count <= @joins.size
 
+  // Frontiers are joined a turn late, so that the next search needn't wait for those stores.
+  var late = Merge<n> { a: spare, b: spare, root: spare, child: spare }
   for i in reverse 0..count {
     edge = @joins[i]
     (a, b) = (@find_root(edge / 4), @find_root(@neighbors[edge]))
     if a == b {
       @forest_edges[edge / 4] ^= bit(edge % 4)
     } else {
-      @link(a, b, max(a, b), min(a, b))
+      @join_frontiers(late)
+      late = Merge { a, b, root: max(a, b), child: min(a, b) }
+      @parent[late.child] = late.root
     }
   }
+
+  @join_frontiers(late)
 }
 
 // Takes two steps before it tests anything, since the root is seldom farther than that.
@@ -232,8 +241,12 @@ inline fn Growth.find_root(edit self, from: Place<n>) -> Place<n> {
   spot
 }
 
-// Makes one cluster of a and b. The larger one's frontier comes first, or a's if they're equal.
-inline fn Growth.link(edit self, a: Place<n>, b: Place<n>, root: Place<n>, child: Place<n>) {
+// Two clusters, and which of their roots is to be the root of both.
+type Merge<n> { a: Place<n>, b: Place<n>, root: Place<n>, child: Place<n> }
+
+// The larger cluster's frontier comes first, or a's if they're equal.
+inline fn Growth.join_frontiers(edit self, merge: Merge<n>) {
+  Merge { a, b, root, child } = merge
   (last_a, last_b) = (@last[a], @last[b])
   (size_a, size_b) = (@size[a], @size[b])
   (first_a, first_b) = (@next[last_a], @next[last_b])
@@ -242,7 +255,6 @@ inline fn Growth.link(edit self, a: Place<n>, b: Place<n>, root: Place<n>, child
   @last[root] = if size_a >= size_b { last_b } else { last_a }
   @size[root] = size_a + size_b
   @size[child] = 0
-  @parent[child] = root
 }
 
 // Starts the second round, in which the hills that are still alone grow again, and queues the other
@@ -440,7 +452,8 @@ inline fn Growth.merge_with(
 inline fn Growth.merge(edit self, a: Place<n>, b: Place<n>) -> Place<n> {
   root = if @size[a] >= @size[b] { a } else { b }
   child = if @size[a] >= @size[b] { b } else { a }
-  @link(a, b, root, child)
+  @join_frontiers(Merge { a, b, root, child })
+  @parent[child] = root
   @odd_clusters -= 2 * Int(min(min(@slot[a], @slot[b]), odd))
   @slot[root] = @queue.merge(@slot[a], @slot[b])
   root
