@@ -1,7 +1,7 @@
 // Digs the gardens of a field, eight at a time. Garden number n gets just the tunnels that
 // Tunnels.dig_at_random would dig with `random.stream(seed, n)`.
 import random
-import ./field { Column, Edges, Field, Plane, Row, beds, empty_plane }
+import ./field { Edges, Field, Plane, Row, beds, empty_plane }
 import ./tunnels { Percent }
 
 // The state of a `random.Rng`, which is xoshiro256**, for each bed.
@@ -45,11 +45,17 @@ pub fn Dig.new<room>(moles: Percent) -> Dig<room> {
   Dig { moles, last_draw: last_digging_draw(moles) }
 }
 
-// Replaces each Dig's tunnels with those of the gardens from `first_number` on. A garden has the
-// same draws at every rate, so they're made just once.
-pub fn dig<room>(field: Field<room>, seed: u64, first_number: Int, edit digs: [Dig<room>]) {
-  if dig_together(field, seed, first_number, edit digs) { return }
-  for edit each_dig in digs { each_dig.dig_in_turn(field, seed, first_number) }
+// Replaces each Dig's tunnels with those of `count` gardens from `first_number` on, and leaves the
+// rest of the field empty. A garden has the same draws at every rate, so they're made just once.
+pub fn dig<room>(
+  field: Field<room>,
+  seed: u64,
+  first_number: Int,
+  count: Int,
+  edit digs: [Dig<room>],
+) {
+  if dig_together(field, seed, first_number, count, edit digs) { return }
+  for edit each_dig in digs { each_dig.dig_in_turn(field, seed, first_number, count) }
 }
 
 // Digs a garden in each bed at a time. Returns false if a draw may have been an unfair one. Only 32
@@ -58,6 +64,7 @@ simd fn dig_together<room>(
   field: Field<room>,
   seed: u64,
   first_number: Int,
+  count: Int,
   edit digs: [Dig<room>],
 ) -> Bool {
   for edit each_dig in digs { each_dig.tunnels.clear(field) }
@@ -65,8 +72,13 @@ simd fn dig_together<room>(
 
   // For one row of a garden, by column.
   var east_draws = empty_plane<room>(), south_draws = empty_plane<room>()
-  for garden in 0..field.garden_count() by beds {
+  for garden in 0..count by beds {
     (_, first_column) = field.locate(garden)
+    var first_bit = [u64(0); beds]
+    for bed in 0..beds {
+      first_bit[bed] = if garden + bed < count { u64(1) << first_column } else { 0 }
+    }
+
     var generators = Generators.new(seed, first_number + garden)
     for row in 0..field.side {
       for column in 0..field.side {
@@ -78,7 +90,7 @@ simd fn dig_together<room>(
       }
 
       for edit each_dig in digs {
-        each_dig.dig_row(field, row, first_column, east_draws, south_draws)
+        each_dig.dig_row(field, row, first_bit, east_draws, south_draws)
       }
     }
   }
@@ -90,11 +102,11 @@ inline fn Dig.dig_row(
   edit self,
   field: Field<room>,
   row: Int,
-  first_column: Column,
+  first_bit: Row,
   east_draws: Plane<room>,
   south_draws: Plane<room>,
 ) {
-  var east = @tunnels.east[row], south = @tunnels.south[row], bit = [u64(1) << first_column; beds]
+  var east = @tunnels.east[row], south = @tunnels.south[row], bit = copy first_bit
   for column in 0..field.side {
     for bed in 0..beds {
       east[bed] = if east_draws[column][bed] <= @last_draw {
@@ -120,9 +132,9 @@ inline fn Dig.dig_row(
 inline fn remainder(draw: u64) -> u64 { ((draw & 0xffff_ffff) * 100) & 0xffff_ffff }
 
 // Does the same with an Rng for each garden, so it's right for any draws.
-fn Dig.dig_in_turn(edit self, field: Field<room>, seed: u64, first_number: Int) {
+fn Dig.dig_in_turn(edit self, field: Field<room>, seed: u64, first_number: Int, count: Int) {
   @tunnels.clear(field)
-  for garden in 0..field.garden_count() {
+  for garden in 0..count {
     (bed, first_column) = field.locate(garden)
     var rng = random.stream(seed, first_number + garden)
     for row in 0..field.side {

@@ -4,12 +4,13 @@ import ./gardens { plain_garden, tunnels_in }
 fn expect_plain_gardens(side: BedSide, rates: [Percent], seed: u64, first_number: Int) {
   field = Field.new<bed_width>(side)
   var digs = rates.map(moles => Dig.new<bed_width>(moles))
-  dig(field, seed ^ 1, 0, edit digs)  // None of these may be left.
-  dig(field, seed, first_number, edit digs)
+  dig(field, seed ^ 1, 0, field.garden_count(), edit digs)  // None of these may be left.
+  count = field.garden_count() - each(0, 3)
+  dig(field, seed, first_number, count, edit digs)
   for i, moles in rates {
     for garden in 0..field.garden_count() {
       expect tunnels_in(field, digs[i].tunnels, garden)
-        == plain_garden(side, moles, seed, first_number + garden)
+        == plain_garden(side, if garden < count { moles } else { 0 }, seed, first_number + garden)
     }
   }
 }

@@ -45,7 +45,7 @@ fn expect_plain_forests<room>(field: Field<room>, hills: Plane<room>) {
 
 fn random_hills<room>(field: Field<room>, moles: Percent, seed: u64) -> Plane<room> {
   var digs = [Dig.new<room>(moles)], hills = empty_plane<room>()
-  dig(field, seed, 0, edit digs)
+  dig(field, seed, 0, field.garden_count(), edit digs)
   field.find_hills(digs[0].tunnels, edit hills)
   hills
 }

@@ -108,7 +108,7 @@ fn Trial.run_in_fields<room>(
   for index in batch..@gardens.ceil_div(field.garden_count()) by batches {
     first_number = index * field.garden_count()
     count = min(field.garden_count(), @gardens - first_number)
-    digging.dig(field, @seed, first_number, edit digs)
+    digging.dig(field, @seed, first_number, count, edit digs)
     for i, edit dig in digs {
       field.find_hills(dig.tunnels, edit hills)
       decoder.decode(edit hills, edit repair)
