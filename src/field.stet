@@ -3,8 +3,11 @@
 // A bed has as many gardens side by side as fit in 64 columns, so each of its rows is a u64. A
 // field has eight beds, so each of its rows is a vector. Gardens are numbered across the beds
 // first.
+part proofs/field
+
+import masks
 import ./torus { min_side }
-import ./tunnels { Verdict, loop_verdict }
+import ./tunnels { Tunnels, Verdict, crosses_east, crosses_south, loop_verdict }
 
 pub const bed_width = 64
 pub const beds = 8
@@ -57,13 +60,19 @@ pub type Field<room> {
   pub readonly last_columns: u64,  // A bit for each garden of a bed.
   starts: u64,                     // Where each garden starts, and where the unused columns do.
 }
+  claim every k in 0..bed_width { has_bit(@last_columns, k) == (k % @side == @side - 1) }
+  claim every k in 0..bed_width { has_bit(@starts, k) == (k % @side == 0) }
 
 pub fn Field.new<room>(side: BedSide) -> Field<room> {
   require has_room(room, side)
+  claim result.side == side
 
-  var last_columns: u64 = 0
-  for column in side - 1..bed_width by side { last_columns |= u64(1) << column }
-  Field { side, width: used_width(side), last_columns, starts: (last_columns <<% 1) | 1 }
+  Field {
+    side,
+    width: used_width(side),
+    last_columns: masks.bitmask_x64(column => column % side == side - 1),
+    starts: masks.bitmask_x64(column => column % side == 0),
+  }
 }
 
 pub fn gardens_per_field(side: BedSide) -> Int { beds * (bed_width / side) }
@@ -135,40 +144,138 @@ pub simd fn Field.unpack(self, edit plane: Plane<room>) {
 
 // Marks the spots where an odd number of tunnels meet.
 pub simd fn Field.find_hills(self, tunnels: Edges<room>, edit hills: Plane<room>) {
-  for row in 0..@side {
-    above = @row_above(row)
-    for bed in 0..beds {
-      east = tunnels.east[row][bed]
-      hills[row][bed] =
-        east ^ @shift_east(east) ^ tunnels.south[row][bed] ^ tunnels.south[above][bed]
+  claim every garden in 0..@garden_count() {
+    every row in 0..@side {
+      every column in 0..@side {
+        @is_marked(hills, garden, row, column) == @has_hill(tunnels, garden, row, column)
+      }
     }
   }
-}
 
-// Gives each of the first `count` gardens the verdict that Tunnels.verdict would.
-pub inline fn Field.judge(self, tunnels: Edges<room>, count: Int, report: fn(Verdict)) {
-  (hills, east_crossings) = @fold_rows(tunnels)
-  columns = u64.max_value() >> (bed_width - @side)
-  for garden in 0..count {
-    (bed, first) = @locate(garden)
-    east_west = (east_crossings[bed] >> (first + @side - 1)) & 1 == 1
-    north_south = ((tunnels.south[@side - 1][bed] >> first) & columns).count_ones() % 2 == 1
-    has_hills = (hills[bed] >> first) & columns != 0
-    report(if has_hills { :hills_left } else { loop_verdict(east_west, north_south) })
+  for row in 0..@side {
+    invariant every done in 0..row {
+      every bed in 0..beds { hills[done][bed] == @hills_in_row(tunnels, done, bed) }
+    }
+
+    for bed in 0..beds { hills[row][bed] = @hills_in_row(tunnels, row, bed) }
   }
+
+  proof rows_have_the_true_hills(self, tunnels)
 }
 
-// Returns the columns that have a hill, and those that an odd number of tunnels leave to the east.
-simd fn Field.fold_rows(self, tunnels: Edges<room>) -> (Row, Row) {
+inline fn Field.hills_in_row(self, tunnels: Edges<room>, row: Int, bed: Bed) -> u64 {
+  require 0 <= row < @side
+
+  east = tunnels.east[row][bed]
+  east ^ @shift_east(east) ^ tunnels.south[row][bed] ^ tunnels.south[@row_above(row)][bed]
+}
+
+// What the judge needs to know of each column: whether it has a hill, whether an odd number of
+// tunnels leave it to the east, and whether one leaves its last row to the south.
+pub type Survey { hills: Row, east_crossings: Row, south_crossings: Row }
+
+pub simd fn Field.survey(self, tunnels: Edges<room>) -> Survey {
+  claim every garden in 0..@garden_count() {
+    @verdict(result, garden) == @plain_verdict(tunnels, garden)
+  }
+
   var hills = [u64(0); beds], east_crossings = [u64(0); beds]
   for row in 0..@side {
-    above = @row_above(row)
+    invariant every bed in 0..beds { hills[bed] == hill_columns(self, tunnels, bed, row) }
+    invariant every bed in 0..beds { east_crossings[bed] == odd_columns(tunnels.east, bed, row) }
+
     for bed in 0..beds {
-      east = tunnels.east[row][bed]
-      hills[bed] |= east ^ @shift_east(east) ^ tunnels.south[row][bed] ^ tunnels.south[above][bed]
-      east_crossings[bed] ^= east
+      hills[bed] |= @hills_in_row(tunnels, row, bed)
+      east_crossings[bed] ^= tunnels.east[row][bed]
     }
   }
 
-  (hills, east_crossings)
+  survey = Survey { hills, east_crossings, south_crossings: tunnels.south[@side - 1] }
+  prove every garden in 0..@garden_count() {
+    @verdict(survey, garden) == @plain_verdict(tunnels, garden)
+  } by {
+    survey_gives_the_plain_verdict(self, tunnels, survey, garden)
+  }
+
+  survey
+}
+
+pub inline fn Field.verdict(self, survey: Survey, garden: Int) -> Verdict {
+  require 0 <= garden < @garden_count()
+
+  (bed, first) = @locate(garden)
+  east_west = (survey.east_crossings[bed] >> (first + @side - 1)) & 1 == 1
+  north_south = @cut_out(survey.south_crossings[bed], first).count_ones() % 2 == 1
+  has_hills = @cut_out(survey.hills[bed], first) != 0
+  if has_hills { :hills_left } else { loop_verdict(east_west, north_south) }
+}
+
+// Returns one garden's part of a bed's row.
+inline fn Field.cut_out(self, bits: u64, first: Column) -> u64 {
+  (bits >> first) & (u64.max_value() >> (bed_width - @side))
+}
+
+// The rules as plain counts, for one garden of a field.
+
+pub spec fn Field.is_marked(self, plane: Plane<room>, garden: Int, row: Int, column: Int) -> Bool {
+  0 <= row < @side
+    and garden >= 0
+    and has_bit(plane[row][garden % beds], garden / beds * @side + column)
+}
+
+pub spec fn Field.has_hill(self, tunnels: Edges<room>, garden: Int, row: Int, column: Int) -> Bool {
+  meeting = Int(@is_marked(tunnels.east, garden, row, column))
+    + Int(@is_marked(tunnels.south, garden, row, column))
+    + Int(@is_marked(tunnels.east, garden, row, if column == 0 { @side - 1 } else { column - 1 }))
+    + Int(@is_marked(tunnels.south, garden, if row == 0 { @side - 1 } else { row - 1 }, column))
+  meeting % 2 == 1
+}
+
+pub spec fn Field.is_clear(self, tunnels: Edges<room>, garden: Int) -> Bool {
+  every row in 0..@side {
+    every column in 0..@side { not @has_hill(tunnels, garden, row, column) }
+  }
+}
+
+pub spec fn Field.plain_verdict(self, tunnels: Edges<room>, garden: Int) -> Verdict {
+  if not @is_clear(tunnels, garden) { return :hills_left }
+
+  along_seam = range_list(0, @side)
+  east_seam = along_seam.count(row => @is_marked(tunnels.east, garden, row, @side - 1))
+  south_seam = along_seam.count(column => @is_marked(tunnels.south, garden, @side - 1, column))
+  loop_verdict(east_seam % 2 == 1, south_seam % 2 == 1)
+}
+
+// Whether a garden of a field has just the edges that `plain` has.
+pub spec fn Field.holds(self, tunnels: Edges<room>, garden: Int, plain: Tunnels) -> Bool {
+  plain.torus.side == @side and every spot in 0..plain.torus.spot_count() {
+    plain.leaves(spot, :east) == @is_marked(tunnels.east, garden, spot / @side, spot % @side)
+      and plain.leaves(spot, :south)
+        == @is_marked(tunnels.south, garden, spot / @side, spot % @side)
+  }
+}
+
+pub spec fn Field.agrees_with(self, tunnels: Edges<room>, garden: Int, plain: Tunnels) -> Bool {
+  plain.verdict() == @plain_verdict(tunnels, garden) and every spot in 0..plain.torus.spot_count() {
+    plain.has_hill(spot) == @has_hill(tunnels, garden, spot / @side, spot % @side)
+  }
+}
+
+// In either room, a garden has the same hills and the same verdict as it would in a game.
+pub proof fn fields_agree_with_games(garden: Int, plain: Tunnels) {
+  claim every field: Field<small_room> {
+    every tunnels: Edges<small_room> {
+      if field.holds(tunnels, garden, plain) { field.agrees_with(tunnels, garden, plain) }
+    }
+  } by {
+    verdicts_agree(field, tunnels, garden, plain)
+  }
+
+  claim every field: Field<bed_width> {
+    every tunnels: Edges<bed_width> {
+      if field.holds(tunnels, garden, plain) { field.agrees_with(tunnels, garden, plain) }
+    }
+  } by {
+    verdicts_agree(field, tunnels, garden, plain)
+  }
 }

@@ -18,9 +18,10 @@ test "each garden has the hills and the verdict that it would have alone" (
   })
 
   tunnels = as_edges(field, gardens)
-  var hills = empty_plane<bed_width>(), verdicts = List<Verdict>()
+  var hills = empty_plane<bed_width>()
   field.find_hills(tunnels, edit hills)
-  field.judge(tunnels, gardens.size, verdict => verdicts.push(verdict))
+  survey = field.survey(tunnels)
+  verdicts = List.filled_by(gardens.size, number => field.verdict(survey, number))
   for number, garden in gardens { expect spots_in(field, hills, number) == garden.hills() }
   expect verdicts == gardens.map(garden => garden.verdict())
 }

@@ -113,7 +113,8 @@ fn Trial.run_in_fields<room>(
       field.find_hills(dig.tunnels, edit hills)
       decoder.decode(edit hills, edit repair)
       dig.tunnels.apply(field, repair)
-      field.judge(dig.tunnels, count, verdict => tallies[i].add(verdict))
+      survey = field.survey(dig.tunnels)
+      for garden in 0..count { tallies[i].add(field.verdict(survey, garden)) }
     }
   }
 

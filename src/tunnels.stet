@@ -160,11 +160,11 @@ spec fn south_seam_crossings(tunnels: Tunnels) -> Int {
   range_list(0, tunnels.torus.side).count(column => crosses_south(tunnels, column))
 }
 
-spec fn crosses_east(tunnels: Tunnels, row: Int) -> Bool {
+pub spec fn crosses_east(tunnels: Tunnels, row: Int) -> Bool {
   tunnels.leaves(tunnels.torus.spot_at(-1, row), :east)
 }
 
-spec fn crosses_south(tunnels: Tunnels, column: Int) -> Bool {
+pub spec fn crosses_south(tunnels: Tunnels, column: Int) -> Bool {
   tunnels.leaves(tunnels.torus.spot_at(column, -1), :south)
 }
 
