@@ -6,7 +6,8 @@
 //
 // The time is nearly linear in the garden's area. A round visits only the frontiers of the clusters
 // that grow, a spot leaves its frontier after two visits, and frontiers are joined in constant
-// time. Clusters never shrink, so one pass over the sizes finds the smallest for all of the rounds.
+// time.
+import ./size_queue { SizeQueue }
 import ./torus { Direction, Edge, Spot, Torus }
 
 // How many half edges a cluster has grown out from a spot, in all four directions. An edge joins
@@ -27,25 +28,17 @@ type Node {
   // These describe the whole cluster, and are kept up to date only at its root. The frontier lists
   // the spots that can still grow.
   is_odd: Bool = false,
-  is_queued: Bool = false,
   size: u32 = 1,
   frontier_first: u32,
   frontier_last: u32,
 }
-
-// A cluster that's waiting to grow. If it's merged meanwhile, its entry is left to be skipped.
-type Entry { root: u32, next: u32 }
 
 // One Decoder can be used for many gardens of the same size, and keeps its memory between them.
 pub type Decoder {
   torus: Torus,
   neighbors: List<[u32; 4]>,  // By Direction, so that a step needs no division.
   nodes: List<Node>,
-
-  // The queue has a list of entries for each size of cluster.
-  entries: List<Entry> = [],
-  first_entry_by_size: List<u32>,
-  smallest_size: Size = 1,
+  queue: SizeQueue,
   odd_clusters: Size = 0,
 
   // The clusters and the spots that grow in the current round.
@@ -59,7 +52,7 @@ pub fn Decoder.new(torus: Torus) -> Decoder {
     torus,
     neighbors: List.filled_by(count, spot => neighbors_of(torus, spot)),
     nodes: List.filled_by(count, spot => lone_node(u32(spot))),
-    first_entry_by_size: List.filled(count + 1, end),
+    queue: SizeQueue(count),
   }
 }
 
@@ -85,15 +78,13 @@ pub fn Decoder.start(edit self, hills: [Spot]) {
   require hills.size % 2 == 0  // Every tunnel has two ends.
 
   for spot, edit node in @nodes { node = lone_node(u32(spot)) }
-  @entries.clear()
-  @first_entry_by_size.fill(end)
-  @smallest_size = 1
+  @queue.clear()
   @odd_clusters = hills.size
   for hill in hills {
     if @nodes[hill].has_hill { panic("a hill is listed twice") }
     @nodes[hill].has_hill = true
     @nodes[hill].is_odd = true
-    @enqueue(u32(hill))
+    @queue.add(u32(hill), 1)
   }
 }
 
@@ -115,7 +106,7 @@ pub fn Decoder.is_in_odd_cluster(edit self, spot: Spot) -> Bool {
 pub fn Decoder.grow(edit self) {
   require @is_growing()
 
-  @dequeue_smallest()
+  @queue.take_smallest(edit @growing_roots)
   @growing_spots.clear()
   for i in 0..@growing_roots.size { @extend_frontier(@growing_roots[i]) }
   for i in 0..@growing_spots.size { @merge_neighbors(@growing_spots[i]) }
@@ -123,35 +114,7 @@ pub fn Decoder.grow(edit self) {
   // Every merge involves a cluster that grew, so this finds each one that has changed.
   for i in 0..@growing_roots.size {
     root = @find_root(@growing_roots[i])
-    if @nodes[root].is_odd and not @nodes[root].is_queued { @enqueue(root) }
-  }
-}
-
-inline fn Decoder.enqueue(edit self, root: u32) {
-  edit node = @nodes[root]
-  node.is_queued = true
-  next = replace(edit @first_entry_by_size[node.size], u32(@entries.size))
-  @entries.push(Entry { root, next })
-}
-
-// Moves all of the odd clusters that have the smallest size to `growing_roots`.
-fn Decoder.dequeue_smallest(edit self) {
-  @growing_roots.clear()
-  loop {
-    var at = replace(edit @first_entry_by_size[@smallest_size], end)
-    while at != end {
-      Entry { root, next } = @entries[at]
-      edit node = @nodes[root]
-      if node.parent == root and node.size == @smallest_size {
-        node.is_queued = false
-        @growing_roots.push(root)
-      }
-
-      at = next
-    }
-
-    if not @growing_roots.is_empty() { return }
-    @smallest_size += 1
+    if @nodes[root].is_odd and @queue.sizes[root] == 0 { @queue.add(root, @nodes[root].size) }
   }
 }
 
@@ -211,13 +174,14 @@ inline fn Decoder.find_root(edit self, from: u32) -> u32 {
 inline fn Decoder.merge(edit self, a: u32, b: u32) -> u32 {
   (root, child) = if @nodes[a].size >= @nodes[b].size { (a, b) } else { (b, a) }
   @nodes[child].parent = root
+  @queue.remove(a)
+  @queue.remove(b)
   Node { size, is_odd, frontier_first, frontier_last, .. } = @nodes[child]
   if frontier_first != end { @append_to_frontier(root, frontier_first, frontier_last) }
 
   edit cluster = @nodes[root]
   @odd_clusters -= 2 * Int(cluster.is_odd & is_odd)
   cluster.is_odd = cluster.is_odd != is_odd
-  cluster.is_queued = false
   cluster.size += size
   root
 }

@@ -151,7 +151,7 @@ fn growth_work(torus: Torus, hills: [Spot]) -> (Int, Int) {
     visits += decoder.growing_spots.size
   }
 
-  (visits, decoder.entries.size)
+  (visits, decoder.queue.entries.size)
 }
 
 test "growth takes two visits and two queue entries for each spot, at most" {

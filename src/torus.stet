@@ -7,6 +7,7 @@ pub const max_side = 1024
 
 pub type Side = Int where min_side <= it <= max_side
 pub type Spot = Int where 0 <= it < max_side * max_side
+pub type SpotCount = Int where 0 <= it <= max_side * max_side
 pub type Edge = Int where 0 <= it < 2 * max_side * max_side
 
 pub table Direction | dx: Int | dy: Int | opposite: Direction {
