@@ -7,30 +7,18 @@
 // The time is nearly linear in the garden's area. A round visits only the frontiers of the clusters
 // that grow, a spot leaves its frontier after two visits, and frontiers are joined in constant
 // time.
+import ./frontiers { Frontiers, Reach, whole_edge }
 import ./size_queue { SizeQueue }
 import ./torus { Direction, Edge, Spot, Torus }
 
-// How many half edges a cluster has grown out from a spot, in all four directions. An edge joins
-// its ends when their reaches add up to a whole edge.
-pub type Reach = u8 where it <= whole_edge
-pub const whole_edge = 2
-
-// Ends a linked list.
-const end = u32.max_value()
-
 type Node {
   parent: u32,
-  next_in_frontier: u32 = end,
-  reach: Reach = 0,
   forest_edges: u8 = 0,  // A bit for each Direction.
   has_hill: Bool = false,
 
-  // These describe the whole cluster, and are kept up to date only at its root. The frontier lists
-  // the spots that can still grow.
+  // These describe the whole cluster, and are kept up to date only at its root.
   is_odd: Bool = false,
   size: u32 = 1,
-  frontier_first: u32,
-  frontier_last: u32,
 }
 
 // One Decoder can be used for many gardens of the same size, and keeps its memory between them.
@@ -38,6 +26,7 @@ pub type Decoder {
   torus: Torus,
   neighbors: List<[u32; 4]>,  // By Direction, so that a step needs no division.
   nodes: List<Node>,
+  frontiers: Frontiers,
   queue: SizeQueue,
   odd_clusters: Size = 0,
 
@@ -52,6 +41,7 @@ pub fn Decoder.new(torus: Torus) -> Decoder {
     torus,
     neighbors: List.filled_by(count, spot => neighbors_of(torus, spot)),
     nodes: List.filled_by(count, spot => lone_node(u32(spot))),
+    frontiers: Frontiers(count),
     queue: SizeQueue(count),
   }
 }
@@ -62,9 +52,7 @@ fn neighbors_of(torus: Torus, spot: Spot) -> [u32; 4] {
   neighbors
 }
 
-fn lone_node(spot: u32) -> Node {
-  Node { parent: spot, frontier_first: spot, frontier_last: spot }
-}
+fn lone_node(spot: u32) -> Node { Node { parent: spot } }
 
 // Calls `flip` once for each edge of a repair that clears the hills.
 pub inline fn Decoder.decode(edit self, hills: [Spot], flip: fn(Edge)) {
@@ -78,6 +66,7 @@ pub fn Decoder.start(edit self, hills: [Spot]) {
   require hills.size % 2 == 0  // Every tunnel has two ends.
 
   for spot, edit node in @nodes { node = lone_node(u32(spot)) }
+  @frontiers.clear()
   @queue.clear()
   @odd_clusters = hills.size
   for hill in hills {
@@ -90,7 +79,7 @@ pub fn Decoder.start(edit self, hills: [Spot]) {
 
 pub fn Decoder.is_growing(self) -> Bool { @odd_clusters > 0 }
 
-pub fn Decoder.reach(self, spot: Spot) -> Reach { @nodes[spot].reach }
+pub fn Decoder.reach(self, spot: Spot) -> Reach { @frontiers.reach(u32(spot)) }
 
 pub fn Decoder.has_forest_edge(self, spot: Spot, way: Direction) -> Bool {
   @nodes[spot].forest_edges & bit(way) != 0
@@ -108,7 +97,7 @@ pub fn Decoder.grow(edit self) {
 
   @queue.take_smallest(edit @growing_roots)
   @growing_spots.clear()
-  for i in 0..@growing_roots.size { @extend_frontier(@growing_roots[i]) }
+  for root in @growing_roots { @frontiers.extend(root, edit @growing_spots) }
   for i in 0..@growing_spots.size { @merge_neighbors(@growing_spots[i]) }
 
   // Every merge involves a cluster that grew, so this finds each one that has changed.
@@ -118,35 +107,13 @@ pub fn Decoder.grow(edit self) {
   }
 }
 
-// Grows each spot of a cluster's frontier, and drops those that now reach all of their neighbors.
-inline fn Decoder.extend_frontier(edit self, root: u32) {
-  var spot = replace(edit @nodes[root].frontier_first, end)
-  while spot != end {
-    @growing_spots.push(spot)
-    @nodes[spot].reach += 1
-    next = replace(edit @nodes[spot].next_in_frontier, end)
-    if @nodes[spot].reach < whole_edge { @append_to_frontier(root, spot, spot) }
-    spot = next
-  }
-}
-
-inline fn Decoder.append_to_frontier(edit self, root: u32, first: u32, last: u32) {
-  if @nodes[root].frontier_first == end {
-    @nodes[root].frontier_first = first
-  } else {
-    @nodes[@nodes[root].frontier_last].next_in_frontier = first
-  }
-
-  @nodes[root].frontier_last = last
-}
-
 // Merges a spot's cluster with each one that it's now joined to by a whole edge.
 inline fn Decoder.merge_neighbors(edit self, spot: u32) {
-  reach = @nodes[spot].reach
+  reach = @frontiers.reach(spot)
   var root = @find_root(spot)
   for way in Direction.all {
     neighbor = @neighbors[spot][Int(way)]
-    if reach + @nodes[neighbor].reach < whole_edge { continue }
+    if reach + @frontiers.reach(neighbor) < whole_edge { continue }
     other = @find_root(neighbor)
     if other == root { continue }
 
@@ -176,8 +143,8 @@ inline fn Decoder.merge(edit self, a: u32, b: u32) -> u32 {
   @nodes[child].parent = root
   @queue.remove(a)
   @queue.remove(b)
-  Node { size, is_odd, frontier_first, frontier_last, .. } = @nodes[child]
-  if frontier_first != end { @append_to_frontier(root, frontier_first, frontier_last) }
+  @frontiers.join(root, child)
+  Node { size, is_odd, .. } = @nodes[child]
 
   edit cluster = @nodes[root]
   @odd_clusters -= 2 * Int(cluster.is_odd & is_odd)

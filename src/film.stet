@@ -1,5 +1,6 @@
 // A recording of the decoder at work, for the player to watch.
-import ./decoder { Decoder, Reach }
+import ./decoder { Decoder }
+import ./frontiers { Reach }
 import ./torus { Edge, Spot, Torus }
 import ./tunnels { Tunnels }
 

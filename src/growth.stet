@@ -7,9 +7,9 @@
 // Many choices here are toss-ups, so they choose between values and take no branch. That's why
 // there are stores whose only effect is to be overwritten.
 import masks
-import ./decoder { Reach, whole_edge }
 import ./field { Bed, BedSide, Field, bed_width }
 import ./forest { Forest }
+import ./frontiers { Reach, whole_edge }
 import ./marks { Marks }
 import ./torus { Direction }
 import ./waiting { Queue, Slot, even, odd }

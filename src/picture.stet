@@ -1,8 +1,8 @@
 // Draws a garden on a frame, a layer at a time. Spots are four columns and two rows apart, which is
 // about square. An edge that leaves one side of the picture is drawn again on the other.
 import extra/tui { Frame, Style }
-import ./decoder { whole_edge }
 import ./film { Patch }
+import ./frontiers { whole_edge }
 import ./torus { Direction, Edge, Spot, Torus }
 
 const spot_width = 4

@@ -1,0 +1,11 @@
+// For proofs about clusters. A list of labels says which cluster each spot is in, and a cluster is
+// named by its root.
+
+pub spec fn merged(labels: [Int], child: Int, root: Int) -> List<Int> {
+  claim result.size == labels.size
+  claim every spot, label in result {
+    label == if labels[spot] == child { root } else { labels[spot] }
+  }
+
+  labels.map(label => if label == child { root } else { label })
+}
