@@ -7,18 +7,14 @@
 // The time is nearly linear in the garden's area. A round visits only the frontiers of the clusters
 // that grow, a spot leaves its frontier after two visits, and frontiers are joined in constant
 // time.
+import ./clusters { Clusters }
 import ./frontiers { Frontiers, Reach, whole_edge }
 import ./size_queue { SizeQueue }
 import ./torus { Direction, Edge, Spot, Torus }
 
 type Node {
-  parent: u32,
   forest_edges: u8 = 0,  // A bit for each Direction.
   has_hill: Bool = false,
-
-  // These describe the whole cluster, and are kept up to date only at its root.
-  is_odd: Bool = false,
-  size: u32 = 1,
 }
 
 // One Decoder can be used for many gardens of the same size, and keeps its memory between them.
@@ -26,9 +22,9 @@ pub type Decoder {
   torus: Torus,
   neighbors: List<[u32; 4]>,  // By Direction, so that a step needs no division.
   nodes: List<Node>,
+  clusters: Clusters,
   frontiers: Frontiers,
   queue: SizeQueue,
-  odd_clusters: Size = 0,
 
   // The clusters and the spots that grow in the current round.
   growing_roots: List<u32> = [],
@@ -40,7 +36,8 @@ pub fn Decoder.new(torus: Torus) -> Decoder {
   Decoder {
     torus,
     neighbors: List.filled_by(count, spot => neighbors_of(torus, spot)),
-    nodes: List.filled_by(count, spot => lone_node(u32(spot))),
+    nodes: List.filled(count, Node {}),
+    clusters: Clusters(count),
     frontiers: Frontiers(count),
     queue: SizeQueue(count),
   }
@@ -51,8 +48,6 @@ fn neighbors_of(torus: Torus, spot: Spot) -> [u32; 4] {
   for way in Direction.all { neighbors[Int(way)] = u32(torus.step(spot, way)) }
   neighbors
 }
-
-fn lone_node(spot: u32) -> Node { Node { parent: spot } }
 
 // Calls `flip` once for each edge of a repair that clears the hills.
 pub inline fn Decoder.decode(edit self, hills: [Spot], flip: fn(Edge)) {
@@ -65,19 +60,19 @@ pub inline fn Decoder.decode(edit self, hills: [Spot], flip: fn(Edge)) {
 pub fn Decoder.start(edit self, hills: [Spot]) {
   require hills.size % 2 == 0  // Every tunnel has two ends.
 
-  for spot, edit node in @nodes { node = lone_node(u32(spot)) }
+  @nodes.fill(Node {})
+  @clusters.clear()
   @frontiers.clear()
   @queue.clear()
-  @odd_clusters = hills.size
   for hill in hills {
     if @nodes[hill].has_hill { panic("a hill is listed twice") }
     @nodes[hill].has_hill = true
-    @nodes[hill].is_odd = true
+    @clusters.make_odd(u32(hill))
     @queue.add(u32(hill), 1)
   }
 }
 
-pub fn Decoder.is_growing(self) -> Bool { @odd_clusters > 0 }
+pub fn Decoder.is_growing(self) -> Bool { @clusters.odd_count > 0 }
 
 pub fn Decoder.reach(self, spot: Spot) -> Reach { @frontiers.reach(u32(spot)) }
 
@@ -86,8 +81,8 @@ pub fn Decoder.has_forest_edge(self, spot: Spot, way: Direction) -> Bool {
 }
 
 pub fn Decoder.is_in_odd_cluster(edit self, spot: Spot) -> Bool {
-  root = @find_root(u32(spot))
-  @nodes[root].is_odd
+  root = @clusters.find_root(u32(spot))
+  @clusters.is_odd(root)
 }
 
 // Runs one round. All of the growth comes before any merging, so the clusters that result don't
@@ -102,19 +97,19 @@ pub fn Decoder.grow(edit self) {
 
   // Every merge involves a cluster that grew, so this finds each one that has changed.
   for i in 0..@growing_roots.size {
-    root = @find_root(@growing_roots[i])
-    if @nodes[root].is_odd and @queue.sizes[root] == 0 { @queue.add(root, @nodes[root].size) }
+    root = @clusters.find_root(@growing_roots[i])
+    if @clusters.is_odd(root) and @queue.sizes[root] == 0 { @queue.add(root, @clusters.size(root)) }
   }
 }
 
 // Merges a spot's cluster with each one that it's now joined to by a whole edge.
 inline fn Decoder.merge_neighbors(edit self, spot: u32) {
   reach = @frontiers.reach(spot)
-  var root = @find_root(spot)
+  var root = @clusters.find_root(spot)
   for way in Direction.all {
     neighbor = @neighbors[spot][Int(way)]
     if reach + @frontiers.reach(neighbor) < whole_edge { continue }
-    other = @find_root(neighbor)
+    other = @clusters.find_root(neighbor)
     if other == root { continue }
 
     @nodes[spot].forest_edges |= bit(way)
@@ -125,31 +120,12 @@ inline fn Decoder.merge_neighbors(edit self, spot: u32) {
 
 fn bit(way: Direction) -> u8 { u8(1) << Int(way) }
 
-// Halves the path to the root as it goes.
-inline fn Decoder.find_root(edit self, from: u32) -> u32 {
-  var spot = from
-  while @nodes[spot].parent != spot {
-    grandparent = @nodes[@nodes[spot].parent].parent
-    @nodes[spot].parent = grandparent
-    spot = grandparent
-  }
-
-  spot
-}
-
-// Puts the smaller cluster under the larger one, and returns the root of both.
+// Returns the root of both.
 inline fn Decoder.merge(edit self, a: u32, b: u32) -> u32 {
-  (root, child) = if @nodes[a].size >= @nodes[b].size { (a, b) } else { (b, a) }
-  @nodes[child].parent = root
+  (root, child) = @clusters.merge(a, b)
+  @frontiers.join(root, child)
   @queue.remove(a)
   @queue.remove(b)
-  @frontiers.join(root, child)
-  Node { size, is_odd, .. } = @nodes[child]
-
-  edit cluster = @nodes[root]
-  @odd_clusters -= 2 * Int(cluster.is_odd & is_odd)
-  cluster.is_odd = cluster.is_odd != is_odd
-  cluster.size += size
   root
 }
 

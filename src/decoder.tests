@@ -120,8 +120,8 @@ fn PlainGrowth.grow(edit self) -> Bool {
   true
 }
 
-fn Decoder.clusters(edit self) -> List<Int> {
-  roots = List.filled_by(@nodes.size, spot => @find_root(u32(spot)))
+fn Decoder.cluster_names(edit self) -> List<Int> {
+  roots = List.filled_by(@nodes.size, spot => @clusters.find_root(u32(spot)))
   roots.map(root => roots.find(root) else panic("a root is in its own list"))
 }
 
@@ -135,7 +135,7 @@ test "each round gives the plain version's clusters" (side: SmallSide, moles: Pe
   while plain.grow() {
     expect decoder.is_growing()
     decoder.grow()
-    expect decoder.clusters() == plain.clusters()
+    expect decoder.cluster_names() == plain.clusters()
   }
 
   expect not decoder.is_growing()

@@ -9,3 +9,13 @@ pub spec fn merged(labels: [Int], child: Int, root: Int) -> List<Int> {
 
   labels.map(label => if label == child { root } else { label })
 }
+
+pub proof fn merging_adds_counts(labels: [Int], child: Int, root: Int) {
+  require child != root
+
+  spec after = merged(labels, child, root)
+  claim after.count_of(root) == labels.count_of(root) + labels.count_of(child)
+  claim every other in labels {
+    other == root or other == child or after.count_of(other) == labels.count_of(other)
+  }
+}

@@ -4,11 +4,12 @@
 // On a smaller grid, two edges would join the same pair of spots.
 pub const min_side = 3
 pub const max_side = 1024
+pub const max_spots = max_side * max_side
 
 pub type Side = Int where min_side <= it <= max_side
-pub type Spot = Int where 0 <= it < max_side * max_side
-pub type SpotCount = Int where 0 <= it <= max_side * max_side
-pub type Edge = Int where 0 <= it < 2 * max_side * max_side
+pub type Spot = Int where 0 <= it < max_spots
+pub type SpotCount = Int where 0 <= it <= max_spots
+pub type Edge = Int where 0 <= it < 2 * max_spots
 
 pub table Direction | dx: Int | dy: Int | opposite: Direction {
   east              | 1       | 0       | :west
