@@ -11,19 +11,15 @@ import ./clusters { Clusters }
 import ./frontiers { Frontiers, Reach, whole_edge }
 import ./size_queue { SizeQueue }
 import ./torus { Direction, Edge, Spot, Torus }
-
-type Node {
-  forest_edges: u8 = 0,  // A bit for each Direction.
-  has_hill: Bool = false,
-}
+import ./trees { Trees }
+import ./tunnels { Tunnels }
 
 // One Decoder can be used for many gardens of the same size, and keeps its memory between them.
 pub type Decoder {
-  torus: Torus,
-  neighbors: List<[u32; 4]>,  // By Direction, so that a step needs no division.
-  nodes: List<Node>,
+  pub readonly torus: Torus,
   clusters: Clusters,
   frontiers: Frontiers,
+  trees: Trees,
   queue: SizeQueue,
 
   // The clusters and the spots that grow in the current round.
@@ -35,38 +31,30 @@ pub fn Decoder.new(torus: Torus) -> Decoder {
   count = torus.spot_count()
   Decoder {
     torus,
-    neighbors: List.filled_by(count, spot => neighbors_of(torus, spot)),
-    nodes: List.filled(count, Node {}),
     clusters: Clusters(count),
     frontiers: Frontiers(count),
+    trees: Trees(torus),
     queue: SizeQueue(count),
   }
 }
 
-fn neighbors_of(torus: Torus, spot: Spot) -> [u32; 4] {
-  var neighbors = [u32(0); 4]
-  for way in Direction.all { neighbors[Int(way)] = u32(torus.step(spot, way)) }
-  neighbors
-}
-
-// Calls `flip` once for each edge of a repair that clears the hills.
-pub inline fn Decoder.decode(edit self, hills: [Spot], flip: fn(Edge)) {
+// Returns a repair that clears the hills.
+pub fn Decoder.decode(edit self, hills: [Spot]) -> Tunnels {
   @start(hills)
   while @is_growing() { @grow() }
-  @peel(flip)
+  @peel(_ => {})
 }
 
 // Forgets the last garden, and makes each of these hills a cluster.
 pub fn Decoder.start(edit self, hills: [Spot]) {
-  require hills.size % 2 == 0  // Every tunnel has two ends.
+  require @torus.can_have_hills(hills)
 
-  @nodes.fill(Node {})
   @clusters.clear()
   @frontiers.clear()
+  @trees.clear()
   @queue.clear()
   for hill in hills {
-    if @nodes[hill].has_hill { panic("a hill is listed twice") }
-    @nodes[hill].has_hill = true
+    @trees.add_hill(u32(hill))
     @clusters.make_odd(u32(hill))
     @queue.add(u32(hill), 1)
   }
@@ -77,7 +65,7 @@ pub fn Decoder.is_growing(self) -> Bool { @clusters.odd_count > 0 }
 pub fn Decoder.reach(self, spot: Spot) -> Reach { @frontiers.reach(u32(spot)) }
 
 pub fn Decoder.has_forest_edge(self, spot: Spot, way: Direction) -> Bool {
-  @nodes[spot].forest_edges & bit(way) != 0
+  @trees.has_edge(u32(spot), way)
 }
 
 pub fn Decoder.is_in_odd_cluster(edit self, spot: Spot) -> Bool {
@@ -107,45 +95,26 @@ inline fn Decoder.merge_neighbors(edit self, spot: u32) {
   reach = @frontiers.reach(spot)
   var root = @clusters.find_root(spot)
   for way in Direction.all {
-    neighbor = @neighbors[spot][Int(way)]
+    neighbor = @trees.neighbors.of(spot, way)
     if reach + @frontiers.reach(neighbor) < whole_edge { continue }
     other = @clusters.find_root(neighbor)
-    if other == root { continue }
-
-    @nodes[spot].forest_edges |= bit(way)
-    @nodes[neighbor].forest_edges |= bit(way.opposite)
-    root = @merge(root, other)
+    if other != root { root = @merge(spot, way, root, other) }
   }
 }
 
-fn bit(way: Direction) -> u8 { u8(1) << Int(way) }
-
-// Returns the root of both.
-inline fn Decoder.merge(edit self, a: u32, b: u32) -> u32 {
+// Merges a spot's cluster, a, with b, which is in that direction. Returns the root of both.
+inline fn Decoder.merge(edit self, spot: u32, way: Direction, a: u32, b: u32) -> u32 {
   (root, child) = @clusters.merge(a, b)
   @frontiers.join(root, child)
+  @trees.join(spot, way, root, child)
   @queue.remove(a)
   @queue.remove(b)
   root
 }
 
-// Takes the forest apart a leaf at a time. If a leaf has a hill, flipping its edge moves the hill
-// inward. Each tree has an even number of hills, so none is left on its last spot.
-pub inline fn Decoder.peel(edit self, flip: fn(Edge)) {
+// Returns the repair, and calls `on_flip` with each of its edges in turn.
+pub inline fn Decoder.peel(edit self, on_flip: fn(Edge)) -> Tunnels {
   require not @is_growing()
 
-  for first in 0..@nodes.size {
-    var leaf = u32(first)
-    while @nodes[leaf].forest_edges.is_power_of_two() {
-      way = Direction.all[replace(edit @nodes[leaf].forest_edges, 0).trailing_zeros()]
-      inner = @neighbors[leaf][Int(way)]
-      @nodes[inner].forest_edges ^= bit(way.opposite)
-      if replace(edit @nodes[leaf].has_hill, false) {
-        @nodes[inner].has_hill = not @nodes[inner].has_hill
-        flip(@torus.edge(leaf, way))
-      }
-
-      leaf = inner
-    }
-  }
+  @trees.peel(on_flip)
 }

@@ -1,5 +1,5 @@
 import random
-import ./tunnels { Percent, Tunnels }
+import ./tunnels { Percent }
 
 type SmallSide = Int where 3 <= it <= 12
 
@@ -9,13 +9,17 @@ fn random_garden(side: Int, moles: Percent, seed: u64) -> Tunnels {
   tunnels
 }
 
+// Decodes, and checks that the flips which the film is told of are the repair's, once each.
 fn Decoder.repair(edit self, hills: [Spot]) -> Tunnels {
-  var repair = Tunnels.new(@torus)
-  @decode(hills, edge => {
-    expect not repair.dug[edge]
-    repair.flip(edge)
+  @start(hills)
+  while @is_growing() { @grow() }
+  var flipped = Tunnels.new(@torus)
+  repair = @peel(edge => {
+    expect not flipped.dug[edge]
+    flipped.flip(edge)
   })
 
+  expect flipped == repair
   repair
 }
 
@@ -121,7 +125,7 @@ fn PlainGrowth.grow(edit self) -> Bool {
 }
 
 fn Decoder.cluster_names(edit self) -> List<Int> {
-  roots = List.filled_by(@nodes.size, spot => @clusters.find_root(u32(spot)))
+  roots = List.filled_by(@torus.spot_count(), spot => @clusters.find_root(u32(spot)))
   roots.map(root => roots.find(root) else panic("a root is in its own list"))
 }
 
@@ -139,7 +143,7 @@ test "each round gives the plain version's clusters" (side: SmallSide, moles: Pe
   }
 
   expect not decoder.is_growing()
-  decoder.peel(edge => { expect plain.edges[edge].halves >= 2 })
+  _ = decoder.peel(edge => { expect plain.edges[edge].halves >= 2 })
 }
 
 // Returns how many frontier spots and queue entries the growth goes through.

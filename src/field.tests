@@ -13,7 +13,8 @@ test "each garden has the hills and the verdict that it would have alone" (
   gardens = List.filled_by(field.garden_count(), number => {
     // Most are repaired, since the others nearly all have the same verdict.
     var garden = plain_garden(side, moles, seed, number), decoder = Decoder(garden.torus)
-    if number % 3 != 0 { decoder.decode(garden.hills(), edge => garden.flip(edge)) }
+    repair = decoder.decode(garden.hills())
+    if number % 3 != 0 { garden.apply(repair) }
     garden
   })
 

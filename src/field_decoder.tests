@@ -10,9 +10,7 @@ fn FieldDecoder.expect_plain_repairs(edit self, gardens: [Tunnels]) {
   @field.find_hills(as_edges(@field, gardens), edit hills)
   @decode(edit hills, edit repair)
   for number, garden in gardens {
-    var plain_repair = Tunnels.new(torus)
-    plain.decode(garden.hills(), edge => plain_repair.flip(edge))
-    expect tunnels_in(@field, repair, number) == plain_repair
+    expect tunnels_in(@field, repair, number) == plain.decode(garden.hills())
   }
 }
 

@@ -23,7 +23,7 @@ pub fn record(torus: Torus, hills: [Spot]) -> List<Shot> {
   }
 
   var flips = List<Edge>(), repair = Tunnels.new(torus)
-  decoder.peel(edge => flips.push(edge))
+  _ = decoder.peel(edge => flips.push(edge))
   for edges in flips.chunks(flips.size / max_peeling_shots + 1) {
     for edge in edges { repair.flip(edge) }
     shots.push(:peeling(repair))

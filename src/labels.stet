@@ -19,3 +19,46 @@ pub proof fn merging_adds_counts(labels: [Int], child: Int, root: Int) {
     other == root or other == child or after.count_of(other) == labels.count_of(other)
   }
 }
+
+pub spec fn hills_in(labels: [Int], hills: [Bool], label: Int) -> Int {
+  range_list(0, labels.size).count(spot => labels.get(spot) == label and hills.get(spot) == true)
+}
+
+pub proof fn merging_adds_hills(labels: [Int], hills: [Bool], child: Int, root: Int, label: Int) {
+  require child != root
+  claim hills_in(merged(labels, child, root), hills, label)
+    == if label == root {
+      hills_in(labels, hills, root) + hills_in(labels, hills, child)
+    } else if label == child {
+      0
+    } else {
+      hills_in(labels, hills, label)
+    }
+
+  after = merged(labels, child, root)
+  prove every n in 0..labels.size + 1 {
+    range_list(0, n).count(spot => after.get(spot) == label and hills.get(spot) == true)
+      == if label == root {
+        range_list(0, n).count(spot => labels.get(spot) == root and hills.get(spot) == true)
+          + range_list(0, n).count(spot => labels.get(spot) == child and hills.get(spot) == true)
+      } else if label == child {
+        0
+      } else {
+        range_list(0, n).count(spot => labels.get(spot) == label and hills.get(spot) == true)
+      }
+  }
+}
+
+pub proof fn count_differs_at_two(
+  size: Int,
+  a: Int,
+  b: Int,
+  f: fn(Int) -> Bool,
+  g: fn(Int) -> Bool,
+) {
+  require a != b, 0 <= a, 0 <= b, every i in 0..size { i == a or i == b or f(i) == g(i) }
+  claim range_list(0, size).count(f) - Int(a < size and f(a)) - Int(b < size and f(b))
+    == range_list(0, size).count(g) - Int(a < size and g(a)) - Int(b < size and g(b))
+
+  if size > 0 { count_differs_at_two(size - 1, a, b, f, g) }
+}

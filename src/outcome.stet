@@ -35,9 +35,8 @@ pub fn Outcome.new(moles: Tunnels, repair: Tunnels) -> Outcome {
   claim result.moles == moles and result.player.repair == repair
   claim result.decoder.verdict != :hills_left
 
-  var rival = Decoder(moles.torus), rival_repair = Tunnels.new(moles.torus)
-  rival.decode(moles.hills(), edge => rival_repair.flip(edge))
-  rival_attempt = judge(moles, rival_repair)
+  var rival = Decoder(moles.torus)
+  rival_attempt = judge(moles, rival.decode(moles.hills()))
   if rival_attempt.verdict == :hills_left { panic("the decoder left a molehill") }
   Outcome { moles, player: judge(moles, repair), decoder: rival_attempt }
 }

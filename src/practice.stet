@@ -84,8 +84,8 @@ fn Trial.run_one_by_one(self, batch: Int, batches: Int) -> Tally {
   for number in batch..@gardens by batches {
     var rng = random.stream(@seed, number)
     garden.dig_at_random(edit rng, @moles)
-    hills = garden.hills()
-    decoder.decode(hills, edge => garden.flip(edge))
+    repair = decoder.decode(garden.hills())
+    garden.apply(repair)
     tally.add(garden.verdict())
   }
 

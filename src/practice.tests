@@ -7,9 +7,9 @@ fn wins(side: Int, moles: Percent) -> Int {
 fn expect_plain_score(trial: Trial) {
   verdicts = List.filled_by(trial.gardens, number => {
     var garden = Tunnels.new(trial.torus), decoder = Decoder(trial.torus)
-    var rng = random.stream(trial.seed, number), repair = Tunnels.new(trial.torus)
+    var rng = random.stream(trial.seed, number)
     garden.dig_at_random(edit rng, trial.moles)
-    decoder.decode(garden.hills(), edge => repair.flip(edge))
+    repair = decoder.decode(garden.hills())
     garden.apply(repair)
     garden.verdict()
   })

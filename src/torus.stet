@@ -65,9 +65,34 @@ pub fn Torus.edge(self, spot: Spot, direction: Direction) -> Edge {
   }
 }
 
+// A list of hills is in order, and has an even number of them, since every tunnel has two ends.
+pub fn Torus.can_have_hills(self, hills: [Spot]) -> Bool {
+  hills.size % 2 == 0
+    and (every i in 1..hills.size { hills[i - 1] < hills[i] })
+    and hills.all(hill => hill < @spot_count())
+}
+
 // A step can be taken back, and the way back is along the same edge.
 pub proof fn steps_go_both_ways(torus: Torus, spot: Spot, direction: Direction) {
   require spot < torus.spot_count()
   claim torus.step(torus.step(spot, direction), direction.opposite) == spot
   claim torus.edge(torus.step(spot, direction), direction.opposite) == torus.edge(spot, direction)
+}
+
+// A step, for proofs that only need to know that it can be taken back.
+pub spec fn Torus.beside(self, spot: Int, way: Direction) -> Int {
+  opaque
+
+  claim if 0 <= spot < @spot_count() { 0 <= result < @spot_count() and result != spot }
+
+  if 0 <= spot < @spot_count() { @step(spot, way) } else { 0 }
+}
+
+pub proof fn beside_goes_both_ways(torus: Torus, spot: Int, way: Direction) {
+  require 0 <= spot < torus.spot_count()
+
+  about torus.beside(spot, way)
+  claim torus.beside(torus.beside(spot, way), way.opposite) == spot
+
+  steps_go_both_ways(torus, spot, way)
 }

@@ -178,3 +178,15 @@ pub fn flip_changes_only_its_ends(before: Tunnels, from: Spot, way: Direction, s
   is_end = spot == from or spot == before.torus.step(from, way)
   (after.has_hill(spot) != before.has_hill(spot)) == is_end
 }
+
+pub proof fn flip_moves_hills(before: Tunnels, after: Tunnels, from: Spot, way: Direction) {
+  spec edge = before.torus.edge(from, way)
+
+  require from < before.torus.spot_count(), after.torus == before.torus
+  require after.dug == before.dug.with_item_at(edge, not before.dug[edge])
+
+  claim every spot in 0..before.torus.spot_count() {
+    (after.has_hill(spot) != before.has_hill(spot))
+      == (spot == from or spot == before.torus.beside(from, way))
+  }
+}
