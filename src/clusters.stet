@@ -64,6 +64,7 @@ pub fn Clusters.new(spots: SpotCount) -> Clusters {
 pub fn Clusters.clear(edit self) {
   claim @labels == range_list(0, old @labels.size)
   claim every is_odd in @odds() { not is_odd }
+  claim every size in @sizes() { size == 1 }
 
   proof lone_spots_count_once(@nodes.size)
   for spot, edit node in @nodes { node = Node { parent: u32(spot) } }
@@ -79,6 +80,7 @@ pub inline fn Clusters.make_odd(edit self, root: u32) {
   proved require root < @labels.size, @labels[root] == root, not @odds()[root]
   claim never panics
   claim @labels == old @labels and @odds() == (old self).odds().with_item_at(root, true)
+  claim @sizes() == (old self).sizes()
 
   @nodes[root].is_odd = true
   @odd_count += 1

@@ -46,7 +46,8 @@ spec fn item_or_end(list: [Int], i: Int) -> Int {
 }
 
 pub spec fn Frontiers.reaches(self) -> List<Int> {
-  claim result.size == @labels.size
+  claim result.size == @labels.size and 0 <= result.sum() <= whole_edge * result.size
+  claim every reach in result { 0 <= reach <= whole_edge }
 
   @nodes.map(node => Int(node.reach))
 }
@@ -121,9 +122,16 @@ pub inline fn Frontiers.extend(edit self, root: u32, edit grown: List<u32>) {
   }
 
   claim (old grown).is_prefix_of(grown)
-  claim every i in old grown.size..grown.size { grown[i] < @labels.size }
+  claim every i in old grown.size..grown.size {
+    grown[i] < @labels.size and @labels[grown[i]] == root
+  }
+
   claim every spot, reach in (old self).reaches() {
     @reaches()[spot] == reach or any each in grown { each == spot }
+  }
+
+  claim every spot, reach in (old self).reaches() {
+    if @labels[spot] == root and reach < whole_edge { grown.size > old grown.size }
   }
 
   claim grown.size - old grown.size == @reaches().sum() - (old self).reaches().sum()

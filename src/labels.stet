@@ -62,3 +62,19 @@ pub proof fn count_differs_at_two(
 
   if size > 0 { count_differs_at_two(size - 1, a, b, f, g) }
 }
+
+pub proof fn lone_spot_has_its_own_hill(labels: [Int], hills: [Bool], spot: Int) {
+  require 0 <= spot < labels.size, hills.size == labels.size
+  require every other, label in labels {
+    if label == labels[spot] { other == spot }
+  }
+
+  claim hills_in(labels, hills, labels[spot]) == Int(hills[spot])
+
+  count_differs_at(
+    range_list(0, labels.size),
+    spot,
+    each => labels.get(each) == labels[spot] and hills.get(each) == true,
+    _ => false,
+  )
+}

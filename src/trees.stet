@@ -1,7 +1,7 @@
 // The edges that have merged clusters, which make a tree of each, and the hills on those trees.
 part proofs/trees
 
-import ./labels { count_differs_at_two, hills_in, merged }
+import ./labels { count_differs_at_two, hills_in, lone_spot_has_its_own_hill, merged }
 import ./neighbors { Neighbors }
 import ./torus { Direction, Edge, Torus, beside_goes_both_ways }
 import ./tunnels { Tunnels, flip_moves_hills }

@@ -286,12 +286,6 @@ proof fn leafless_trees_have_no_hills(trees: Trees, spot: Int) {
       leafless_tree_is_one_spot(trees, spot, other)
     }
 
-    count_differs_at(
-      range_list(0, trees.labels.size),
-      spot,
-      each => trees.labels.get(each) == label and trees.hills.get(each) == true,
-      _ => false,
-    )
-    prove hills_in(trees.labels, trees.hills, label) == Int(trees.hills[spot])
+    lone_spot_has_its_own_hill(trees.labels, trees.hills, spot)
   }
 }
