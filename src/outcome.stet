@@ -19,6 +19,7 @@ pub type Outcome {
 }
   // Both sides repair the same tunnels, and have the same judge.
   claim is_judged_fairly(@moles, @player), is_judged_fairly(@moles, @decoder)
+  claim @decoder.verdict != :hills_left
 
 spec fn is_judged_fairly(moles: Tunnels, attempt: Attempt) -> Bool {
   attempt.repair.torus == moles.torus
@@ -33,17 +34,20 @@ spec fn is_judged_fairly(moles: Tunnels, attempt: Attempt) -> Bool {
 pub fn Outcome.new(moles: Tunnels, repair: Tunnels) -> Outcome {
   require repair.torus == moles.torus
   claim result.moles == moles and result.player.repair == repair
-  claim result.decoder.verdict != :hills_left
+  claim never panics
+  claim terminates
 
   var rival = Decoder(moles.torus)
   rival_attempt = judge(moles, rival.decode(moles.hills()))
-  if rival_attempt.verdict == :hills_left { panic("the decoder left a molehill") }
   Outcome { moles, player: judge(moles, repair), decoder: rival_attempt }
 }
 
 fn judge(moles: Tunnels, repair: Tunnels) -> Attempt {
   require repair.torus == moles.torus
   claim is_judged_fairly(moles, result) and result.repair == repair
+  claim every spot in 0..moles.torus.spot_count() {
+    result.ground.has_hill(spot) == (moles.has_hill(spot) != repair.has_hill(spot))
+  }
 
   var ground = copy moles
   ground.apply(repair)

@@ -1,5 +1,8 @@
 // Which edges of a garden are dug, where that puts the molehills, and the verdict on the result.
+part proofs/tunnels
+
 import random { Rng }
+import ./labels { count_differs_at_two }
 import ./torus { Direction, Edge, Spot, Torus, east_edge, south_edge }
 
 pub type Percent = Int where 0 <= it <= 100
@@ -66,15 +69,26 @@ pub fn Tunnels.hills(self) -> List<Spot> {
   }
 
   claim every i in 1..result.size { result[i - 1] < result[i] }
+  claim @torus.can_have_hills(result)
 
   // Hills come at random, so a branch would often be mispredicted. Store each spot, and only move
   // past it if it has a hill.
   var hills = List.filled(@torus.spot_count(), Spot(0)), count = 0
   for spot in 0..@torus.spot_count() {
+    invariant hills.size == @torus.spot_count()
+      and count == range_list(0, spot).count(each => is_odd_so_far(self, each, @dug.size))
+    invariant every i in 0..count { hills[i] < spot and @has_hill(hills[i]) }
+    invariant every i in 1..count { hills[i - 1] < hills[i] }
+    invariant every each in 0..spot {
+      if @has_hill(each) { hills[..count].has(each) }
+    }
+
+    prove @has_hill(spot) == is_odd_so_far(self, spot, @dug.size)
     hills[count] = spot
     count += Int(@has_hill(spot))
   }
 
+  proof hills_come_in_pairs(self, @dug.size)
   hills.truncate(count)
   hills
 }
