@@ -2,7 +2,7 @@
 // the same setup and moves always give the same game.
 import random
 import ./board { Board }
-import ./outcome { Outcome }
+import ./outcome { Outcome, points_by_the_rules }
 import ./torus { Spot, Torus, min_side }
 import ./tunnels { Tunnels }
 
@@ -53,6 +53,10 @@ pub type Game {
 }
   claim @board.torus() == @secret.torus and @board.first_hills == @secret.hills()
 
+  // No day is scored twice or skipped, and none is handed in with hills.
+  claim @outcomes.size == Int(@day) + Int(@phase != :digging)
+  claim every day in @outcomes { day.player.verdict != :hills_left }
+
   // What was judged is the garden that was played, and the repair that's on the board.
   claim if @phase == :reviewing {
     @outcomes.last() is some(today)
@@ -83,6 +87,8 @@ fn Setup.deal(self, day: Day) -> Tunnels {
 }
 
 pub fn Game.play(edit self, move: Move) {
+  claim (old @outcomes).is_prefix_of(@outcomes)
+
   @moves.push(move)
   match @phase {
     :digging => @dig(move)
@@ -103,6 +109,7 @@ fn Game.dig(edit self, move: Move) {
     :next_hill => @board.jump_to_next_hill()
     :undo => @board.undo()
     :enter => if @board.hills().is_empty() {
+      prove every spot in 0..@secret.torus.spot_count() { not @board.has_hill(spot) }
       @outcomes.push(Outcome(@secret, @board.repair))
       @phase = :reviewing
     }
@@ -110,6 +117,8 @@ fn Game.dig(edit self, move: Move) {
 }
 
 fn Game.start_next_day(edit self) {
+  require @phase == :reviewing
+
   day = Day.all.get(Int(@day) + 1) else {
     @phase = :over
     return
@@ -121,8 +130,17 @@ fn Game.start_next_day(edit self) {
   @phase = :digging
 }
 
-pub fn Game.player_points(self) -> Int { @outcomes.sum(day => day.player_points()) }
-pub fn Game.decoder_points(self) -> Int { @outcomes.sum(day => day.decoder_points()) }
+pub fn Game.player_points(self) -> Int {
+  claim result == @outcomes.sum(day => points_by_the_rules(day.player, day.decoder))
+
+  @outcomes.sum(day => day.player_points())
+}
+
+pub fn Game.decoder_points(self) -> Int {
+  claim result == @outcomes.sum(day => points_by_the_rules(day.decoder, day.player))
+
+  @outcomes.sum(day => day.decoder_points())
+}
 
 // The board never sees the tunnels, but at every point in a game, it has just the hills that the
 // tunnels and the repair leave between them.

@@ -54,8 +54,23 @@ fn judge(moles: Tunnels, repair: Tunnels) -> Attempt {
   Attempt { repair, verdict: ground.verdict(), ground }
 }
 
-pub fn Outcome.player_points(self) -> Int { points(@player, @decoder) }
-pub fn Outcome.decoder_points(self) -> Int { points(@decoder, @player) }
+pub fn Outcome.player_points(self) -> Int {
+  claim result == points_by_the_rules(@player, @decoder)
+
+  points(@player, @decoder)
+}
+
+pub fn Outcome.decoder_points(self) -> Int {
+  claim result == points_by_the_rules(@decoder, @player)
+
+  points(@decoder, @player)
+}
+
+// This has the README's numbers and its own count of the flips, so that it shares no slip.
+pub spec fn points_by_the_rules(own: Attempt, rival: Attempt) -> Int {
+  is_shorter = own.repair.dug.count_of(true) < rival.repair.dug.count_of(true)
+  if own.verdict != :safe { 0 } else if is_shorter { 4 } else { 3 }
+}
 
 // The shortest repair is the likeliest to be right, so the bonus rewards the habit that wins.
 fn points(own: Attempt, rival: Attempt) -> Int {
