@@ -1,5 +1,7 @@
+import ./gardens { plain_garden }
 import ./outcome { Outcome }
 import ./torus { Direction, Spot, Torus }
+import ./tunnels { Percent }
 
 const small = Torus { side: 4 }
 const whole = Window { torus: small, corner: 0, columns: 4, rows: 4 }
@@ -81,4 +83,52 @@ test "clusters are drawn to the half edge" {
     │ ·   ·   ·   · │
     ┼───────────────┼
     """
+}
+
+test "the edges drawn in red give the verdict, and each group of them loses by itself" (
+  moles: Percent,
+  seed: u64,
+) {
+  torus = Torus { side: each(3, 6) }
+  tunnels = plain_garden(torus.side, moles / 2, seed, 0)
+  attempt = Outcome(tunnels, Tunnels.new(torus)).decoder
+  window = Window { torus, corner: 0, columns: torus.side, rows: torus.side }
+  lines = revealed(window, tunnels, attempt).text().lines().map(line => line.char_list())
+
+  var red = Tunnels.new(torus)
+  for spot in 0..torus.spot_count() {
+    (x, y) = (4 * torus.column(spot) + 2, 2 * torus.row(spot) + 1)
+    if lines[y].get(x + 1) == '█' { red.flip(torus.edge(spot, :east)) }
+    if lines[y + 1].get(x) == '█' { red.flip(torus.edge(spot, :south)) }
+  }
+
+  expect red.verdict() == attempt.verdict
+  var losing = Tunnels.new(torus)
+  for group in groups_of(attempt.ground) {
+    if attempt.verdict != :safe and group.verdict() != :safe { losing.apply(group) }
+  }
+
+  expect red == losing
+}
+
+// Splits tunnels into those that touch. Each spot gets the lowest name that it's joined to.
+fn groups_of(tunnels: Tunnels) -> List<Tunnels> {
+  torus = tunnels.torus
+  var names = List.filled_by(torus.spot_count(), spot => spot)
+  for _ in 0..names.size {
+    for spot in 0..names.size {
+      for way in Direction.all {
+        if tunnels.leaves(spot, way) {
+          names[spot] = min(names[spot], names[torus.step(spot, way)])
+        }
+      }
+    }
+  }
+
+  var groups = List.filled(names.size, Tunnels.new(torus))
+  for edge, is_dug in tunnels.dug {
+    if is_dug { groups[names[edge / 2]].flip(edge) }
+  }
+
+  groups
 }

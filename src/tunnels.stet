@@ -131,24 +131,65 @@ pub table loop_verdict(east_west: Bool, north_south: Bool) -> Verdict {
 // Returns the tunnels that are to blame for a loss, which are the connected groups that would lose
 // by themselves. A safe garden has none, even if it has two loops that cancel.
 pub fn Tunnels.world_loops(self) -> Tunnels {
+  claim result.torus == @torus and result.verdict() == @verdict()
+  claim every edge, is_blamed in result.dug {
+    if is_blamed { @dug[edge] and @verdict() != :safe }
+  }
+
   var loops = Tunnels.new(@torus)
+  proof no_tunnels_are_safe(loops)
   if @verdict() == :safe { return loops }
 
   var rest = copy self
   for spot in 0..@torus.spot_count() {
+    invariant loops.torus == @torus
+      and rest.torus == @torus
+      and have_the_effect_of(self, loops, rest)
+    invariant every edge, is_dug in @dug {
+      Int(loops.dug[edge]) + Int(rest.dug[edge]) <= Int(is_dug)
+    }
+
+    invariant every edge in 0..2 * spot { not rest.dug[edge] }
+
     if not Direction.all.any(way => rest.leaves(spot, way)) { continue }
+    spec (old_loops, old_rest) = (loops, rest)
     group = rest.remove_group(spot)
     if group.verdict() != :safe { loops.apply(group) }
+    proof {
+      effects_add_up(old_rest, rest, group)
+      if group.verdict() != :safe { effects_add_up(loops, old_loops, group) }
+    }
   }
 
+  proof no_tunnels_are_safe(rest)
   loops
 }
 
 // Removes and returns all of the tunnels that can be reached from a spot.
 fn Tunnels.remove_group(edit self, start: Spot) -> Tunnels {
+  require start < @torus.spot_count()
+  claim @torus == old @torus and result.torus == @torus
+  claim every edge, was_dug in old @dug { Int(@dug[edge]) + Int(result.dug[edge]) == Int(was_dug) }
+  claim not @leaves(start, :east) and not @leaves(start, :south)
+
   var group = Tunnels.new(@torus), pending: List<Spot> = [start]
   while pending.pop() is some(spot) {
-    for way in Direction.all {
+    invariant @torus == old @torus and group.torus == @torus
+    invariant every edge, was_dug in old @dug {
+      Int(@dug[edge]) + Int(group.dug[edge]) == Int(was_dug)
+    }
+
+    invariant pending == [start] or (not @leaves(start, :east) and not @leaves(start, :south))
+
+    for done, way in Direction.all {
+      invariant @torus == old @torus and group.torus == @torus
+      invariant every edge, was_dug in old @dug {
+        Int(@dug[edge]) + Int(group.dug[edge]) == Int(was_dug)
+      }
+
+      invariant (spot == start and done < 1) or not @leaves(start, :east)
+      invariant (spot == start and done < 2) or not @leaves(start, :south)
+
       if not @leaves(spot, way) { continue }
       @flip(@torus.edge(spot, way))
       group.flip(@torus.edge(spot, way))

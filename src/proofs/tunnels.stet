@@ -1,4 +1,4 @@
-// Why a garden has an even number of hills.
+// Why a garden has an even number of hills, and why the loops that are blamed give its verdict.
 part of tunnels
 
 // Whether a spot would have a hill if only the first edges could be dug.
@@ -57,4 +57,49 @@ proof fn hills_come_in_pairs(tunnels: Tunnels, edges: Int) {
       spot => is_odd_so_far(tunnels, spot, edges),
     )
   }
+}
+
+// Whether a and b together have the hills and the odd seams that `whole` has.
+spec fn have_the_effect_of(whole: Tunnels, a: Tunnels, b: Tunnels) -> Bool {
+  a.torus == whole.torus
+    and b.torus == whole.torus
+    and (every spot in 0..whole.torus.spot_count() {
+      whole.has_hill(spot) == (a.has_hill(spot) != b.has_hill(spot))
+    })
+    and east_seam_crossings(whole) % 2 == (east_seam_crossings(a) + east_seam_crossings(b)) % 2
+    and south_seam_crossings(whole) % 2 == (south_seam_crossings(a) + south_seam_crossings(b)) % 2
+}
+
+proof fn effects_add_up(whole: Tunnels, a: Tunnels, b: Tunnels) {
+  require a.torus == whole.torus, b.torus == whole.torus
+  require every edge, is_dug in whole.dug { is_dug == (a.dug[edge] != b.dug[edge]) }
+  claim have_the_effect_of(whole, a, b)
+
+  side = whole.torus.side
+  parities_add_up(
+    side,
+    row => crosses_east(whole, row),
+    row => crosses_east(a, row),
+    row => crosses_east(b, row),
+  )
+  parities_add_up(
+    side,
+    column => crosses_south(whole, column),
+    column => crosses_south(a, column),
+    column => crosses_south(b, column),
+  )
+}
+
+proof fn parities_add_up(size: Int, f: fn(Int) -> Bool, g: fn(Int) -> Bool, h: fn(Int) -> Bool) {
+  require every i in 0..size { f(i) == (g(i) != h(i)) }
+  claim range_list(0, size).count(f) % 2
+    == (range_list(0, size).count(g) + range_list(0, size).count(h)) % 2
+
+  if size > 0 { parities_add_up(size - 1, f, g, h) }
+}
+
+proof fn no_tunnels_are_safe(tunnels: Tunnels) {
+  require every is_dug in tunnels.dug { not is_dug }
+  claim every spot in 0..tunnels.torus.spot_count() { not tunnels.has_hill(spot) }
+  claim east_seam_crossings(tunnels) == 0 and south_seam_crossings(tunnels) == 0
 }
