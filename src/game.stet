@@ -87,7 +87,10 @@ fn Setup.deal(self, day: Day) -> Tunnels {
 }
 
 pub fn Game.play(edit self, move: Move) {
-  claim (old @outcomes).is_prefix_of(@outcomes)
+  claim (old @outcomes).is_prefix_of(@outcomes) and @moves == old @moves + [move]
+  claim if old @phase == :digging {
+    (@phase == :reviewing) == (move == :enter and (old @board).hills().is_empty())
+  }
 
   @moves.push(move)
   match @phase {
@@ -151,4 +154,19 @@ pub fn board_has_the_true_hills(game: Game, spot: Spot) -> Bool {
   var ground = copy game.secret
   ground.apply(game.board.repair)
   game.board.has_hill(spot) == ground.has_hill(spot)
+}
+
+// Say that the moles had dug other tunnels, with the same hills. Until the repair is handed in, a
+// move leaves the two games the same in everything but those tunnels.
+pub fn moves_ignore_the_tunnels(game: Game, other: Tunnels, move: Move) -> Bool {
+  require game.phase == :digging,
+    other.torus == game.secret.torus,
+    other.hills() == game.secret.hills()
+  claim result
+
+  var real = copy game, imagined = Game { ..game, secret: other }
+  real.play(move)
+  imagined.play(move)
+  real.phase == imagined.phase
+    and (real.phase != :digging or imagined == Game { ..real, secret: other })
 }

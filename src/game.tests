@@ -1,4 +1,9 @@
+import extra/term_ui as ui
+import extra/tui { Run }
 import ./players { after_days, clear_hills }
+import ./replay
+import ./torus { Direction }
+import ./view { App }
 
 test "a garden can't be handed in while it has hills" {
   game = Game.replay(Setup { seed: 1 }, [:enter])
@@ -64,4 +69,68 @@ test "the hills are where an odd number of tunnels meet" (seed: u64, moves: List
 
     expect game.board.hills() == List.filled_by(16, i => Spot(i)).filter(i => ends[i] % 2 == 1)
   }
+}
+
+// Returns the same game with a ring and a loop around the world added to today's tunnels. That
+// changes the verdict on any repair, and no hill.
+fn Game.with_other_tunnels(self, ring_at: Int) -> Game {
+  var secret = copy @secret, spot = ring_at % @secret.torus.spot_count()
+  torus = secret.torus
+  for way in Direction.all {
+    secret.flip(torus.edge(spot, way))
+    spot = torus.step(spot, way)
+  }
+
+  for column in 0..torus.side {
+    secret.flip(torus.edge(torus.spot_at(column, torus.row(spot)), :east))
+  }
+
+  Game { ..self, secret }
+}
+
+// Presses a key in both games, and compares the screens, with their colors, and what a quit and a
+// replay would print.
+fn expect_the_same_after(key: Str, edit real: App, edit imagined: App, size: (Int, Int)) {
+  expect press(key, edit real, size) == press(key, edit imagined, size)
+  if real.game.phase != :digging { return }
+
+  expect replay.transcript(real.game) == replay.transcript(imagined.game)
+  expect replay.arguments(real.game) == replay.arguments(imagined.game)
+}
+
+fn press(key: Str, edit app: App, size: (Int, Int)) -> List<List<Run>> {
+  var session = ui.Session.new(size)
+  session.send_keys(key)
+  session.render((edit provider) => with ui.View = edit provider { view.show(edit app) }).runs()
+}
+
+test "nothing that's shown before the review tells two gardens with the same hills apart" (
+  seed: u64,
+  ring_at: u8,
+  choices: List<u8>,
+) {
+  set_time_limit(120s)
+  (days, size) = each((0, (80, 24)), (1, (20, 10)))
+  var real = App { game: after_days(Setup { seed }, days) }
+  var imagined = App { game: real.game.with_other_tunnels(ring_at) }
+
+  expect_the_same_after("\r", edit real, edit imagined, size)
+  for choice in choices.first_items(8) {
+    expect_the_same_after("{Char("hjkl \tucr"[choice % 9])}", edit real, edit imagined, size)
+  }
+
+  var ahead = copy real.game
+  clear_hills(edit ahead)
+  for move in ahead.moves[real.game.moves.size..] {
+    key = if move == :spade { " " } else { "{Char(move.letter)}" }
+    expect_the_same_after(key, edit real, edit imagined, size)
+  }
+
+  // Nor does the film, which shows that the decoder is told no more.
+  expect_the_same_after("\r", edit real, edit imagined, size)
+  expect real.game.phase == :reviewing and real.shots_to_show == imagined.shots_to_show
+  expect real.game.outcomes[days].decoder.repair == imagined.game.outcomes[days].decoder.repair
+
+  // The review does.
+  expect press("\r", edit real, (80, 24)) != press("\r", edit imagined, (80, 24))
 }

@@ -1,5 +1,6 @@
 // How a garden ended: the two repairs, the verdict on each, and the points.
 import ./decoder { Decoder }
+import ./torus { Spot, Torus }
 import ./tunnels { Tunnels, Verdict }
 
 pub const points_for_safe = 3
@@ -34,12 +35,22 @@ spec fn is_judged_fairly(moles: Tunnels, attempt: Attempt) -> Bool {
 pub fn Outcome.new(moles: Tunnels, repair: Tunnels) -> Outcome {
   require repair.torus == moles.torus
   claim result.moles == moles and result.player.repair == repair
+  claim result.decoder.repair == decode(moles.torus, moles.hills())
   claim never panics
   claim terminates
 
-  var rival = Decoder(moles.torus)
-  rival_attempt = judge(moles, rival.decode(moles.hills()))
-  Outcome { moles, player: judge(moles, repair), decoder: rival_attempt }
+  decoder = judge(moles, decode(moles.torus, moles.hills()))
+  Outcome { moles, player: judge(moles, repair), decoder }
+}
+
+// This is all that the decoder is told.
+fn decode(torus: Torus, hills: [Spot]) -> Tunnels {
+  require torus.can_have_hills(hills)
+  claim never panics
+  claim terminates
+
+  var decoder = Decoder(torus)
+  decoder.decode(hills)
 }
 
 fn judge(moles: Tunnels, repair: Tunnels) -> Attempt {

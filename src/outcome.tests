@@ -1,5 +1,3 @@
-import ./torus { Torus }
-
 // Returns the edges that go east from these spots, in a garden of side 5.
 fn eastward(spots: [Int]) -> Tunnels {
   var tunnels = Tunnels.new(Torus { side: 5 })
