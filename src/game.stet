@@ -113,6 +113,10 @@ fn Game.dig(edit self, move: Move) {
     :undo => @board.undo()
     :enter => if @board.hills().is_empty() {
       prove every spot in 0..@secret.torus.spot_count() { not @board.has_hill(spot) }
+      prove every spot in 0..@secret.torus.spot_count() {
+        @secret.has_hill(spot) == @board.repair.has_hill(spot)
+      }
+
       @outcomes.push(Outcome(@secret, @board.repair))
       @phase = :reviewing
     }

@@ -36,6 +36,8 @@ pub fn Outcome.new(moles: Tunnels, repair: Tunnels) -> Outcome {
   require repair.torus == moles.torus
   claim result.moles == moles and result.player.repair == repair
   claim result.decoder.repair == decode(moles.torus, moles.hills())
+  claim (result.player.verdict != :hills_left)
+    == every spot in 0..moles.torus.spot_count() { moles.has_hill(spot) == repair.has_hill(spot) }
   claim never panics
   claim terminates
 

@@ -14,12 +14,11 @@ fn expect_plain_score(trial: Trial) {
     garden.verdict()
   })
 
-  expect trial.run() == Tally {
-    safe: verdicts.count(verdict => verdict == :safe),
-    east_west: verdicts.count(verdict => verdict == :loop_east_west),
-    north_south: verdicts.count(verdict => verdict == :loop_north_south),
-    both_ways: verdicts.count(verdict => verdict == :loop_both_ways),
-  }
+  tally = trial.run()
+  expect tally.safe == verdicts.count(verdict => verdict == :safe)
+  expect tally.east_west == verdicts.count(verdict => verdict == :loop_east_west)
+  expect tally.north_south == verdicts.count(verdict => verdict == :loop_north_south)
+  expect tally.both_ways == verdicts.count(verdict => verdict == :loop_both_ways)
 }
 
 test "the score is that of the gardens taken one at a time" (moles: Percent, seed: u64) {
@@ -62,6 +61,25 @@ test "with no moles it always wins, and when the hills tell nothing it wins one 
 
 test "one loss is never rounded up to a perfect score" {
   trial = Trial { torus: Torus { side: 9 }, moles: 1, gardens: 50_000, seed: 1 }
-  expect trial.report(Tally { safe: 49_999, north_south: 1 })
+  var tally = Tally.starting_at(0)
+  for number in 0..50_000 {
+    tally.add(number, if number == 0 { :loop_north_south } else { :safe })
+  }
+
+  expect trial.report(tally)
     == "    9     1%     50,000     49,999          0          1          0    99.99%"
+}
+
+test "the batches take whole turns, however many gardens there are" (gardens: GardenCount) {
+  trial = Trial {
+    torus: Torus { side: 3 },
+    moles: 1,
+    gardens: each(gardens, Int.max_value()),
+    seed: 1,
+  }
+
+  turn = each(1, 8, 168)
+  starts = trial.batch_starts(turn)
+  expect starts.size - 1 <= batch_count
+    and starts[..starts.size - 1].all(start => start % turn == 0)
 }

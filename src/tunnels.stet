@@ -40,6 +40,9 @@ pub fn Tunnels.apply(edit self, repair: Tunnels) {
   require repair.torus == @torus
   claim @torus == old @torus
   claim every edge, is_dug in @dug { is_dug == ((old @dug)[edge] != repair.dug[edge]) }
+  claim every spot in 0..@torus.spot_count() {
+    @has_hill(spot) == ((old self).has_hill(spot) != repair.has_hill(spot))
+  }
 
   for edge, is_flipped in repair.dug { @dug[edge] = @dug[edge] != is_flipped }
 }
