@@ -6,7 +6,7 @@
 part proofs/field
 
 import masks
-import ./torus { min_side }
+import ./torus { Direction, Spot, min_side }
 import ./tunnels { Tunnels, Verdict, crosses_east, crosses_south, loop_verdict }
 
 pub const bed_width = 64
@@ -35,6 +35,9 @@ pub fn Edges.clear(edit self, field: Field<room>) {
 
 // Flips every edge of the repair.
 pub simd fn Edges.apply(edit self, field: Field<room>, repair: Edges<room>) {
+  claim field.is_either(@east, old @east, repair.east)
+  claim field.is_either(@south, old @south, repair.south)
+
   for row in 0..field.side {
     for bed in 0..beds {
       @east[row][bed] ^= repair.east[row][bed]
@@ -144,13 +147,7 @@ pub simd fn Field.unpack(self, edit plane: Plane<room>) {
 
 // Marks the spots where an odd number of tunnels meet.
 pub simd fn Field.find_hills(self, tunnels: Edges<room>, edit hills: Plane<room>) {
-  claim every garden in 0..@garden_count() {
-    every row in 0..@side {
-      every column in 0..@side {
-        @is_marked(hills, garden, row, column) == @has_hill(tunnels, garden, row, column)
-      }
-    }
-  }
+  claim @are_hills_of(tunnels, hills)
 
   for row in 0..@side {
     invariant every done in 0..row {
@@ -161,6 +158,27 @@ pub simd fn Field.find_hills(self, tunnels: Edges<room>, edit hills: Plane<room>
   }
 
   proof rows_have_the_true_hills(self, tunnels)
+}
+
+// Returns whether the tunnels make just these hills.
+pub simd fn Field.has_hills(self, tunnels: Edges<room>, hills: Plane<room>) -> Bool {
+  claim if result { @are_hills_of(tunnels, hills) }
+
+  var wrong = [u64(0); beds]
+  for row in 0..@side {
+    invariant every done in 0..row {
+      every bed in 0..beds {
+        wrong[bed] != 0 or hills[done][bed] == @hills_in_row(tunnels, done, bed)
+      }
+    }
+
+    for bed in 0..beds {
+      wrong[bed] |= hills[row][bed] ^ @hills_in_row(tunnels, row, bed)
+    }
+  }
+
+  proof rows_have_the_true_hills(self, tunnels)
+  wrong.all(bits => bits == 0)
 }
 
 inline fn Field.hills_in_row(self, tunnels: Edges<room>, row: Int, bed: Bed) -> u64 {
@@ -215,6 +233,62 @@ inline fn Field.cut_out(self, bits: u64, first: Column) -> u64 {
   (bits >> first) & (u64.max_value() >> (bed_width - @side))
 }
 
+// Returns one garden's marked spots, in order.
+pub fn Field.list_spots(self, plane: Plane<room>, garden: Int) -> List<Spot> {
+  require 0 <= garden < @garden_count()
+  claim every spot in 0..@side * @side {
+    result.has(spot) == @is_marked(plane, garden, spot / @side, spot % @side)
+  }
+
+  (bed, first) = @locate(garden)
+  List
+    .filled_by(@side * @side, spot => Spot(spot))
+    .filter(spot => (plane[spot / @side][bed] >> (first + spot % @side)) & 1 == 1)
+}
+
+// Plants a whole field with these gardens.
+pub fn Edges.replace(edit self, field: Field<room>, gardens: [Tunnels]) {
+  require gardens.size == field.garden_count(),
+    every plain in gardens { plain.torus.side == field.side }
+  claim every garden, plain in gardens { field.holds(self, garden, plain) }
+
+  for row in 0..field.side {
+    invariant every done in 0..row {
+      every bed in 0..beds {
+        @east[done][bed] == field.row_of(gardens, done, bed, :east)
+          and @south[done][bed] == field.row_of(gardens, done, bed, :south)
+      }
+    }
+
+    for bed in 0..beds {
+      @east[row][bed] = field.row_of(gardens, row, bed, :east)
+      @south[row][bed] = field.row_of(gardens, row, bed, :south)
+    }
+  }
+
+  prove every garden, plain in gardens {
+    every spot in 0..plain.torus.spot_count() {
+      plain.leaves(spot, :east)
+          == field.is_marked(@east, garden, spot / field.side, spot % field.side)
+        and plain.leaves(spot, :south)
+          == field.is_marked(@south, garden, spot / field.side, spot % field.side)
+    }
+  } by {
+    row_has_the_gardens_edge(field, gardens, garden, spot, :east)
+    row_has_the_gardens_edge(field, gardens, garden, spot, :south)
+  }
+}
+
+fn Field.row_of(self, gardens: [Tunnels], row: Int, bed: Bed, way: Direction) -> u64 {
+  require 0 <= row < @side, every plain in gardens { plain.torus.side == @side }
+  claim never panics
+
+  masks.bitmask_x64(column => {
+    gardens.get(column / @side * beds + bed) is some(plain)
+      and plain.leaves(row * @side + column % @side, way)
+  })
+}
+
 // The rules as plain counts, for one garden of a field.
 
 pub spec fn Field.is_marked(self, plane: Plane<room>, garden: Int, row: Int, column: Int) -> Bool {
@@ -229,6 +303,23 @@ pub spec fn Field.has_hill(self, tunnels: Edges<room>, garden: Int, row: Int, co
     + Int(@is_marked(tunnels.east, garden, row, if column == 0 { @side - 1 } else { column - 1 }))
     + Int(@is_marked(tunnels.south, garden, if row == 0 { @side - 1 } else { row - 1 }, column))
   meeting % 2 == 1
+}
+
+pub spec fn Field.are_hills_of(self, tunnels: Edges<room>, hills: Plane<room>) -> Bool {
+  every garden in 0..@garden_count() {
+    every row in 0..@side {
+      every column in 0..@side {
+        @is_marked(hills, garden, row, column) == @has_hill(tunnels, garden, row, column)
+      }
+    }
+  }
+}
+
+// Whether a plane has the marks that are in a or in b, and not in both.
+pub spec fn Field.is_either(self, plane: Plane<room>, a: Plane<room>, b: Plane<room>) -> Bool {
+  every row in 0..@side {
+    every bed in 0..beds { plane[row][bed] == a[row][bed] ^ b[row][bed] }
+  }
 }
 
 pub spec fn Field.is_clear(self, tunnels: Edges<room>, garden: Int) -> Bool {

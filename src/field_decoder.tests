@@ -1,14 +1,15 @@
-import ./decoder { Decoder }
-import ./field { BedSide, bed_width, empty_plane, has_room, small_room }
+import ./field { BedSide, bed_width, has_room, small_room }
 import ./gardens { as_edges, plain_garden, tunnels_in }
-import ./torus { Torus }
-import ./tunnels { Percent, Tunnels }
+import ./tunnels { Percent }
 
 fn FieldDecoder.expect_plain_repairs(edit self, gardens: [Tunnels]) {
   torus = Torus { side: @field.side }
   var hills = empty_plane<room>(), repair = Edges<room> {}, plain = Decoder(torus)
   @field.find_hills(as_edges(@field, gardens), edit hills)
-  @decode(edit hills, edit repair)
+
+  // `decode` would hide a fault here, by doing the field again.
+  @propose(hills, edit repair)
+  expect @field.has_hills(repair, hills)
   for number, garden in gardens {
     expect tunnels_in(@field, repair, number) == plain.decode(garden.hills())
   }
@@ -85,4 +86,20 @@ test "and those that just fit in the small room" {
   set_time_limit(120s)
   expect has_room(small_room, 24) and not has_room(small_room, 26)
   expect_extremes<small_room>(each(20, 24, small_room))
+}
+
+test "a wrong repair is noticed, and doing the field again gives the right one" (seed: u64) {
+  set_time_limit(120s)
+  field = Field.new<small_room>(each(3, 7, 20))
+  gardens =
+    List.filled_by(field.garden_count(), number => plain_garden(field.side, 30, seed, number))
+  var decoder = FieldDecoder(field), hills = empty_plane<small_room>()
+  var proposed = Edges<small_room> {}, repair = Edges<small_room> {}
+  field.find_hills(as_edges(field, gardens), edit hills)
+  decoder.propose(hills, edit proposed)
+  decode_in_turn(field, hills, edit repair)
+  expect repair == proposed
+
+  proposed.east[0][0] ^= 1
+  expect not field.has_hills(proposed, hills)
 }

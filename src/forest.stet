@@ -88,7 +88,7 @@ pub simd fn Forest.peel(
   repair.clear(field)
 
   // Each pair of sweeps takes a leaf from every tree. So this is enough, and a hill that was still
-  // left would be found by the judge.
+  // left would be found by FieldDecoder.decode.
   for _ in 0..field.side * field.side {
     if not @sweep(field, true, edit hills, edit repair) { return }
     if not @sweep(field, false, edit hills, edit repair) { return }

@@ -4,7 +4,8 @@ import random
 import ./decoder { Decoder }
 import ./digging { Dig }
 import ./field {
-  BedSide, Edges, Field, bed_width, empty_plane, gardens_per_field, has_room, small_room,
+  BedSide, Edges, Field, bed_width, empty_plane, gardens_per_field, has_room, hills_cancel,
+  small_room,
 }
 import ./field_decoder { FieldDecoder }
 import ./tally { Number, Tally }
@@ -152,18 +153,21 @@ fn Trial.run_in_fields<room>(
   while at < end {
     invariant first <= at <= end and tallies.size == rates.size and digs.size == rates.size
     invariant every tally in tallies { covers(tally, first, at) }
+    invariant decoder.field == field
 
     count = min(field.garden_count(), end - at)
     digging.dig(field, @seed, at, count, edit digs)
     for i, edit dig in digs {
-      invariant tallies.size == rates.size
+      invariant tallies.size == rates.size and decoder.field == field
       invariant every j, tally in tallies {
         covers(tally, first, if j < i { at + count } else { at })
       }
 
       field.find_hills(dig.tunnels, edit hills)
-      decoder.decode(edit hills, edit repair)
+      decoder.decode(hills, edit repair)
+      spec dug = dig.tunnels
       dig.tunnels.apply(field, repair)
+      proof hills_cancel(field, hills, dug, repair, dig.tunnels)
       tally_field(edit tallies[i], field, dig.tunnels, at, count)
     }
 
@@ -182,6 +186,7 @@ inline fn tally_field<room>(
   count: Int,
 ) {
   proved require first == tally.end, 0 <= count <= field.garden_count()
+  proved require every garden in 0..count { field.is_clear(ground, garden) }
   claim covers(tally, old tally.first, first + count)
   claim every verdict: Verdict {
     tally.count_of(verdict) - (old tally).count_of(verdict)

@@ -33,6 +33,7 @@ pub fn Tally.starting_at(first: Number) -> Tally {
 
 pub fn Tally.add(edit self, _garden: Number, verdict: Verdict) {
   proved require _garden == @end
+  proved require verdict != :hills_left  // The decoder clears every garden that's scored.
   claim @first == old @first and @end == _garden + 1
   claim every each: Verdict {
     @count_of(each) == (old self).count_of(each) + Int(each == verdict)

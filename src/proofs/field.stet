@@ -265,3 +265,93 @@ proof fn verdicts_agree<room>(
     column => field.is_marked(tunnels.south, garden, last, column),
   )
 }
+
+proof fn row_has_the_gardens_edge<room>(
+  field: Field<room>,
+  gardens: [Tunnels],
+  garden: Int,
+  spot: Int,
+  way: Direction,
+) {
+  require 0 <= garden < field.garden_count(), gardens.size == field.garden_count()
+  require every plain in gardens { plain.torus.side == field.side }
+  require 0 <= spot < field.side * field.side
+
+  spec row = spot / field.side
+  spec k = garden / beds * field.side + spot % field.side
+  claim 0 <= row < field.side
+  claim has_bit(field.row_of(gardens, row, garden % beds, way), k)
+    == gardens[garden].leaves(spot, way)
+
+  garden_fits(field, garden, spot % field.side)
+  prove k / field.side == garden / beds
+  prove row * field.side + k % field.side == spot
+}
+
+pub proof fn plain_repair_has_the_hills<room>(
+  field: Field<room>,
+  repair: Edges<room>,
+  hills: Plane<room>,
+  garden: Int,
+  plain: Tunnels,
+  row: Int,
+  column: Int,
+) {
+  require field.holds(repair, garden, plain), 0 <= row < field.side, 0 <= column < field.side
+  require every spot in 0..plain.torus.spot_count() {
+    plain.has_hill(spot) == field.is_marked(hills, garden, spot / field.side, spot % field.side)
+  }
+
+  claim field.is_marked(hills, garden, row, column) == field.has_hill(repair, garden, row, column)
+
+  hills_agree(field, repair, garden, plain, plain.torus.spot_at(column, row))
+}
+
+// A repair that makes the same hills as the tunnels leaves none.
+pub proof fn hills_cancel<room>(
+  field: Field<room>,
+  hills: Plane<room>,
+  tunnels: Edges<room>,
+  repair: Edges<room>,
+  ground: Edges<room>,
+) {
+  require field.are_hills_of(tunnels, hills), field.are_hills_of(repair, hills)
+  require field.is_either(ground.east, tunnels.east, repair.east)
+  require field.is_either(ground.south, tunnels.south, repair.south)
+  claim every garden in 0..field.garden_count() { field.is_clear(ground, garden) }
+
+  marks_add_up(field, ground.east, tunnels.east, repair.east)
+  marks_add_up(field, ground.south, tunnels.south, repair.south)
+  prove every garden in 0..field.garden_count() {
+    every row in 0..field.side {
+      every column in 0..field.side { not field.has_hill(ground, garden, row, column) }
+    }
+  } by {
+    prove field.is_marked(hills, garden, row, column)
+      == field.has_hill(tunnels, garden, row, column)
+    prove field.is_marked(hills, garden, row, column) == field.has_hill(repair, garden, row, column)
+  }
+}
+
+proof fn marks_add_up<room>(
+  field: Field<room>,
+  plane: Plane<room>,
+  a: Plane<room>,
+  b: Plane<room>,
+) {
+  require field.is_either(plane, a, b)
+  claim every garden in 0..field.garden_count() {
+    every row in 0..field.side {
+      every column in 0..field.side {
+        field.is_marked(plane, garden, row, column)
+          == (field.is_marked(a, garden, row, column) != field.is_marked(b, garden, row, column))
+      }
+    }
+  } by {
+    word_operations(
+      a[row][garden % beds],
+      b[row][garden % beds],
+      garden / beds * field.side + column,
+    )
+  }
+}
