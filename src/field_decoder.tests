@@ -1,5 +1,5 @@
 import ./field { BedSide, bed_width, has_room, small_room }
-import ./gardens { as_edges, plain_garden, tunnels_in }
+import ./gardens { as_edges, extreme_gardens, plain_garden, tunnels_in }
 import ./tunnels { Percent }
 
 fn FieldDecoder.expect_plain_repairs(edit self, gardens: [Tunnels]) {
@@ -66,13 +66,7 @@ test "so does a garden that's alone in its field" {
 
 fn expect_extremes<room>(side: BedSide) {
   torus = Torus { side }
-  var everywhere = Tunnels.new(torus), far_apart = Tunnels.new(torus)
-  for spot in 0..torus.spot_count() by 2 { everywhere.flip(torus.edge(spot, :east)) }
-  for i in 0..torus.side / 2 {
-    far_apart.flip(torus.edge(torus.spot_at(i, i), :east))
-    far_apart.flip(torus.edge(torus.spot_at(i + 1, i), :south))
-  }
-
+  (everywhere, far_apart) = extreme_gardens(torus)
   var decoder = FieldDecoder(Field.new<room>(side))
   decoder.expect_plain_repairs([everywhere, far_apart, Tunnels.new(torus)])
 }

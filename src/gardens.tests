@@ -1,6 +1,6 @@
 // Makes plain gardens, and takes them out of a field, so that tests can compare the two.
 import random
-import ./field { Edges, Field, Plane }
+import ./field { Edges, Field, Plane, beds, empty_plane }
 import ./torus { Spot, Torus, east_edge, south_edge }
 import ./tunnels { Percent, Tunnels }
 
@@ -42,4 +42,29 @@ pub fn as_edges<room>(field: Field<room>, gardens: [Tunnels]) -> Edges<room> {
   }
 
   edges
+}
+
+// The gardens that have the most hills, and the two hills that are farthest apart.
+pub fn extreme_gardens(torus: Torus) -> (Tunnels, Tunnels) {
+  var everywhere = Tunnels.new(torus), far_apart = Tunnels.new(torus)
+  for spot in 0..torus.spot_count() by 2 { everywhere.flip(torus.edge(spot, :east)) }
+  for i in 0..torus.side / 2 {
+    far_apart.flip(torus.edge(torus.spot_at(i, i), :east))
+    far_apart.flip(torus.edge(torus.spot_at(i + 1, i), :south))
+  }
+
+  (everywhere, far_apart)
+}
+
+// Returns the hills of a field that has those two gardens, and then ones from sparse to dense.
+pub fn assorted_hills<room>(field: Field<room>, seed: u64) -> Plane<room> {
+  (everywhere, far_apart) = extreme_gardens(Torus { side: field.side })
+  var gardens: List<Tunnels> = [everywhere, far_apart], hills = empty_plane<room>()
+  for number in 2..field.garden_count() {
+    moles: Percent = [1, 4, 8, 12, 20, 50, 10, 10][(number - 2) % beds]
+    gardens.push(plain_garden(field.side, moles, seed, number))
+  }
+
+  field.find_hills(as_edges(field, gardens), edit hills)
+  hills
 }

@@ -1,7 +1,7 @@
 import ./decoder { Decoder }
 import ./digging { Dig, dig }
 import ./field { Edges, Plane, beds, empty_plane }
-import ./gardens { spots_in, tunnels_in }
+import ./gardens { assorted_hills, spots_in, tunnels_in }
 import ./torus { Spot, Torus }
 import ./tunnels { Percent, Tunnels }
 
@@ -56,4 +56,73 @@ test "each garden gets the forest that Decoder grows" (side: BedSide, moles: Per
   // Sparse gardens take the most rounds.
   field = Field.new<bed_width>(side)
   expect_plain_forests(field, random_hills(field, each(moles, moles / 8 + 1), seed))
+}
+
+// What the growth of one bed goes through.
+type Work {
+  joins: Int = 0,  // Edges that the first round has to search from.
+  frontier_steps: Int = 0,
+  visits: Int = 0,  // Spots that meet their neighbors.
+  slots_compared: Int = 0,
+  depth: Int = 0,  // The longest way to a root, at the end of any round.
+}
+
+// Takes the steps of `complete`, and counts them.
+fn Growth.count_work(edit self, edit forest: Forest<room>, bed: Bed) -> Work {
+  @start(forest, bed)
+  var work = Work { joins: @list_joins() }
+  @join_hills(work.joins)
+  var growing = @extend_lone_hills()
+  loop {
+    if growing > 0 { work.visits += @ends[growing - 1] }
+    @merge_frontiers(growing)
+    work.depth = max(work.depth, @depth())
+    if @odd_clusters == 0 { break }
+
+    (next, last) = (copy @next, copy @last)
+    work.slots_compared += @queue.count
+    growing = @extend_smallest()
+    for root in @roots[..growing] { work.frontier_steps += ring_size(next, last[root]) }
+  }
+
+  @write_edges(edit forest, bed)
+  work
+}
+
+fn ring_size<n>(next: Places<n>, last: Place<n>) -> Int {
+  var size = 1, spot = next[last]
+  while spot != last { (size, spot) = (size + 1, next[spot]) }
+  size
+}
+
+fn Growth.depth(self) -> Int {
+  var deepest = 0
+  for from in first_spot..spot_at(@rows, 0) {
+    var spot = from, steps = 0
+    while spot != free and @parent[spot] != spot { (spot, steps) = (@parent[spot], steps + 1) }
+    deepest = max(deepest, steps)
+  }
+
+  deepest
+}
+
+test "a bed's growth does a few steps for each spot, whatever the side" {
+  set_time_limit(120s)
+  seed = u64(each(0..3))
+  field = Field.new<bed_width>(each(3, 9, 32, bed_width))
+  spots = field.side * field.width
+  var growth: BedGrowth<bed_width> = Growth(field), forest = Forest<bed_width> {}
+  forest.begin(field, assorted_hills(field, seed))
+  var counted_growth = copy growth, counted_forest = copy forest
+  for bed in 0..beds {
+    work = counted_growth.count_work(edit counted_forest, bed)
+    expect work.joins <= 2 * spots and work.visits <= 2 * spots
+
+    // These limits are only what's seen on such gardens, with some room.
+    expect work.frontier_steps <= 3 * spots and work.slots_compared <= 3 * spots and work.depth <= 8
+
+    // So the steps that were counted are the ones that practice takes.
+    growth.complete(edit forest, bed)
+    expect growth == counted_growth and forest == counted_forest
+  }
 }

@@ -12,7 +12,11 @@ const block = 32
 const nothing = u16.max_value()
 
 // Slots are handed out in order, and one that's been given up has the size `nothing`.
-pub type Queue { sizes: List<u16> = [], roots: List<u16> = [], count: Size = first_slot }
+pub type Queue {
+  sizes: List<u16> = [],
+  roots: List<u16> = [],
+  pub readonly count: Size = first_slot,
+}
 
 pub fn Queue.new() -> Queue { Queue {} }
 
