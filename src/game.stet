@@ -64,12 +64,16 @@ pub type Game {
       and today.player.repair == @board.repair
   }
 
-pub fn Game.new(setup: Setup) -> Game {
+pub fn Game.new(setup: Setup) -> Game uses nothing {
+  claim result.setup == setup and result.moves.is_empty()
+
   secret = setup.deal(:monday)
   Game { setup, board: Board(secret.torus, secret.hills()), secret }
 }
 
-pub fn Game.replay(setup: Setup, moves: [Move]) -> Game {
+pub fn Game.replay(setup: Setup, moves: [Move]) -> Game uses nothing {
+  claim result.setup == setup and result.moves == moves
+
   var game = Game(setup)
   for move in moves { game.play(move) }
   game
@@ -86,8 +90,9 @@ fn Setup.deal(self, day: Day) -> Tunnels {
   tunnels
 }
 
-pub fn Game.play(edit self, move: Move) {
-  claim (old @outcomes).is_prefix_of(@outcomes) and @moves == old @moves + [move]
+pub fn Game.play(edit self, move: Move) uses nothing {
+  claim (old @outcomes).is_prefix_of(@outcomes)
+  claim @setup == old @setup and @moves == old @moves + [move]
   claim if old @phase == :digging {
     (@phase == :reviewing) == (move == :enter and (old @board).hills().is_empty())
   }
