@@ -53,7 +53,6 @@ pub spec fn Clusters.odds(self) -> List<Bool> {
 pub fn Clusters.new(spots: SpotCount) -> Clusters {
   claim result.labels.size == spots
 
-  proof lone_spots_count_once(spots)
   Clusters {
     nodes: List.filled_by(spots, spot => Node { parent: u32(spot) }),
     labels: proof_only(range_list(0, spots)),

@@ -58,6 +58,7 @@ pub fn Decoder.decode(edit self, hills: [Spot]) -> Tunnels {
   @start(hills)
   spec marked = @trees.hills
   while @is_growing() {
+    // The rounds move no hill, and each uses up some of the room that spots have to grow.
     invariant @is_between_rounds() and @torus == old @torus and @trees.hills == marked
     decreases whole_edge * @torus.spot_count() - @frontiers.reaches().sum()
 
@@ -133,7 +134,6 @@ pub fn Decoder.grow(edit self) {
   @extend_smallest()
   spec (roots, spots, reaches) = (@growing_roots, @growing_spots, @frontiers.reaches())
   for i in 0..@growing_spots.size {
-    invariant @is_in_a_round() and @torus == old @torus and @trees.hills == old @trees.hills
     invariant @growing_roots == roots
       and @growing_spots == spots
       and @frontiers.reaches() == reaches
@@ -178,13 +178,6 @@ inline fn Decoder.extend_smallest(edit self) {
   for done, root in @growing_roots {
     invariant @frontiers.labels == @clusters.labels and @growing_spots.size >= done
     invariant @frontiers.reaches().sum() == before.sum() + @growing_spots.size
-    invariant every spot in @growing_spots {
-      spot < before.size and has_grown(@clusters.labels, @growing_roots, @clusters.labels[spot])
-    }
-
-    invariant every spot, reach in before {
-      @frontiers.reaches()[spot] == reach or any each in @growing_spots { each == spot }
-    }
 
     invariant every spot, reach in before {
       @frontiers.reaches()[spot] == reach
@@ -192,9 +185,6 @@ inline fn Decoder.extend_smallest(edit self) {
     }
 
     prove @clusters.odds()[root] and has_grown(@clusters.labels, @growing_roots, root)
-    prove any spot, reach in @frontiers.reaches() {
-      @clusters.labels[spot] == root and reach < whole_edge
-    }
 
     @frontiers.extend(root, edit @growing_spots)
   }

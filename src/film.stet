@@ -18,8 +18,6 @@ pub fn record(torus: Torus, hills: [Spot]) -> List<Shot> {
   decoder.start(hills)
   var shots: List<Shot> = [growing_shot(edit decoder, torus)]
   while decoder.is_growing() {
-    invariant decoder.is_between_rounds() and decoder.torus == torus
-
     decoder.grow()
     shots.push(growing_shot(edit decoder, torus))
   }
@@ -39,8 +37,6 @@ fn growing_shot(edit decoder: Decoder, torus: Torus) -> Shot {
   claim decoder.is_between_rounds() and decoder.torus == old decoder.torus
 
   :growing(List.filled_by(torus.spot_count(), spot => {
-    invariant decoder.is_between_rounds() and decoder.torus == old decoder.torus
-
     Patch { reach: decoder.reach(spot), is_odd: decoder.is_in_odd_cluster(spot) }
   }))
 }

@@ -145,9 +145,6 @@ pub inline fn Frontiers.extend(edit self, root: u32, edit grown: List<u32>) {
     invariant 0 <= done <= all.size
       and spot == item_or_end(all, done)
       and @nodes.size == before.size
-    invariant every other, node in @nodes {
-      other == root or (node.first == before[other].first and node.last == before[other].last)
-    }
 
     invariant every other, node in @nodes {
       if all[..done].has(other) {
@@ -169,7 +166,6 @@ pub inline fn Frontiers.extend(edit self, root: u32, edit grown: List<u32>) {
     decreases all.size - done
 
     prove not all[..done].has(spot) and not kept.has(spot)
-    prove @nodes.sum(node => Int(node.reach)) <= 2 * @nodes.size
     grown.push(spot)
     @nodes[spot].reach += 1
     next = replace(edit @nodes[spot].next, end)
@@ -183,6 +179,5 @@ pub inline fn Frontiers.extend(edit self, root: u32, edit grown: List<u32>) {
   }
 
   prove done == all.size
-  prove every other, list in @lists { other == root or is_linked(@nodes, other, list) }
   @lists = proof_only(@lists.with_item_at(root, kept))
 }

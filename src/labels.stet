@@ -34,19 +34,6 @@ pub proof fn merging_adds_hills(labels: [Int], hills: [Bool], child: Int, root: 
     } else {
       hills_in(labels, hills, label)
     }
-
-  after = merged(labels, child, root)
-  prove every n in 0..labels.size + 1 {
-    range_list(0, n).count(spot => after.get(spot) == label and hills.get(spot) == true)
-      == if label == root {
-        range_list(0, n).count(spot => labels.get(spot) == root and hills.get(spot) == true)
-          + range_list(0, n).count(spot => labels.get(spot) == child and hills.get(spot) == true)
-      } else if label == child {
-        0
-      } else {
-        range_list(0, n).count(spot => labels.get(spot) == label and hills.get(spot) == true)
-      }
-  }
 }
 
 pub proof fn count_differs_at_two(

@@ -32,10 +32,6 @@ pub fn run_table(sides: [Side], rates: [Percent], gardens: GardenCount, seed: u6
     }
 
     for j, side in sides {
-      invariant every tallies in ready {
-        every tally in tallies { covers(tally, 0, gardens) }
-      }
-
       trial = Trial { torus: Torus { side }, moles, gardens, seed }
       if ready[j].is_empty() { ready[j] = trial.run_ahead(rates[i + 1..]) }
       show(trial.report(ready[j].remove(0)))
@@ -97,18 +93,7 @@ fn total(tallies: [Tally]) -> Tally {
   }
 
   var all = Tally.starting_at(tallies[0].first)
-  for done, tally in tallies {
-    invariant covers(
-      all,
-      tallies[0].first,
-      if done == 0 { all.first } else { tallies[done - 1].end },
-    )
-    invariant every verdict: Verdict {
-      all.count_of(verdict) == tallies[..done].sum(each => each.count_of(verdict))
-    }
-
-    all.append(tally)
-  }
+  for tally in tallies { all.append(tally) }
 
   all
 }
@@ -151,14 +136,11 @@ fn Trial.run_in_fields<room>(
   var digs = rates.map(moles => Dig.new<room>(moles)), at = first
   var tallies = List.filled(rates.size, Tally.starting_at(first))
   while at < end {
-    invariant first <= at <= end and tallies.size == rates.size and digs.size == rates.size
     invariant every tally in tallies { covers(tally, first, at) }
-    invariant decoder.field == field
 
     count = min(field.garden_count(), end - at)
     digging.dig(field, @seed, at, count, edit digs)
     for i, edit dig in digs {
-      invariant tallies.size == rates.size and decoder.field == field
       invariant every j, tally in tallies {
         covers(tally, first, if j < i { at + count } else { at })
       }

@@ -37,12 +37,6 @@ spec fn is_listed(entries: [Entry], at: Int, root: Int) -> Bool {
       or (entries[at].next < at and is_listed(entries, entries[at].next, root)))
 }
 
-proof fn stays_listed(entries: [Entry], entry: Entry, at: Int, root: Int) {
-  require is_listed(entries, at, root)
-  decreases at
-  claim is_listed(entries + [entry], at, root)
-}
-
 pub fn SizeQueue.new(spots: SpotCount) -> SizeQueue {
   claim result.sizes.size == spots
 
@@ -65,13 +59,6 @@ pub inline fn SizeQueue.add(edit self, root: u32, size: u32) {
   claim @smallest == old @smallest and @entries.size == old @entries.size + 1
 
   entry = Entry { root, next: @first_entry_by_size[size] }
-  prove every other, waiting in @sizes {
-    if waiting != 0 {
-      is_listed(@entries + [entry], @first_entry_by_size[waiting], other)
-    }
-  } by {
-    stays_listed(@entries, entry, @first_entry_by_size[waiting], other)
-  }
 
   @sizes[root] = size
   @first_entry_by_size[size] = u32(@entries.size)
@@ -98,19 +85,11 @@ pub fn SizeQueue.take_smallest(edit self, edit roots: List<u32>) {
 
   roots.clear()
   loop {
-    invariant roots.size == 0 and @sizes == old @sizes and @smallest >= 1
-    invariant @first_entry_by_size.size == @sizes.size + 1
-    invariant every first in @first_entry_by_size { first == end or first < @entries.size }
-    invariant every root, size in @sizes {
-      size == 0 or (@smallest <= size and is_listed(@entries, @first_entry_by_size[size], root))
-    }
-
     decreases @sizes.size + 1 - @smallest
 
     var at = replace(edit @first_entry_by_size[@smallest], end)
     while at != end {
       invariant at == end or at < @entries.size
-      invariant roots.size <= @entries.size - (if at == end { 0 } else { at + 1 })
       invariant is_taken(roots, old @sizes, @sizes, @smallest)
       invariant every root, size in @sizes {
         if size == @smallest { is_listed(@entries, at, root) }

@@ -82,8 +82,6 @@ pub inline fn Trees.join(edit self, spot: u32, way: Direction, root: u32, child:
   @edges[neighbor] |= bit(way.opposite)
 
   proof {
-    adding_a_way(before[spot], way)
-    adding_a_way(before[neighbor], way.opposite)
     joining_keeps_trees(
       @neighbors.torus, before, @edges, @labels, @distances, spot, way, root, child,
     )
@@ -159,7 +157,6 @@ inline fn Trees.cut_leaf(edit self, leaf: u32, way: Direction) -> u32 {
   spec edges = @edges
   spec hills = @hills
   inner = @neighbors.of(leaf, way)
-  prove has_way(edges[leaf], way)
   @edges[leaf] = 0
   @edges[inner] ^= bit(way.opposite)
   had_hill = replace(edit @hills[leaf], false)

@@ -81,10 +81,6 @@ pub fn Tunnels.hills(self) -> List<Spot> {
     invariant hills.size == @torus.spot_count()
       and count == range_list(0, spot).count(each => is_odd_so_far(self, each, @dug.size))
     invariant every i in 0..count { hills[i] < spot and @has_hill(hills[i]) }
-    invariant every i in 1..count { hills[i - 1] < hills[i] }
-    invariant every each in 0..spot {
-      if @has_hill(each) { hills[..count].has(each) }
-    }
 
     prove @has_hill(spot) == is_odd_so_far(self, spot, @dug.size)
     hills[count] = spot
@@ -177,19 +173,9 @@ fn Tunnels.remove_group(edit self, start: Spot) -> Tunnels {
 
   var group = Tunnels.new(@torus), pending: List<Spot> = [start]
   while pending.pop() is some(spot) {
-    invariant @torus == old @torus and group.torus == @torus
-    invariant every edge, was_dug in old @dug {
-      Int(@dug[edge]) + Int(group.dug[edge]) == Int(was_dug)
-    }
-
     invariant pending == [start] or (not @leaves(start, :east) and not @leaves(start, :south))
 
     for done, way in Direction.all {
-      invariant @torus == old @torus and group.torus == @torus
-      invariant every edge, was_dug in old @dug {
-        Int(@dug[edge]) + Int(group.dug[edge]) == Int(was_dug)
-      }
-
       invariant (spot == start and done < 1) or not @leaves(start, :east)
       invariant (spot == start and done < 2) or not @leaves(start, :south)
 

@@ -90,9 +90,6 @@ proof fn closed_cluster_has_every_spot(torus: Torus, labels: [Int], label: Int, 
 
   if spot > 0 {
     way: Direction = if spot < torus.side { :west } else { :north }
-    unfold torus.beside(spot, way)
-    prove torus.beside(spot, way) < spot
-    beside_goes_both_ways(torus, spot, way)
     closed_cluster_has_every_spot(torus, labels, label, torus.beside(spot, way))
   }
 }
@@ -115,11 +112,6 @@ proof fn odd_cluster_can_grow(
   } {
     prove every spot, its in labels { (its == label) == (labels[0] == label) } by {
       closed_cluster_has_every_spot(torus, labels, label, spot)
-    }
-
-    prove every n in 0..labels.size + 1 {
-      range_list(0, n).count(spot => labels.get(spot) == label and hills.get(spot) == true)
-        == if labels[0] == label { hills[..n].count_of(true) } else { 0 }
     }
   }
 }

@@ -22,17 +22,6 @@ proof fn garden_fits<room>(field: Field<room>, garden: Int, column: Int) {
   claim (garden / beds * field.side + column) % field.side == column
 }
 
-proof fn shift_east_moves_a_bit<room>(field: Field<room>, bits: u64, k: Int) {
-  require 0 <= k < bed_width
-  claim has_bit(field.shift_east(bits), k)
-    == has_bit(bits, if has_bit(field.starts, k) { k + field.side - 1 } else { k - 1 }) by bits
-}
-
-proof fn word_operations(a: u64, b: u64, k: Int) {
-  claim has_bit(a ^ b, k) == (has_bit(a, k) != has_bit(b, k))
-  claim has_bit(a | b, k) == (has_bit(a, k) or has_bit(b, k))
-}
-
 proof fn row_has_the_true_hill<room>(
   field: Field<room>,
   tunnels: Edges<room>,
@@ -46,18 +35,7 @@ proof fn row_has_the_true_hill<room>(
     garden / beds * field.side + column,
   ) == field.has_hill(tunnels, garden, row, column)
 
-  k = garden / beds * field.side + column
-  east = tunnels.east[row][garden % beds]
-  south = tunnels.south[row][garden % beds]
   garden_fits(field, garden, column)
-  shift_east_moves_a_bit(field, east, k)
-  word_operations(east, field.shift_east(east), k)
-  word_operations(east ^ field.shift_east(east), south, k)
-  word_operations(
-    east ^ field.shift_east(east) ^ south,
-    tunnels.south[field.row_above(row)][garden % beds],
-    k,
-  )
 }
 
 proof fn rows_have_the_true_hills<room>(field: Field<room>, tunnels: Edges<room>) {
@@ -91,11 +69,6 @@ proof fn hill_columns_have_the_hills<room>(
   if rows > 0 {
     hill_columns_have_the_hills(field, tunnels, garden, column, rows - 1)
     row_has_the_true_hill(field, tunnels, garden, rows - 1, column)
-    word_operations(
-      hill_columns(field, tunnels, garden % beds, rows - 1),
-      field.hills_in_row(tunnels, rows - 1, garden % beds),
-      garden / beds * field.side + column,
-    )
   }
 }
 
@@ -113,24 +86,13 @@ proof fn odd_columns_count_marks<room>(
     == (range_list(0, rows).count(row => field.is_marked(plane, garden, row, field.side - 1)) % 2
       == 1)
 
-  if rows > 0 {
-    odd_columns_count_marks(field, plane, garden, rows - 1)
-    word_operations(
-      odd_columns(plane, garden % beds, rows - 1),
-      plane[rows - 1][garden % beds],
-      garden / beds * field.side + field.side - 1,
-    )
-  }
+  if rows > 0 { odd_columns_count_marks(field, plane, garden, rows - 1) }
 }
 
 proof fn cut_out_keeps_a_bit<room>(field: Field<room>, bits: u64, first: Column, k: Int) {
   require 0 <= k < bed_width
   claim has_bit(field.cut_out(bits, first), k)
     == (k < field.side and has_bit(bits, first + k)) by bits
-}
-
-proof fn word_has_a_bit(word: u64) {
-  claim (word == 0) == every k in 0..64 { not has_bit(word, k) }
 }
 
 proof fn cut_out_counts_marks<room>(
@@ -170,13 +132,10 @@ proof fn cut_out_finds_hills<room>(field: Field<room>, tunnels: Edges<room>, gar
     has_bit(field.cut_out(columns, first), k)
       == (k < field.side and any row in 0..field.side { field.has_hill(tunnels, garden, row, k) })
   } by {
-    cut_out_keeps_a_bit(field, columns, first, k)
     if k < field.side {
       hill_columns_have_the_hills(field, tunnels, garden, k, field.side)
     }
   }
-
-  word_has_a_bit(field.cut_out(columns, first))
 }
 
 proof fn survey_gives_the_plain_verdict<room>(
@@ -192,7 +151,6 @@ proof fn survey_gives_the_plain_verdict<room>(
   require survey.south_crossings[garden % beds] == tunnels.south[field.side - 1][garden % beds]
   claim field.verdict(survey, garden) == field.plain_verdict(tunnels, garden)
 
-  garden_fits(field, garden, 0)
   cut_out_finds_hills(field, tunnels, garden)
   odd_columns_count_marks(field, tunnels.east, garden, field.side)
   cut_out_counts_marks(field, tunnels.south, garden, bed_width)
@@ -246,13 +204,6 @@ proof fn verdicts_agree<room>(
   }
 
   prove (plain.verdict() != :hills_left) == field.is_clear(tunnels, garden)
-  prove every row in 0..field.side {
-    crosses_east(plain, row) == field.is_marked(tunnels.east, garden, row, last)
-  }
-
-  prove every column in 0..field.side {
-    crosses_south(plain, column) == field.is_marked(tunnels.south, garden, last, column)
-  }
 
   count_same(
     range_list(0, field.side),
@@ -282,10 +233,6 @@ proof fn row_has_the_gardens_edge<room>(
   claim 0 <= row < field.side
   claim has_bit(field.row_of(gardens, row, garden % beds, way), k)
     == gardens[garden].leaves(spot, way)
-
-  garden_fits(field, garden, spot % field.side)
-  prove k / field.side == garden / beds
-  prove row * field.side + k % field.side == spot
 }
 
 pub proof fn plain_repair_has_the_hills<room>(
@@ -329,7 +276,6 @@ pub proof fn hills_cancel<room>(
   } by {
     prove field.is_marked(hills, garden, row, column)
       == field.has_hill(tunnels, garden, row, column)
-    prove field.is_marked(hills, garden, row, column) == field.has_hill(repair, garden, row, column)
   }
 }
 
@@ -347,11 +293,5 @@ proof fn marks_add_up<room>(
           == (field.is_marked(a, garden, row, column) != field.is_marked(b, garden, row, column))
       }
     }
-  } by {
-    word_operations(
-      a[row][garden % beds],
-      b[row][garden % beds],
-      garden / beds * field.side + column,
-    )
   }
 }

@@ -40,12 +40,6 @@ spec fn Distances.joined(self, labels: [Int], a: Int, b: Int) -> Distances {
 spec fn has_way(ways: u8, way: Direction) -> Bool { has_bit(ways, Int(way)) }
 spec fn is_leaf(ways: u8) -> Bool { ways == 1 or ways == 2 or ways == 4 or ways == 8 }
 
-proof fn adding_a_way(ways: u8, way: Direction) {
-  claim every other: Direction {
-    has_way(ways | bit(way), other) == (has_way(ways, other) or other == way)
-  }
-}
-
 proof fn toggling_a_way(ways: u8, way: Direction) {
   claim every other: Direction {
     has_way(ways ^ bit(way), other) == (has_way(ways, other) != (other == way))
@@ -134,8 +128,6 @@ proof fn joining_keeps_a_spot_hanging(
   }
 
   prove not has_way(before[a], way) and not has_way(before[b], way.opposite)
-  unfold hangs_from(torus, before[spot], distances, near, spot)
-  unfold hangs_from(torus, after[spot], joined, top, spot)
 }
 
 proof fn joining_keeps_trees(
@@ -265,11 +257,8 @@ proof fn leafless_tree_is_one_spot(trees: Trees, top: Int, spot: Int) {
   }
 
   prove hangs_from(torus, trees.edges[last], trees.distances, top, last)
-  unfold hangs_from(torus, trees.edges[last], trees.distances, top, last)
   prove Direction.all.count(way => has_way(trees.edges[last], way)) == Int(last != top)
-  prove last == top and trees.edges[top] == 0
   prove hangs_from(torus, trees.edges[top], trees.distances, spot, top)
-  unfold hangs_from(torus, trees.edges[top], trees.distances, spot, top)
 }
 
 proof fn leafless_trees_have_no_hills(trees: Trees, spot: Int) {
