@@ -39,6 +39,10 @@ pub simd fn Edges.apply(edit self, field: Field<room>, repair: Edges<room>) {
   claim field.is_either(@south, old @south, repair.south)
 
   for row in 0..field.side {
+    // The prover can find these by itself, but takes half a minute.
+    invariant is_applied_above(row, @east, old @east, repair.east)
+    invariant is_applied_above(row, @south, old @south, repair.south)
+
     for bed in 0..beds {
       @east[row][bed] ^= repair.east[row][bed]
       @south[row][bed] ^= repair.south[row][bed]

@@ -1,6 +1,20 @@
 // Why a field's words give each garden the hills and the verdict that plain counts do.
 part of field
 
+spec fn is_applied_above<room>(
+  row: Int,
+  plane: Plane<room>,
+  before: Plane<room>,
+  flips: Plane<room>,
+) -> Bool {
+  every each in 0..room {
+    every bed in 0..beds {
+      plane[each][bed]
+        == if each < row { before[each][bed] ^ flips[each][bed] } else { before[each][bed] }
+    }
+  }
+}
+
 // The columns that have a hill in the first rows.
 spec fn hill_columns<room>(field: Field<room>, tunnels: Edges<room>, bed: Bed, rows: Int) -> u64 {
   require 0 <= rows <= field.side
