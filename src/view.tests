@@ -56,6 +56,21 @@ test "c puts the cursor in the middle" {
   expect screen(edit app, "c").lines()[7].starts_with("   ·   · │[▲]  ·   ·")
 }
 
+// Its hills are cleared, and it's ready to be handed in.
+fn cleared_garden(seed: u64, side: Int) -> App {
+  var app = App { game: Game(Setup { seed, side, moles: 10 }) }
+  clear_hills(edit app.game)
+  app
+}
+
+test "the arrows scroll the film of a garden that's too large for the screen" {
+  var app = cleared_garden(5, 12)
+  first = screen(edit app, "\r")
+  expect first.contains("The decoder's turn")
+  expect screen(edit app, "l") != first
+  expect screen(edit app, "h") == first
+}
+
 test "the last screen has the score" {
   var app = App { game: after_days(Setup { seed: 1 }, 7) }
   text = screen(edit app, "")
