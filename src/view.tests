@@ -71,6 +71,50 @@ test "the arrows scroll the film of a garden that's too large for the screen" {
   expect screen(edit app, "h") == first
 }
 
+// A screen's size, and how many spots each of its two panes has room for.
+type Layout { size: (Int, Int), columns: Int, rows: Int }
+
+// Between them, these have gardens that fit both ways, one way and neither.
+type PaneSide = Int where 7 <= it <= 14
+
+const layouts = [
+  Layout { size: (80, 24), columns: 9, rows: 9 },
+  Layout { size: (80, 34), columns: 9, rows: 14 },
+  Layout { size: (116, 24), columns: 14, rows: 9 },
+]
+
+// Whether a hill is drawn at that column and row of a pane's spots.
+fn Layout.shows_hill(self, text: Str, pane: Int, column: Int, row: Int) -> Bool {
+  text.lines()[3 + 2 * row].char_list().get(pane * @size.0 / 2 + 3 + 4 * column) == '▲'
+}
+
+test "at any point after a hand-in, an arrow moves both pictures by one spot" (
+  seed: u64,
+  side: PaneSide,
+  arrow: Arrow,
+  shots_left: u8,
+) {
+  set_time_limit(120s)
+  layout = each(layouts)
+  var app = cleared_garden(seed, side)
+  _ = screen(edit app, "\r")
+
+  // With no shots left, it's the review.
+  app.shots_to_show = app.shots_to_show.last_items(each(0, shots_left % 32 + 1))
+  unturned = copy app
+  before = screen(edit app, "", layout.size)
+  after = screen(edit app, "{arrow.letter}", layout.size)
+  expect app == App { ..unturned, corner: app.corner }
+  for pane in 0..2 {
+    for row in 1..min(side, layout.rows) - 1 {
+      for column in 1..min(side, layout.columns) - 1 {
+        expect layout.shows_hill(after, pane, column, row)
+          == layout.shows_hill(before, pane, column + arrow.direction.dx, row + arrow.direction.dy)
+      }
+    }
+  }
+}
+
 test "the last screen has the score" {
   var app = App { game: after_days(Setup { seed: 1 }, 7) }
   text = screen(edit app, "")
