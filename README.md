@@ -11,7 +11,7 @@ A terminal game about quantum error correction. The garden is a toric code: a gr
 ## Playing
 | Key | What it does | In a replay |
 |-|-|-|
-| Arrows, or `h` `j` `k` `l` | Walk. With the spade in, each step digs an edge or fills it | `h` `j` `k` `l` |
+| Arrows, or `h` `j` `k` `l` | Walk. With the spade in, each step digs an edge or fills it. Once a garden is handed in, turn the doughnut | `h` `j` `k` `l` |
 | Space | Put the spade in at a hill, or take it out | `s` |
 | Tab or `n` | Jump to the next hill | `n` |
 | Backspace or `u` | Undo a step of digging | `u` |

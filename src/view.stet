@@ -144,6 +144,12 @@ fn App.start_film(edit self) {
   @shots_to_show = film.record(@game.board.torus(), @game.board.first_hills)
 }
 
+fn App.turn_with_arrows(edit self) {
+  for arrow in Arrow.all {
+    if arrow.is_pressed() { @corner = @game.board.torus().step(@corner, arrow.direction) }
+  }
+}
+
 fn film_screen(edit app: App) {
   board = app.game.board
   shot = app.shots_to_show[0]
@@ -175,8 +181,9 @@ fn film_screen(edit app: App) {
     ("███", picture.even_style, "even number"),
   ])
   ui.label(caption, style: bold)
-  ui.label("enter skip  q quit", style: dim)
+  ui.label("enter skip  arrows turn the doughnut  q quit", style: dim)
 
+  app.turn_with_arrows()
   if ui.after("shot {app.shots_to_show.size}", time) { app.shots_to_show.remove(0) }
   if ui.is_pressed(:enter) { app.shots_to_show.clear() }
 }
@@ -192,12 +199,7 @@ fn review_screen(edit app: App) {
   ui.label(report.outcome_text(outcome), style: bold)
   ui.label("enter go on  arrows turn the doughnut  r watch the decoder again  q quit", style: dim)
 
-  for arrow in Arrow.all {
-    if arrow.is_pressed() {
-      app.corner = app.game.board.torus().step(app.corner, arrow.direction)
-    }
-  }
-
+  app.turn_with_arrows()
   if ui.is_pressed(:char('r')) { app.start_film() }
   if ui.is_pressed(:enter) {
     app.game.play(:enter)
