@@ -115,6 +115,15 @@ test "at any point after a hand-in, an arrow moves both pictures by one spot" (
   }
 }
 
+test "after c, a garden that's too large for the screen is still shown around the cursor" {
+  var app = cleared_garden(5, 20)
+  (board, layout) = (app.game.board, layouts[0])
+  (x, y) = (board.torus().column(board.cursor), board.torus().row(board.cursor))
+  review = screen(edit app, "c\r\r")
+  expect List.filled_by(9, column => layout.shows_hill(review, 0, column, 4))
+    == List.filled_by(9, column => board.first_hills.has(board.torus().spot_at(x + column - 4, y)))
+}
+
 test "the last screen has the score" {
   var app = App { game: after_days(Setup { seed: 1 }, 7) }
   text = screen(edit app, "")
