@@ -124,6 +124,29 @@ test "after c, a garden that's too large for the screen is still shown around th
     == List.filled_by(9, column => board.first_hills.has(board.torus().spot_at(x + column - 4, y)))
 }
 
+test "the film and the review show the true hills around the spot that c put in the middle" (
+  seed: u64,
+  side: PaneSide,
+) {
+  set_time_limit(120s)
+  layout = each(layouts)
+  var app = cleared_garden(seed, side)
+  (board, torus) = (app.game.board, app.game.board.torus())
+  (columns, rows) = (min(side, layout.columns), min(side, layout.rows))
+  (left, top) = (torus.column(board.cursor) - columns / 2, torus.row(board.cursor) - rows / 2)
+  for keys in ["c\r", "\r", "r"] {
+    text = screen(edit app, keys, layout.size)
+    for pane in 0..2 {
+      for row in 0..rows {
+        for column in 0..columns {
+          expect layout.shows_hill(text, pane, column, row)
+            == board.first_hills.has(torus.spot_at(left + column, top + row))
+        }
+      }
+    }
+  }
+}
+
 test "the last screen has the score" {
   var app = App { game: after_days(Setup { seed: 1 }, 7) }
   text = screen(edit app, "")
