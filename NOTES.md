@@ -17,7 +17,7 @@ None.
 - A repair's flips are the edges that it leaves changed, so going back over an edge costs nothing.
 - A garden in a game always starts with at least four hills. Practice takes gardens as they come, and one with no hills can still be lost to a loop that the moles dug.
 - A game's side is 3 to 32 and its rate 1% to 50%. In practice they're 3 to 1024 and 0% to 100%. Rates are whole percents.
-- A garden that's too large for the terminal scrolls with the cursor, or with the arrows once it's handed in.
+- A garden that's too large for the terminal scrolls with the cursor, or with the arrows once it's handed in. The film starts on its middle, which is the spot where `c` was last pressed that day, if it was.
 - Practice uses seed 1 unless it's given another, and its table is the same on any number of cores. Win rates round down, and the time goes to standard error.
 - Practice prints each row as soon as it and those above it are ready. A side up to 64 is scored at up to eight rates at once, so later rows may come together.
 - A replay ignores a move that does nothing at that point, as the game does, and refuses a letter that isn't a move.

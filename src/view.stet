@@ -218,11 +218,13 @@ fn attempt_pane(name: Str, corner: Spot, outcome: Outcome, attempt: Attempt) {
   )
 }
 
-// Takes half of a row, for a picture with a title.
+// Takes half of a row, for a picture with a title. If the garden doesn't fit, it shows the middle.
 fn garden_pane(title: Str, style: Style, torus: Torus, corner: Spot, draw: fn(Window) -> Frame) {
+  half = torus.side / 2
+  middle = torus.spot_at(torus.column(corner) + half, torus.row(corner) + half)
   ui.canvas((edit frame) => {
     frame.put(1, 0, title, style)
-    window = Window.fit(torus, corner, corner, frame.columns - 1, frame.rows - 1)
+    window = Window.fit(torus, corner, middle, frame.columns - 1, frame.rows - 1)
     frame.put_frame(1, 1, draw(window))
   })
 }
