@@ -104,6 +104,9 @@ fn Trial.run_one_by_one(self, first: Number, end: Number) -> Tally {
   claim covers(result, first, end)
   claim never panics
 
+  // What's counted is what the judge said.
+  claim before Tally.add(_, _, verdict) { last Tunnels.verdict returned verdict }
+
   var decoder = Decoder(@torus), garden = Tunnels.new(@torus), tally = Tally.starting_at(first)
   for number in first..end {
     invariant covers(tally, first, number) and decoder.torus == @torus and garden.torus == @torus
