@@ -3,7 +3,7 @@
 import random
 import ./board { Board }
 import ./outcome { Outcome, points_by_the_rules }
-import ./torus { Spot, Torus, min_side }
+import ./torus { Direction, Spot, Torus, min_side }
 import ./tunnels { Tunnels }
 
 // These keep a garden playable by hand, and make sure that one with hills can be dealt.
@@ -163,6 +163,22 @@ pub fn board_has_the_true_hills(game: Game, spot: Spot) -> Bool {
   var ground = copy game.secret
   ground.apply(game.board.repair)
   game.board.has_hill(spot) == ground.has_hill(spot)
+}
+
+// Until the hand-in, every step and every undo reaches the board. So what Board claims of them is
+// true in a game too.
+pub fn steps_and_undo_reach_the_board(game: Game, step: Move, way: Direction) -> Bool {
+  require game.phase == :digging, step.name == way.name
+  claim result
+
+  var after_step = copy game, walked = copy game.board
+  after_step.play(step)
+  walked.walk(way)
+
+  var after_undo = copy game, undone = copy game.board
+  after_undo.play(:undo)
+  undone.undo()
+  after_step.board == walked and after_undo.board == undone
 }
 
 // Say that the moles had dug other tunnels, with the same hills. Until the repair is handed in, a
