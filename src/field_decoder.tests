@@ -82,6 +82,26 @@ test "and those that just fit in the small room" {
   expect_extremes<small_room>(each(20, 24, small_room))
 }
 
+// The rates go from 1% to 50% along the field.
+fn expect_full_field<room>(side: BedSide) {
+  var decoder = FieldDecoder(Field.new<room>(side))
+  count = decoder.field.garden_count()
+  decoder.expect_plain_repairs(List.filled_by(count, number => {
+    plain_garden(side, 1 + 49 * number / (count - 1), 1, number)
+  }))
+}
+
+// Each side packs its rows differently, and drawn sides could miss one.
+test "a full field gets Decoder's repairs at every side, in the room that practice gives it" {
+  set_time_limit(120s)
+  side = each(3..=bed_width)
+  if has_room(small_room, side) {
+    expect_full_field<small_room>(side)
+  } else {
+    expect_full_field<bed_width>(side)
+  }
+}
+
 test "a wrong repair is noticed, and doing the field again gives the right one" (seed: u64) {
   set_time_limit(120s)
   field = Field.new<small_room>(each(3, 7, 20))
