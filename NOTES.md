@@ -1,7 +1,7 @@
 # Notes
 
 ## Open questions
-None.
+- Does "always replay" cover a game of more than 131,071 moves? The moves are one argument of the replay line, and Linux refuses a longer one with "Argument list too long". That's over an hour of holding a key down, and the largest garden takes about a thousand moves. The alternative is for `replay` to read its moves from a file or standard input too.
 
 ## Rules that must always hold
 1. A molehill stands exactly where an odd number of tunnels meet, before and after each of my moves.
@@ -15,10 +15,11 @@ None.
 - Paths start only at a hill, and the spade comes out by itself when two hills meet.
 - A garden can't be handed in while it has hills, and its repair can't be changed afterward.
 - A repair's flips are the edges that it leaves changed, so going back over an edge costs nothing.
+- A loss is drawn in red as whole groups of tunnels that touch, so a harmless ring is red too if it touches the loop.
 - A garden in a game always starts with at least four hills. Practice takes gardens as they come, and one with no hills can still be lost to a loop that the moles dug.
 - A game's side is 3 to 32 and its rate 1% to 50%. In practice they're 3 to 1024 and 0% to 100%. Rates are whole percents.
 - A garden that's too large for the terminal scrolls with the cursor, or with the arrows once it's handed in. The film starts on its middle, which is the spot where `c` was last pressed that day, if it was.
 - Practice uses seed 1 unless it's given another, and its table is the same on any number of cores. Win rates round down, and the time goes to standard error.
 - Practice prints each row as soon as it and those above it are ready. A side up to 64 is scored at up to eight rates at once, so later rows may come together.
 - A replay ignores a move that does nothing at that point, as the game does, and refuses a letter that isn't a move.
-- The exit code is 2 for a bad command line, 1 if there's no terminal to play on, and 130 after Ctrl-C, which still prints the score.
+- The exit code is 2 for a bad command line, 1 if there's no terminal to play on, 101 if the output couldn't be written, and 130 after Ctrl-C, which still prints the score. Practice reports lost output only once its table is done, but a closed pipe stops it at the next row.

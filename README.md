@@ -41,7 +41,7 @@ Practice stores gardens with sides up to 64 as bits, and has a faster decoder an
 - At every point in a game, the board has a hill exactly where an odd number of dug edges meet. So do the gardens that practice gives its decoder, at every side.
 - In a game and in practice, a verdict is "safe" exactly when no hill is left and a plain count of the crossings at each seam is even. Otherwise it says that hills are left, or names the directions whose count is odd. A garden that's stored as bits has the same hills and verdict as it would in a game.
 - In a game, the repair that's judged is the one on the board. It and the decoder's are applied to the same tunnels and get that same verdict.
-- The tunnels that are blamed for a loss are among those left in the ground, and by themselves they get the garden's verdict. A safe garden has none. That harmless rings are left out, and that just the blamed tunnels are drawn in red, is only tested.
+- The tunnels that are blamed for a loss are among those left in the ground, and by themselves they get the garden's verdict. A safe garden has none. That harmless rings are left out unless they touch a blamed loop, and that just the blamed tunnels are drawn in red, is only tested.
 
 **The decoder**
 - The game's decoder always ends, never panics and clears every hill, in every garden up to 1024×1024. Practice uses it for sides above 64. In all of its rounds together, it makes at most two visits to a frontier for each spot.
@@ -56,16 +56,16 @@ Practice stores gardens with sides up to 64 as bits, and has a faster decoder an
 - A game records every move. The compiler keeps it from using a clock or any randomness but its seed.
 
 **Practice's table**
-- Each row is made from a tally that has every garden number once, and whose four counts add up to the number of gardens. Which tunnels a number gets, which row a tally goes in, and the row's text are only tested.
+- Each row is made from a tally that has every garden number once, and whose four counts add up to the number of gardens. Each verdict that's counted comes from a judge. Which tunnels a number gets, that the judge is given those tunnels with the decoder's repair, which row a tally goes in, and the row's text are only tested.
 
 Except for the game's decoder, these proofs are about calls that return, and don't rule out a panic.
 
 ## What's only tested
 - **How well the decoder plays.** Its clusters are compared with a plain version's, round by round. Tests check on sampled gardens that it wins when there are fewer tunnels than half the side, and find its threshold between 7% and 13%.
-- **The fast digging and decoder.** Their tunnels and repairs are compared with those of the game's code, edge for edge, on generated gardens, and the repairs on every pattern of hills at 3×3 and 4×4. These tests don't let the game's decoder step in. A script compares the million-garden table with the one that the game's code gave.
+- **The fast digging and decoder.** Their tunnels and repairs are compared with those of the game's code, edge for edge, on generated gardens, and the repairs at every side and on every pattern of hills at 3×3 and 4×4. These tests don't let the game's decoder step in. A script compares the million-garden table with the one that the game's code gave.
 - **Nearly linear time.** Tests count both decoders' visits and their use of the queue, and the fast one's frontier steps, depth of search and peeling sweeps. Those are on sample gardens, from the emptiest to the fullest. Scripts time the built program at its real sizes, and compare its time for each spot at sides from 9 to 512.
 - **That the screen keeps the secret.** It can't read today's tunnels, which are private to the game's module. A test plays two gardens with the same hills and different tunnels, and compares each screen with its colors, the printed replay and the decoder's film, up to the review.
-- **The rest:** that a replay gives the same game, the spade and the jump to a hill, the pictures, the words and numbers that are shown, and the command line.
+- **The rest:** that a replay gives the same game, the spade and the jump to a hill, which move each key makes, the pictures, the words and numbers that are shown, and the command line.
 
 ## The code
 | In src/ | What it has |

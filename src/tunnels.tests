@@ -84,3 +84,9 @@ test "a loss is blamed on the loop around the world, and not on a harmless ring"
   tunnels.dig(12, "wwww")
   expect tunnels.world_loops().size() == 0
 }
+
+test "a ring that touches the loop is blamed with it" {
+  var tunnels = dug_along("eseeen")
+  tunnels.dig(1, "enws")
+  expect tunnels.verdict() == :loop_east_west and tunnels.world_loops() == tunnels
+}
