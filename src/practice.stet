@@ -133,6 +133,7 @@ fn Trial.run_in_fields<room>(
 ) -> List<Tally> {
   require first <= end
   claim result.size == rates.size and every tally in result { covers(tally, first, end) }
+  claim before Tally.add(_, _, verdict) { last Field.verdict returned verdict }
 
   field = Field.new<room>(side)
   var decoder = FieldDecoder(field), hills = empty_plane<room>(), repair = Edges<room> {}
