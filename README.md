@@ -22,6 +22,8 @@ A terminal game about quantum error correction. The garden is a toric code: a gr
 
 A game is a week of seven gardens, from 5×5 with 6% of the edges dug to 9×9 with 12%. A safe garden is worth 3 points, and 1 more if the repair flips fewer edges than the other side's.
 
+A replay's moves are one argument on the command line, so it can have at most 131,071 of them, which is Linux's limit.
+
 ## Practice
 Repeat `--side` and `--moles` to compare. Below about 10% a larger garden is safer, and above that it's worse. This is the decoder's threshold.
 
