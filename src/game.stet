@@ -3,6 +3,7 @@
 import random
 import ./board { Board }
 import ./outcome { Outcome, points_by_the_rules }
+import ./shortest
 import ./torus { Direction, Spot, Torus, min_side }
 import ./tunnels { Tunnels }
 
@@ -97,6 +98,12 @@ pub fn Game.play(edit self, move: Move) uses nothing {
     (@phase == :reviewing) == (move == :enter and (old @board).hills().is_empty())
   }
 
+  // The shortest repair is chosen from the hills alone.
+  claim if old @phase == :digging and @phase == :reviewing {
+    @outcomes.last() is some(today)
+      and today.shortest.repair == shortest.repair((old @board).torus(), (old @board).first_hills)
+  }
+
   @moves.push(move)
   match @phase {
     :digging => @dig(move)
@@ -122,7 +129,8 @@ fn Game.dig(edit self, move: Move) {
         @secret.has_hill(spot) == @board.repair.has_hill(spot)
       }
 
-      @outcomes.push(Outcome(@secret, @board.repair))
+      fewest_flips = shortest.repair(@board.torus(), @board.first_hills)
+      @outcomes.push(Outcome(@secret, @board.repair, fewest_flips))
       @phase = :reviewing
     }
   }

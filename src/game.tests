@@ -130,6 +130,7 @@ test "nothing that's shown before the review tells two gardens with the same hil
   expect_the_same_after("\r", edit real, edit imagined, size)
   expect real.game.phase == :reviewing and real.shots_to_show == imagined.shots_to_show
   expect real.game.outcomes[days].decoder.repair == imagined.game.outcomes[days].decoder.repair
+  expect real.game.outcomes[days].shortest.repair == imagined.game.outcomes[days].shortest.repair
 
   // The review does.
   expect press("\r", edit real, (80, 24)) != press("\r", edit imagined, (80, 24))

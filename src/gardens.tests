@@ -1,6 +1,8 @@
 // Makes plain gardens, and takes them out of a field, so that tests can compare the two.
 import random
 import ./field { Edges, Field, Plane, beds, empty_plane }
+import ./outcome { Outcome }
+import ./shortest
 import ./torus { Spot, Torus, east_edge, south_edge }
 import ./tunnels { Percent, Tunnels }
 
@@ -8,6 +10,11 @@ pub fn plain_garden(side: Int, moles: Percent, seed: u64, number: Int) -> Tunnel
   var tunnels = Tunnels.new(Torus { side }), rng = random.stream(seed, number)
   tunnels.dig_at_random(edit rng, moles)
   tunnels
+}
+
+// Hands in a repair, as a game does.
+pub fn outcome_of(moles: Tunnels, repair: Tunnels) -> Outcome {
+  Outcome(moles, repair, shortest.repair(moles.torus, moles.hills()))
 }
 
 pub fn spots_in<room>(field: Field<room>, plane: Plane<room>, garden: Int) -> List<Spot> {

@@ -1,5 +1,6 @@
-// How a garden ended: the two repairs, the verdict on each, and the points.
+// How a garden ended: the three repairs, the verdict on each, the lesson and the points.
 import ./decoder { Decoder }
+import ./moats { have_the_same_hills, is_shortest }
 import ./torus { Spot, Torus }
 import ./tunnels { Tunnels, Verdict }
 
@@ -17,10 +18,13 @@ pub type Outcome {
   pub readonly moles: Tunnels,
   pub readonly player: Attempt,
   pub readonly decoder: Attempt,
+  pub readonly shortest: Attempt,
 }
-  // Both sides repair the same tunnels, and have the same judge.
+  // All three repair the same tunnels, and have the same judge.
   claim is_judged_fairly(@moles, @player), is_judged_fairly(@moles, @decoder)
-  claim @decoder.verdict != :hills_left
+  claim is_judged_fairly(@moles, @shortest)
+  claim @decoder.verdict != :hills_left, @shortest.verdict != :hills_left
+  claim have_the_same_hills(@shortest.repair, @moles), is_shortest(@shortest.repair)
 
 spec fn is_judged_fairly(moles: Tunnels, attempt: Attempt) -> Bool {
   attempt.repair.torus == moles.torus
@@ -31,10 +35,12 @@ spec fn is_judged_fairly(moles: Tunnels, attempt: Attempt) -> Bool {
     and attempt.verdict == attempt.ground.verdict()
 }
 
-// Gives the decoder its turn, and judges both repairs.
-pub fn Outcome.new(moles: Tunnels, repair: Tunnels) -> Outcome {
-  require repair.torus == moles.torus
+// Gives the decoder its turn, and judges all three repairs.
+pub fn Outcome.new(moles: Tunnels, repair: Tunnels, shortest: Tunnels) -> Outcome {
+  require repair.torus == moles.torus, shortest.torus == moles.torus
+  proved require have_the_same_hills(shortest, moles), is_shortest(shortest)
   claim result.moles == moles and result.player.repair == repair
+  claim result.shortest.repair == shortest
   claim result.decoder.repair == decode(moles.torus, moles.hills())
   claim (result.player.verdict != :hills_left)
     == every spot in 0..moles.torus.spot_count() { moles.has_hill(spot) == repair.has_hill(spot) }
@@ -42,7 +48,7 @@ pub fn Outcome.new(moles: Tunnels, repair: Tunnels) -> Outcome {
   claim terminates
 
   decoder = judge(moles, decode(moles.torus, moles.hills()))
-  Outcome { moles, player: judge(moles, repair), decoder }
+  Outcome { moles, player: judge(moles, repair), decoder, shortest: judge(moles, shortest) }
 }
 
 // This is all that the decoder is told.
@@ -65,6 +71,42 @@ fn judge(moles: Tunnels, repair: Tunnels) -> Attempt {
   var ground = copy moles
   ground.apply(repair)
   Attempt { repair, verdict: ground.verdict(), ground }
+}
+
+// What the shortest repair says about the player's.
+pub type Lesson =
+  | perfect
+  | lost_with_fewest_flips
+  | safe_but_longer
+  | lucky
+  | avoidable
+  | shortest_loses_too
+
+table lesson_for(has_fewest_flips: Bool, is_safe: Bool, is_shortest_safe: Bool) -> Lesson {
+  true  | true  | _     => :perfect
+  true  | false | _     => :lost_with_fewest_flips
+  false | true  | true  => :safe_but_longer
+  false | true  | false => :lucky
+  false | false | true  => :avoidable
+  false | false | false => :shortest_loses_too
+}
+
+pub fn Outcome.lesson(self) -> Lesson {
+  spec has_fewest = @player.repair.dug.count_of(true) == @shortest.repair.dug.count_of(true)
+  claim (result is :perfect | :lost_with_fewest_flips) == has_fewest
+  claim (result is :perfect | :safe_but_longer | :lucky) == (@player.verdict == :safe)
+  claim has_fewest or (result is :safe_but_longer | :avoidable) == (@shortest.verdict == :safe)
+
+  // A player who cleared the hills is told that no repair is shorter exactly when that's so.
+  claim if @player.verdict != :hills_left {
+    (result is :perfect | :lost_with_fewest_flips) == is_shortest(@player.repair)
+  }
+
+  lesson_for(
+    @player.repair.size() == @shortest.repair.size(),
+    @player.verdict == :safe,
+    @shortest.verdict == :safe,
+  )
 }
 
 pub fn Outcome.player_points(self) -> Int {

@@ -11,8 +11,10 @@ table verdict_text(verdict: Verdict) -> Str {
   :loop_both_ways   => "loop both ways"
 }
 
+fn flips_text(attempt: Attempt) -> Text { attempt.repair.size().with_noun("flip", "flips") }
+
 pub fn attempt_text(attempt: Attempt) -> Text {
-  "{verdict_text(attempt.verdict)}, {attempt.repair.size().with_noun("flip", "flips")}"
+  "{verdict_text(attempt.verdict)}, {flips_text(attempt)}"
 }
 
 pub fn day_text(game: Game, day: Day) -> Text {
@@ -20,15 +22,20 @@ pub fn day_text(game: Game, day: Day) -> Text {
   "{day.title}, {side}×{side}, {game.setup.moles_on(day)}% moles"
 }
 
-pub fn outcome_text(outcome: Outcome) -> Text {
-  remark = match (outcome.player.verdict == :safe, outcome.decoder.verdict == :safe) {
-    (true, true) => "Both gardens are safe."
-    (true, false) => "You saw what the decoder missed!"
-    (false, true) => "Your repair and the tunnels circle the world."
-    (false, false) => "The moles fooled you both."
+pub fn lesson_text(outcome: Outcome) -> Text {
+  flips = flips_text(outcome.shortest)
+  match outcome.lesson() {
+    :perfect => "Perfect: no repair is shorter than yours."
+    :lost_with_fewest_flips => "Bad luck: no repair is shorter than yours."
+    :safe_but_longer => "Safe, but {flips} would have done."
+    :lucky => "Lucky: a shortest repair, of {flips}, loses."
+    :avoidable => "Avoidable: a shortest repair, of {flips}, is safe."
+    :shortest_loses_too => "Bad luck: a shortest repair, of {flips}, loses too."
   }
+}
 
-  "{remark} You +{outcome.player_points()}, decoder +{outcome.decoder_points()}."
+pub fn outcome_text(outcome: Outcome) -> Text {
+  "{lesson_text(outcome)} You +{outcome.player_points()}, decoder +{outcome.decoder_points()}."
 }
 
 // Returns a table of the days that have been played, and the result if the week is over.

@@ -1,5 +1,4 @@
-import ./gardens { plain_garden }
-import ./outcome { Outcome }
+import ./gardens { outcome_of, plain_garden }
 import ./torus { Direction, Spot, Torus }
 import ./tunnels { Percent }
 
@@ -57,7 +56,7 @@ test "a garden that doesn't fit is shown around the focus" {
 test "the review tells filled tunnels, harmless rings and a loop around the world apart" {
   moles = edges([(0, :east), (1, :east), (8, :east), (8, :south), (11, :south)])
   repair = edges([(2, :east), (3, :east), (12, :east), (9, :south), (11, :south)])
-  expect revealed(whole, moles, Outcome(moles, repair).player).text().trim_end() == """
+  expect revealed(whole, moles, outcome_of(moles, repair).player).text().trim_end() == """
     ┼───────────────┼
     ██▲███████▲██████
     │               │
@@ -91,7 +90,7 @@ test "the edges drawn in red give the verdict, and each group of them loses by i
 ) {
   torus = Torus { side: each(3, 6) }
   tunnels = plain_garden(torus.side, moles / 2, seed, 0)
-  attempt = Outcome(tunnels, Tunnels.new(torus)).decoder
+  attempt = outcome_of(tunnels, Tunnels.new(torus)).decoder
   window = Window { torus, corner: 0, columns: torus.side, rows: torus.side }
   lines = revealed(window, tunnels, attempt).text().lines().map(line => line.char_list())
 

@@ -35,6 +35,13 @@ test "the tunnels are shown only after the repair is handed in" {
   expect screen(edit app, "\r").contains("Tuesday")
 }
 
+test "the review has the lesson and then the points, once the film is over" {
+  var app = monday()
+  expect not screen(edit app, "{perfect_monday}\r").contains("Perfect")
+  expect screen(edit app, "\r").lines()[22]
+    == "Perfect: no repair is shorter than yours. You +3, decoder +3."
+}
+
 test "the film plays by itself up to the review, and r plays it again" {
   var app = monday(), session = ui.Session.new((80, 24)), seen = List<Text>()
   session.send_keys("{perfect_monday}\r")
