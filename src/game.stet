@@ -162,6 +162,26 @@ pub fn Game.decoder_points(self) -> Int {
   @outcomes.sum(day => day.decoder_points())
 }
 
+pub data LostDays { avoidable: Int, bad_luck: Int }
+
+pub fn Game.lost_days(self) -> LostDays {
+  claim result.avoidable == @outcomes.count(day => day.was_avoidable())
+
+  // Every lost day is counted once, and no other day is.
+  claim result.avoidable + result.bad_luck == @outcomes.count(day => day.player.verdict != :safe)
+
+  var lost = LostDays { avoidable: 0, bad_luck: 0 }
+  for day in @outcomes {
+    match day.lesson().loss {
+      none => {}
+      some(:avoidable) => lost.avoidable += 1
+      some(:bad_luck) => lost.bad_luck += 1
+    }
+  }
+
+  lost
+}
+
 // The board never sees the tunnels, but at every point in a game, it has just the hills that the
 // tunnels and the repair leave between them.
 pub fn board_has_the_true_hills(game: Game, spot: Spot) -> Bool {

@@ -73,14 +73,17 @@ fn judge(moles: Tunnels, repair: Tunnels) -> Attempt {
   Attempt { repair, verdict: ground.verdict(), ground }
 }
 
+pub type Loss = avoidable | bad_luck
+
 // What the shortest repair says about the player's.
-pub type Lesson =
-  | perfect
-  | lost_with_fewest_flips
-  | safe_but_longer
-  | lucky
-  | avoidable
-  | shortest_loses_too
+pub table Lesson         | loss: Loss? {
+  perfect                | none
+  lost_with_fewest_flips | :bad_luck
+  safe_but_longer        | none
+  lucky                  | none
+  avoidable              | :avoidable
+  shortest_loses_too     | :bad_luck
+}
 
 table lesson_for(has_fewest_flips: Bool, is_safe: Bool, is_shortest_safe: Bool) -> Lesson {
   true  | true  | _     => :perfect
@@ -107,6 +110,13 @@ pub fn Outcome.lesson(self) -> Lesson {
     @player.verdict == :safe,
     @shortest.verdict == :safe,
   )
+}
+
+// A loss was avoidable if a repair with fewer flips, the shortest, is safe.
+pub spec fn Outcome.was_avoidable(self) -> Bool {
+  @player.verdict != :safe
+    and @shortest.verdict == :safe
+    and @shortest.repair.dug.count_of(true) != @player.repair.dug.count_of(true)
 }
 
 pub fn Outcome.player_points(self) -> Int {

@@ -38,7 +38,8 @@ pub fn outcome_text(outcome: Outcome) -> Text {
   "{lesson_text(outcome)} You +{outcome.player_points()}, decoder +{outcome.decoder_points()}."
 }
 
-// Returns a table of the days that have been played, and the result if the week is over.
+// Returns a table of the days that have been played, why any were lost, and the result if the week
+// is over.
 pub fn score_lines(game: Game) -> List<Text> {
   var lines: List<Text> = [score_row("", "You", "Decoder")]
   for index, day in game.outcomes {
@@ -53,6 +54,11 @@ pub fn score_lines(game: Game) -> List<Text> {
 
   (yours, theirs) = (game.player_points(), game.decoder_points())
   lines.push(score_row("Total", points_text(yours), points_text(theirs)))
+  lost = game.lost_days()
+  if lost.avoidable + lost.bad_luck > 0 {
+    lines.push("Lost days: {lost.avoidable} avoidable, {lost.bad_luck} bad luck")
+  }
+
   if game.phase == :over {
     lines.push("")
     lines.push(week_result(yours, theirs))

@@ -158,6 +158,7 @@ test "the last screen has the score" {
   var app = App { game: after_days(Setup { seed: 1 }, 7) }
   text = screen(edit app, "")
   expect text.contains("You 9  Decoder 24") and text.contains("The decoder wins the week.")
+  expect text.contains("Lost days: ")
 }
 
 test "any keys work on a screen of any size" (columns: u8, rows: u8, choices: List<u8>) {
