@@ -4,6 +4,7 @@ import screen_io { ScreenIo }
 import terminal
 import extra/term_ui as ui
 import ./game { Game, PlayMoles, PlaySide, Setup }
+import ./outcome { Comparison }
 import ./practice { GardenCount }
 import ./replay
 import ./report
@@ -29,6 +30,7 @@ data Replay {
   seed: u64,          // the game's seed
   side: PlaySide?,    // the game's --side, if it had one
   moles: PlayMoles?,  // the game's --moles, if it had one
+  shortest: Bool,     // show the shortest repair in place of the decoder's
 }
 
 data Practice {
@@ -87,7 +89,8 @@ fn run_replay(letters: Str, options: Replay) -> u8 {
   }
 
   setup = Setup { seed: options.seed, side: options.side, moles: options.moles }
-  for line in replay.transcript(Game.replay(setup, moves)) { Console.print(line) }
+  comparison: Comparison = if options.shortest { :shortest } else { :decoder }
+  for line in replay.transcript(Game.replay(setup, moves), comparison) { Console.print(line) }
   0
 }
 

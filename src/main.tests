@@ -92,3 +92,166 @@ test "a replay with an unknown move prints nothing" with scenarios {
     expect run.exit_code == 2 and run.stdout == "" and run.stderr.contains("x isn't a move")
   })
 }
+
+fn expect_output(command: Str, output: Str) {
+  with_program(() => {
+    run = run_command(command)
+    expect run.exit_code == 0 and run.stdout == "{output}\n"
+  })
+}
+
+test "a perfect repair is told so, under the pictures" with scenarios {
+  expected = """
+    Monday, 5×5, 6% moles
+    You: safe, 2 flips                      Decoder: safe, 2 flips
+    ┼───────────────────┼                   ┼───────────────────┼
+    │ ·   ·   ·   ·   · │                   │ ·   ·   ·   ·   · │
+    │                   │                   │                   │
+    │ ·   ·   ·   ·   · │                   │ ·   ·   ·   ·   · │
+    │                   │                   │                   │
+    │ ▲╌╌╌▲   ·   ·   · │                   │ ▲╌╌╌▲   ·   ·   · │
+    │                   │                   │                   │
+    │ ·   ·   ·   ▲╌╌╌▲ │                   │ ·   ·   ·   ▲╌╌╌▲ │
+    │                   │                   │                   │
+    │ ·   ·   ·   ·   · │                   │ ·   ·   ·   ·   · │
+    ┼───────────────────┼                   ┼───────────────────┼
+    Perfect: no repair is shorter than yours.
+
+              You                               Decoder
+    Monday      3  safe, 2 flips                  3  safe, 2 flips
+    Total       3                                 3
+    """
+  expect_output("replay --seed 2 slnsle", expected)
+}
+
+test "a loss that the shortest repair avoids is counted as avoidable" with scenarios {
+  expected = """
+    Monday, 5×5, 6% moles
+    You: east-west loop, 4 flips            Shortest: safe, 3 flips
+    ┼───────────────────┼                   ┼───────────────────┼
+    │ ·   ·   ·   ·   · │                   │ ·   ·   ·   ·   · │
+    │                   │                   │                   │
+    │ ·   ·   ·   ·   · │                   │ ·   ·   ·   ·   · │
+    │                   │                   │                   │
+    │ ·   ·   ·   ·   · │                   │ ·   ·   ·   ·   · │
+    │                   │                   │                   │
+    ██████▲   ████████▲██                   ╌╌·╌╌╌▲   ·   ·   ▲╌╌
+    │     █   █         │                   │                   │
+    │ ·   ▲███▲   ·   · │                   │ ·   ▲╌╌╌▲   ·   · │
+    ┼───────────────────┼                   ┼───────────────────┼
+    Avoidable: a shortest repair, of 3 flips, is safe.
+
+              You                               Decoder
+    Monday      0  east-west loop, 4 flips        4  safe, 3 flips
+    Total       0                                 4
+    Lost days: 1 avoidable, 0 bad luck
+    """
+  expect_output("replay --seed 8 --shortest sjnsklle", expected)
+}
+
+test "a safe repair is lucky if the shortest loses" with scenarios {
+  expected = """
+    Monday, 5×5, 6% moles
+    You: safe, 5 flips                      Shortest: east-west loop, 4 flips
+    ┼─────║───────────┃─┼                   ┼─█───█─────────────┼
+    │ ╔═══╝   ·   ·   ┃ │                   │ █████   ·   ·   · │
+    │ ║               ┃ │                   │ ╎                 │
+    ━━▲   ·   ·   ·   ┗━━                   │ ▲   ·   ·   ·   · │
+    │                   │                   │                   │
+    │ ·   ·   ·   ·   · │                   │ ·   ·   ·   ·   · │
+    │                   │                   │                   │
+    │ ·   ·   ·   ·   · │                   │ ·   ·   ·   ·   · │
+    │                   │                   │                   │
+    ══▲━━━▲   ▲╌╌╌▲   ▲══                   ██▲   ▲███▲███▲███▲██
+    ┼─────║───────────┃─┼                   ┼─█───█─────────────┼
+    Lucky: a shortest repair, of 4 flips, loses.
+
+              You                               Decoder
+    Monday      3  safe, 5 flips                  0  east-west loop, 4 flips
+    Total       3                                 0
+    """
+  expect_output("replay --seed 59 --shortest shkknslnsle", expected)
+}
+
+test "a loss with the fewest flips is counted as bad luck" with scenarios {
+  expected = """
+    Monday, 5×5, 6% moles
+    You: loop both ways, 5 flips            Decoder: loop both ways, 5 flips
+    ┼─────█─────────────┼                   ┼─────█─────────────┼
+    │ ·   ▲███▲███▲   · │                   │ ·   ▲███▲███▲   · │
+    │             █     │                   │             █     │
+    │ ·   ·   ·   █   · │                   │ ·   ·   ·   █   · │
+    │             █     │                   │             █     │
+    │ ·   ·   ·   ▲   · │                   │ ·   ·   ·   ▲   · │
+    │             █     │                   │             █     │
+    ██████▲   ·   ████▲██                   ██████▲   ·   ████▲██
+    │     █             │                   │     █             │
+    │ ·   █   ·   ·   · │                   │ ·   █   ·   ·   · │
+    ┼─────█─────────────┼                   ┼─────█─────────────┼
+    Bad luck: no repair is shorter than yours.
+
+              You                               Decoder
+    Monday      0  loop both ways, 5 flips        0  loop both ways, 5 flips
+    Total       0                                 0
+    Lost days: 0 avoidable, 1 bad luck
+    """
+  expect_output("replay --seed 559 slnsjjnshhe", expected)
+}
+
+test "each finished garden has its lesson, and one that's under way has none" with scenarios {
+  expected = """
+    Monday, 5×5, 6% moles
+    You: safe, 6 flips                      Shortest: safe, 4 flips
+    ┼─────────────┃───┃─┼                   ┼───────────────────┼
+    │ ·   ·   ·   ▲═══▲ │                   │ ·   ·   ·   ▲╌╌╌▲ │
+    │                   │                   │                   │
+    │ ·   ·   ·   ·   · │                   │ ·   ·   ·   ·   · │
+    │                   │                   │                   │
+    ╌╌·╌╌╌▲   ·   ·   ▲╌╌                   ╌╌·╌╌╌▲   ·   ·   ▲╌╌
+    │                   │                   │                   │
+    │ ·   ·   ·   ·   · │                   │ ·   ·   ·   ·   · │
+    │                   │                   │                   │
+    │ ·   ▲╌╌╌▲   ┏━━━┓ │                   │ ·   ▲╌╌╌▲   ·   · │
+    ┼─────────────┃───┃─┼                   ┼───────────────────┼
+    Safe, but 4 flips would have done.
+
+    Tuesday, 5×5, 9% moles
+    You: loop both ways, 6 flips            Shortest: north-south loop, 5 flips
+    ┼─────────────────█─┼                   ┼─────────────────█─┼
+    │ ·   ·   ·   ·   █ │                   │ ·   ·   ·   ·   █ │
+    │                 █ │                   │                 █ │
+    │ ·   ·   ·   ·   ▲ │                   │ ·   ·   ·   ·   ▲ │
+    │                 █ │                   │                 █ │
+    ██████▲███████▲   ███                   │ ·   ▲╌╌╌·╌╌╌▲   █ │
+    │             █     │                   │                 █ │
+    │ ·   ·   ·   ▲╌╌╌▲ │                   │ ·   ·   ·   ▲███▲ │
+    │             █     │                   │             █     │
+    │ ·   ·   ·   ▲████ │                   │ ·   ·   ·   ▲████ │
+    ┼─────────────────█─┼                   ┼─────────────────█─┼
+    Bad luck: a shortest repair, of 5 flips, loses too.
+
+    Wednesday, 7×7, 7% moles
+    ┼───────────────────────────┼
+    │ ·   ·   ·   ·   ·   ·   · │
+    │                           │
+    │ ·   ·   ·   ·   ▲  [▲]  · │
+    │                           │
+    │ ·   ·   ·   ·   ·   ·   · │
+    │                           │
+    │ ▲   ·   ·   ·   ·   ·   ▲ │
+    │                           │
+    │ ▲   ▲   ·   ·   ·   ·   · │
+    │                           │
+    │ ▲   ·   ▲   ▲   ·   ·   ▲ │
+    │                           │
+    │ ·   ·   ·   ·   ·   ·   · │
+    ┼───────────────────────────┼
+
+              You                               Decoder
+    Monday      3  safe, 6 flips                  4  safe, 4 flips
+    Tuesday     0  loop both ways, 6 flips        0  loop both ways, 6 flips
+    Total       3                                 4
+    Lost days: 0 avoidable, 1 bad luck
+    """
+  expect_output("replay --seed 131 --shortest skljnshhnsleesjllnsjnshjeen", expected)
+}

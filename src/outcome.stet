@@ -73,6 +73,19 @@ fn judge(moles: Tunnels, repair: Tunnels) -> Attempt {
   Attempt { repair, verdict: ground.verdict(), ground }
 }
 
+// The repairs that the player's can be shown beside.
+pub table Comparison | title: Str {
+  decoder            | "Decoder"
+  shortest           | "Shortest"
+}
+
+pub fn Outcome.attempt(self, comparison: Comparison) -> read Attempt {
+  match comparison {
+    :decoder => @decoder
+    :shortest => @shortest
+  }
+}
+
 pub type Loss = avoidable | bad_luck
 
 // What the shortest repair says about the player's.

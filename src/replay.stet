@@ -1,7 +1,7 @@
 // A game as a command line, and as plain text.
 import extra/tui { Frame, Style }
 import ./game { Day, Game, Move }
-import ./outcome { Outcome }
+import ./outcome { Comparison, Outcome }
 import ./picture { Window }
 import ./report
 import ./scenes
@@ -30,15 +30,18 @@ pub fn arguments(game: Game) -> Text {
   line
 }
 
-// Returns the lines that show each finished garden, any that's under way, and the score.
-pub fn transcript(game: Game) -> List<Text> {
+// Returns the lines that show each finished garden with its lesson, any that's under way, and the
+// score.
+pub fn transcript(game: Game, comparison: Comparison = :decoder) -> List<Text> {
   var lines = List<Text>()
   for index, day in game.outcomes {
-    lines.append(section(game, Day.all[index], side_by_side(day)))
+    lines.append(section(game, Day.all[index], side_by_side(day, comparison)))
+    lines.append([report.lesson_text(day), ""])
   }
 
   if game.phase == :digging {
     lines.append(section(game, game.day, scenes.digging(whole(game.board.torus()), game.board)))
+    lines.push("")
   }
 
   lines + report.score_lines(game)
@@ -47,7 +50,6 @@ pub fn transcript(game: Game) -> List<Text> {
 fn section(game: Game, day: Day, frame: Frame) -> List<Text> {
   var lines: List<Text> = [report.day_text(game, day)]
   for line in frame.text().trim_end().lines() { lines.push(line) }
-  lines.push("")
   lines
 }
 
@@ -55,13 +57,14 @@ fn whole(torus: Torus) -> Window {
   Window { torus, corner: 0, columns: torus.side, rows: torus.side }
 }
 
-fn side_by_side(day: Outcome) -> Frame {
+fn side_by_side(day: Outcome, comparison: Comparison) -> Frame {
+  other = day.attempt(comparison)
   window = whole(day.moles.torus)
   pane_width = max(window.width() + 3, 40)  // The longest title has to fit too.
   var frame = Frame.new((2 * pane_width, window.height() + 1))
   frame.put(0, 0, "You: {report.attempt_text(day.player)}", Style {})
-  frame.put(pane_width, 0, "Decoder: {report.attempt_text(day.decoder)}", Style {})
+  frame.put(pane_width, 0, "{comparison.title}: {report.attempt_text(other)}", Style {})
   frame.put_frame(0, 1, scenes.revealed(window, day.moles, day.player))
-  frame.put_frame(pane_width, 1, scenes.revealed(window, day.moles, day.decoder))
+  frame.put_frame(pane_width, 1, scenes.revealed(window, day.moles, other))
   frame
 }
