@@ -4,7 +4,7 @@ import extra/term_ui as ui
 import extra/tui { Frame, Key, Run, Style }
 import ./film { Shot }
 import ./game { Game, Move }
-import ./outcome { Attempt, Outcome, points_for_safe, points_for_shorter }
+import ./outcome { Attempt, Comparison, Outcome, points_for_safe, points_for_shorter }
 import ./picture { Pen, Window }
 import ./report
 import ./scenes
@@ -14,6 +14,7 @@ pub data App {
   game: Game,
   corner: Spot = 0,  // The top left of the picture. A doughnut has no edge, so it can be any spot.
   shots_to_show: List<Shot> = [],  // What's left of the decoder's film, while that's playing.
+  comparison: Comparison = :decoder,  // The review's right-hand picture.
 }
 
 const bold = Style { bold: true }
@@ -140,7 +141,9 @@ fn advice(game: Game) -> Text {
   "{hills} hills left, {flips}. {hint}"
 }
 
+// Every review follows the film, and opens on the repair that it showed.
 fn App.start_film(edit self) {
+  @comparison = :decoder
   @shots_to_show = film.record(@game.board.torus(), @game.board.first_hills)
 }
 
@@ -192,14 +195,21 @@ fn review_screen(edit app: App) {
   outcome = app.game.outcomes.last() else panic("a review follows a garden that was handed in")
   ui.row(() => {
     attempt_pane("You", app.corner, outcome, outcome.player)
-    attempt_pane("Decoder", app.corner, outcome, outcome.decoder)
+    attempt_pane(app.comparison.title, app.corner, outcome, outcome.attempt(app.comparison))
   })
 
   legend(revealed_pens.map(((pen, meaning)) => (pen.across, pen.style, meaning)))
   ui.label(report.outcome_text(outcome), style: bold)
-  ui.label("enter go on  arrows turn the doughnut  r watch the decoder again  q quit", style: dim)
+  ui.label(
+    "enter go on  arrows turn the doughnut  s shortest  r watch the decoder  q quit",
+    style: dim,
+  )
 
   app.turn_with_arrows()
+  if ui.is_pressed(:char('s')) {
+    app.comparison = if app.comparison == :decoder { :shortest } else { :decoder }
+  }
+
   if ui.is_pressed(:char('r')) { app.start_film() }
   if ui.is_pressed(:enter) {
     app.game.play(:enter)

@@ -1,6 +1,7 @@
 // A Session runs the view with no terminal.
 import ./game { Setup }
 import ./players { after_days, clear_hills }
+import ./replay
 
 fn screen(edit app: App, keys: Str, size: (Int, Int) = (80, 24)) -> Text {
   var session = ui.Session.new(size)
@@ -58,6 +59,58 @@ test "the film plays by itself up to the review, and r plays it again" {
   expect screen(edit app, "r") == seen[0]
 }
 
+// Its hills are cleared. The decoder takes 6 flips for them, and the shortest repair takes 5.
+fn tuesday() -> App {
+  App { game: Game.replay(Setup { seed: 131 }, replay.parse_moves("skljnshhnsleesjllnsjnshj")) }
+}
+
+test "s swaps the right-hand picture, and isn't a move" {
+  var app = tuesday()
+  usual = screen(edit app, "\r\r")
+  game = copy app.game
+  swapped = screen(edit app, "s")
+  expect usual.contains("Decoder: loop both ways, 6 flips") and not usual.contains("Shortest")
+  expect swapped.contains("Shortest: north-south loop, 5 flips")
+    and not swapped.contains("Decoder:")
+
+  // The pictures are the replay's, one column in, and the rest of the screen stays as it was.
+  printed = replay.transcript(game, :shortest)
+  for row, line in swapped.lines() {
+    if 1 <= row <= 12 {
+      expect line == " {printed[15 + row]}"
+    } else {
+      expect line == usual.lines()[row]
+    }
+  }
+
+  expect screen(edit app, "s") == usual and app.game == game
+}
+
+test "s does nothing before the review, and each review opens on the decoder's repair" {
+  var app = tuesday()
+  for keys in ["", "\r"] { expect screen(edit app, keys) == screen(edit app, "s") }
+  review = screen(edit app, "\r")
+  expect review.contains("Decoder: ") and screen(edit app, "sr\r") == review
+
+  _ = screen(edit app, "s\r")
+  clear_hills(edit app.game)
+  expect screen(edit app, "\r\r").contains("Decoder: ")
+}
+
+test "at 80 by 24, a 9×9 review fits whole, with no line cut short" (seed: u64) {
+  set_time_limit(120s)
+  var app = App { game: Game(Setup { seed, side: 9, moles: each(12, 50) }) }
+  clear_hills(edit app.game)
+  (keys, comparison) = each(("\r\r", Comparison.decoder), ("\r\rs", Comparison.shortest))
+  lines = screen(edit app, keys).lines().map(line => copy line)
+  printed = replay.transcript(app.game, comparison)
+  for row in 1..=20 { expect lines[row] == " {printed[row]}" }
+  expect lines[21].ends_with("world loop")
+    and lines[22] == report.outcome_text(app.game.outcomes[0])
+  expect lines[23]
+    == "enter go on  arrows turn the doughnut  s shortest  r watch the decoder  q quit"
+}
+
 test "c puts the cursor in the middle" {
   var app = monday()
   expect screen(edit app, "c").lines()[7].starts_with("   ·   · │[▲]  ·   ·")
@@ -108,6 +161,7 @@ test "at any point after a hand-in, an arrow moves both pictures by one spot" (
 
   // With no shots left, it's the review.
   app.shots_to_show = app.shots_to_show.last_items(each(0, shots_left % 32 + 1))
+  if app.shots_to_show.is_empty() { app.comparison = each(Comparison.all) }
   unturned = copy app
   before = screen(edit app, "", layout.size)
   after = screen(edit app, "{arrow.letter}", layout.size)
@@ -141,7 +195,7 @@ test "the film and the review show the true hills around the spot that c put in 
   (board, torus) = (app.game.board, app.game.board.torus())
   (columns, rows) = (min(side, layout.columns), min(side, layout.rows))
   (left, top) = (torus.column(board.cursor) - columns / 2, torus.row(board.cursor) - rows / 2)
-  for keys in ["c\r", "\r", "r"] {
+  for keys in ["c\r", "\r", "s", "r"] {
     text = screen(edit app, keys, layout.size)
     for pane in 0..2 {
       for row in 0..rows {
@@ -165,7 +219,7 @@ test "any keys work on a screen of any size" (columns: u8, rows: u8, choices: Li
   var app = monday()
   if each(false, true) { clear_hills(edit app.game) }
   var keys = "\r"
-  for choice in choices.first_items(12) { keys.push("hjkl \tucr\r"[choice % 10]) }
+  for choice in choices.first_items(12) { keys.push("hjkl \tucrs\r"[choice % 11]) }
   _ = screen(edit app, keys, (columns % 100, rows % 30))
   expect app.corner < app.game.board.torus().spot_count()
 }
