@@ -5,7 +5,7 @@ import terminal
 import extra/term_ui as ui
 import ./game { Game, PlayMoles, PlaySide, Setup }
 import ./outcome { Comparison }
-import ./practice { GardenCount }
+import ./practice { GardenCount, Method }
 import ./replay
 import ./report
 import ./torus { Side }
@@ -18,7 +18,7 @@ data Options { command: Command? }
 type Command =
   | play(Play)                    // play a week of gardens, which is the default
   | replay(moves: Text?, Replay)  // print a game again, from the line that it ended with
-  | practice(Practice)            // score the decoder on many random gardens
+  | practice(Practice)            // score a decoder on many random gardens
 
 data Play {
   seed: u64? = none,         // which gardens to play, random by default
@@ -35,10 +35,15 @@ data Replay {
 
 data Practice {
   gardens: GardenCount = 50_000,  // how many gardens to score in each row
-  side: List<Side>,               // spots along each side, 9 by default
-  moles: List<Percent>,           // the chance that an edge is dug, 8 by default
-  seed: u64 = 1,                  // which gardens to use
+  side: List<Int>,  // spots along each side, 9 by default (3 to 1024, or to 32 for shortest)
+  moles: List<Percent>,  // the chance that an edge is dug, 8 by default
+  seed: u64 = 1,  // which gardens to use
+  decoder: Method = :union_find,  // which decoder to score
 }
+  // The side's range depends on the decoder, so that a refusal names the limit that applies.
+  where decoder != :shortest or side.all(each => PlaySide.of(each) is not none),
+    "--side must be 3 to 32 with --decoder shortest",
+    side.all(each => Side.of(each) is not none), "--side must be 3 to 1024"
 
 Options is cli.Cli { command as "COMMAND" }
 
@@ -51,7 +56,11 @@ Replay is cli.Cli {
 }
 
 Practice is cli.Cli {
-  gardens as "--gardens N", side as "--side N", moles as "--moles PERCENT", seed as "--seed N"
+  gardens as "--gardens N",
+  side as "--side N",
+  moles as "--moles PERCENT",
+  seed as "--seed N",
+  decoder as "--decoder"
 }
 
 // How long the program has to finish after a signal such as SIGTERM.
@@ -95,11 +104,16 @@ fn run_replay(letters: Str, options: Replay) -> u8 {
 }
 
 fn run_practice(options: Practice) -> u8 {
-  sides: List<Side> = if options.side.is_empty() { [9] } else { options.side }
+  sides: List<Side> = if options.side.is_empty() {
+    [9]
+  } else {
+    options.side.map(side => Side(side))
+  }
+
   rates: List<Percent> = if options.moles.is_empty() { [8] } else { options.moles }
   start = Clock.monotonic()
   Console.print(practice.heading)
-  practice.run_table(sides, rates, options.gardens, options.seed, line => {
+  practice.run_table(sides, rates, options.gardens, options.seed, options.decoder, line => {
     Console.print(line)
     _ = Stdout.flush()  // A large table takes a while, so show each row as it's ready.
   })

@@ -22,6 +22,50 @@ test "practice prints a row for each side at each rate" with scenarios {
   })
 }
 
+test "practice scores the shortest repair in the same table" with scenarios {
+  heading = " side  moles    gardens       safe   loop E-W   loop N-S  both ways  win rate"
+  if each(false, true) {
+    expect_output(
+      "practice --decoder shortest --seed 6 --side 7 --moles 13 --gardens 7",
+      "{heading}\n    7    13%          7          3          0          3          1    42.85%",
+    )
+  } else {
+    expected = """
+      {heading}
+          3     0%         10         10          0          0          0   100.00%
+         32     0%         10         10          0          0          0   100.00%
+          3   100%         10          0          0          0         10     0.00%
+         32   100%         10         10          0          0          0   100.00%
+      """
+    expect_output(
+      "practice --decoder shortest --side 3 --side 32 --moles 0 --moles 100 --gardens 10",
+      expected,
+    )
+  }
+}
+
+test "the union-find decoder is the default, and has no limit of 32" with scenarios {
+  with_program(() => {
+    command = "practice --gardens 20 --side 33 --moles 10"
+    named = run_command("{command} --decoder union-find")
+    expect named.exit_code == 0 and named.stdout == run_command(command).stdout
+  })
+}
+
+test "a side above 32 for the shortest repair, or an unknown decoder, is refused" with scenarios {
+  (options, named) = each(
+    ("--decoder shortest --side 9 --side 33", "32"),
+    ("--side 1024 --decoder shortest", "32"),
+    ("--side 1025 --decoder shortest", "32"),
+    ("--decoder nearest", "union-find"),
+    ("--decoder nearest", "shortest"),
+  )
+  with_program(() => {
+    run = run_command("practice {options}")
+    expect run.exit_code == 2 and run.stdout == "" and run.stderr.contains(named)
+  })
+}
+
 test "a number that's out of range is refused" with scenarios {
   (command, option) = each(
     ("practice", "--side 2"),

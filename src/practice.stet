@@ -1,4 +1,4 @@
-// Scores the decoder on many random gardens, on all cores.
+// Scores a decoder on many random gardens, on all cores.
 import parallel
 import random
 import ./decoder { Decoder }
@@ -8,13 +8,22 @@ import ./field {
   small_room,
 }
 import ./field_decoder { FieldDecoder }
+import ./shortest
 import ./tally { Number, Tally }
 import ./torus { Side, Torus }
 import ./tunnels { Percent, Tunnels, Verdict }
 
 pub type GardenCount = Int where it >= 1, "has to be at least 1"
 
-data Trial { torus: Torus, moles: Percent, gardens: GardenCount, seed: u64 }
+pub type Method = union_find | shortest
+
+data Trial {
+  torus: Torus,
+  moles: Percent,
+  gardens: GardenCount,
+  seed: u64,
+  method: Method = :union_find,
+}
 
 // The gardens are shared out in up to this many batches, each of which sets up one decoder.
 const batch_count = 256
@@ -24,7 +33,14 @@ const batch_count = 256
 const max_shared_rates = 8
 
 // Calls `show` with a line for each side at each rate, as soon as that line is ready.
-pub fn run_table(sides: [Side], rates: [Percent], gardens: GardenCount, seed: u64, show: fn(Text)) {
+pub fn run_table(
+  sides: [Side],
+  rates: [Percent],
+  gardens: GardenCount,
+  seed: u64,
+  method: Method,
+  show: fn(Text),
+) {
   var ready = List.filled(sides.size, List<Tally>())  // Each side's next tallies.
   for i, moles in rates {
     invariant every tallies in ready {
@@ -32,7 +48,7 @@ pub fn run_table(sides: [Side], rates: [Percent], gardens: GardenCount, seed: u6
     }
 
     for j, side in sides {
-      trial = Trial { torus: Torus { side }, moles, gardens, seed }
+      trial = Trial { torus: Torus { side }, moles, gardens, seed, method }
       if ready[j].is_empty() { ready[j] = trial.run_ahead(rates[i + 1..]) }
       show(trial.report(ready[j].remove(0)))
     }
@@ -47,9 +63,14 @@ spec fn covers(tally: Tally, first: Int, end: Int) -> Bool {
 fn Trial.run_ahead(self, later_rates: [Percent]) -> List<Tally> {
   claim every tally in result { covers(tally, 0, @gardens) }
 
-  side = BedSide.of(@torus.side) else {
+  // Only the union-find decoder has a version for fields.
+  (:union_find, some(side)) = (@method, BedSide.of(@torus.side)) else {
     starts = @batch_starts(1)
-    by_batch = parallel.filled_by(starts.size - 1, i => @run_one_by_one(starts[i], starts[i + 1]))
+    by_batch = parallel.filled_by(starts.size - 1, i => match @method {
+      :union_find => @run_one_by_one(starts[i], starts[i + 1])
+      :shortest => @run_shortest(starts[i], starts[i + 1])
+    })
+
     return [total(by_batch)]
   }
 
@@ -123,7 +144,30 @@ fn Trial.run_one_by_one(self, first: Number, end: Number) -> Tally {
   tally
 }
 
-// Scores the same gardens much faster, if they fit in a bed. Returns a tally for each rate.
+// Scores the shortest repair on the same gardens.
+fn Trial.run_shortest(self, first: Number, end: Number) -> Tally {
+  require first <= end
+  claim covers(result, first, end)
+  claim before Tally.add(_, _, verdict) { last Tunnels.verdict returned verdict }
+
+  var garden = Tunnels.new(@torus), tally = Tally.starting_at(first)
+  for number in first..end {
+    invariant covers(tally, first, number) and garden.torus == @torus
+
+    var rng = random.stream(@seed, number)
+    garden.dig_at_random(edit rng, @moles)
+    repair = shortest.repair(@torus, garden.hills())
+    prove every spot in 0..@torus.spot_count() { repair.has_hill(spot) == garden.has_hill(spot) }
+    garden.apply(repair)
+    prove every spot in 0..@torus.spot_count() { not garden.has_hill(spot) }
+    tally.add(number, garden.verdict())
+  }
+
+  tally
+}
+
+// Scores the union-find decoder much faster, if the gardens fit in a bed. Returns a tally for each
+// rate.
 fn Trial.run_in_fields<room>(
   self,
   side: BedSide,

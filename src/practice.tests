@@ -9,7 +9,11 @@ fn expect_plain_score(trial: Trial) {
     var garden = Tunnels.new(trial.torus), decoder = Decoder(trial.torus)
     var rng = random.stream(trial.seed, number)
     garden.dig_at_random(edit rng, trial.moles)
-    repair = decoder.decode(garden.hills())
+    repair = match trial.method {
+      :union_find => decoder.decode(garden.hills())
+      :shortest => shortest.repair(trial.torus, garden.hills())
+    }
+
     garden.apply(repair)
     garden.verdict()
   })
@@ -31,12 +35,17 @@ test "so it is when a batch has several turns, in fields or in gardens too wide 
   expect_plain_score(Trial { torus: Torus { side }, moles: 10, gardens, seed: 2 })
 }
 
+test "so it is for the shortest repair" (moles: Percent, seed: u64) {
+  (side, gardens) = each((3, batch_count + 3), (8, 5))
+  expect_plain_score(Trial { torus: Torus { side }, moles, gardens, seed, method: :shortest })
+}
+
 test "rates that share their draws get the rows that they would alone" (seed: u64) {
   set_time_limit(120s)
   sides: List<Side> = [4, 65, 4, 7]
   rates: List<Percent> = [12, 0, 5, 12, 100, 30, 1, 20, 9, 50]
   var lines = List<Text>(), expected = List<Text>()
-  run_table(sides, rates, 2, seed, line => lines.push(line))
+  run_table(sides, rates, 2, seed, :union_find, line => lines.push(line))
   for moles in rates {
     for side in sides {
       trial = Trial { torus: Torus { side }, moles, gardens: 2, seed }
