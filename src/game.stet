@@ -171,7 +171,11 @@ pub fn Game.lost_days(self) -> LostDays {
   claim result.avoidable + result.bad_luck == @outcomes.count(day => day.player.verdict != :safe)
 
   var lost = LostDays { avoidable: 0, bad_luck: 0 }
-  for day in @outcomes {
+  for done, day in @outcomes {
+    invariant lost.avoidable == @outcomes[..done].count(each => each.was_avoidable())
+    invariant lost.avoidable + lost.bad_luck
+      == @outcomes[..done].count(each => each.player.verdict != :safe)
+
     match day.lesson().loss {
       none => {}
       some(:avoidable) => lost.avoidable += 1

@@ -95,3 +95,14 @@ fn count_odd_ones(edges: [Edge], edit marks: [Bool], edit counts: [Int]) {
     marks[listed] = false
   }
 }
+
+pub proof fn shortest_repairs_are_as_long(shortest: Tunnels, other: Tunnels) {
+  require is_shortest(shortest), have_the_same_hills(other, shortest)
+  claim shortest.dug.count_of(true) <= other.dug.count_of(true)
+  claim is_shortest(other) == (other.dug.count_of(true) == shortest.dug.count_of(true))
+
+  prove have_the_same_hills(shortest, other)
+  prove every third: Tunnels {
+    if have_the_same_hills(third, other) { have_the_same_hills(third, shortest) }
+  }
+}

@@ -1,6 +1,6 @@
 // How a garden ended: the three repairs, the verdict on each, the lesson and the points.
 import ./decoder { Decoder }
-import ./moats { have_the_same_hills, is_shortest }
+import ./moats { have_the_same_hills, is_shortest, shortest_repairs_are_as_long }
 import ./torus { Spot, Torus }
 import ./tunnels { Tunnels, Verdict }
 
@@ -25,6 +25,7 @@ pub type Outcome {
   claim is_judged_fairly(@moles, @shortest)
   claim @decoder.verdict != :hills_left, @shortest.verdict != :hills_left
   claim have_the_same_hills(@shortest.repair, @moles), is_shortest(@shortest.repair)
+  claim @player.verdict == :hills_left or have_the_same_hills(@player.repair, @moles)
 
 spec fn is_judged_fairly(moles: Tunnels, attempt: Attempt) -> Bool {
   attempt.repair.torus == moles.torus
@@ -118,6 +119,13 @@ pub fn Outcome.lesson(self) -> Lesson {
     (result is :perfect | :lost_with_fewest_flips) == is_shortest(@player.repair)
   }
 
+  claim (result.loss is not none) == (@player.verdict != :safe)
+  claim @player.verdict == :hills_left or (result.loss == :avoidable) == @was_avoidable()
+
+  proof if @player.verdict != :hills_left {
+    shortest_repairs_are_as_long(@shortest.repair, @player.repair)
+  }
+
   lesson_for(
     @player.repair.size() == @shortest.repair.size(),
     @player.verdict == :safe,
@@ -129,7 +137,7 @@ pub fn Outcome.lesson(self) -> Lesson {
 pub spec fn Outcome.was_avoidable(self) -> Bool {
   @player.verdict != :safe
     and @shortest.verdict == :safe
-    and @shortest.repair.dug.count_of(true) != @player.repair.dug.count_of(true)
+    and @shortest.repair.dug.count_of(true) < @player.repair.dug.count_of(true)
 }
 
 pub fn Outcome.player_points(self) -> Int {
