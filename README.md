@@ -1,12 +1,13 @@
 # Moles on a Doughnut
 
-A terminal game about quantum error correction. The garden is a toric code: a grid that wraps both ways. Moles dig hidden tunnels (the errors), and a hill `▲` stands wherever an odd number of them meet (the syndrome). Push the hills into each other until none is left. You lose if your paths and the tunnels together make a loop around the world (a logical error). Then watch a union-find decoder try the same hills.
+A terminal game about quantum error correction. The garden is a toric code: a grid that wraps both ways. Moles dig hidden tunnels (the errors), and a hill `▲` stands wherever an odd number of them meet (the syndrome). Push the hills into each other until none is left. You lose if your paths and the tunnels together make a loop around the world (a logical error). Then watch a union-find decoder try the same hills, and see what the shortest repair would have done.
 
     stet build                               # writes tmp/main, which calls itself moles
     tmp/main                                 # play, on a UTF-8 terminal of 80 by 24 or more
     tmp/main play --seed 7 --side 8 --moles 10
     tmp/main replay --seed 1 sknshnsle       # print a game again
     tmp/main practice                        # score the decoder on 50,000 gardens
+    tmp/main practice --decoder shortest     # score the shortest repair on the same ones
 
 ## Playing
 | Key | What it does | In a replay |
@@ -18,11 +19,28 @@ A terminal game about quantum error correction. The garden is a toric code: a gr
 | Enter | Hand in a garden that has no hills, or go on to the next | `e` |
 | `c` | Turn the doughnut so that the cursor is in the middle | |
 | `r` | Watch the decoder again | |
+| `s` | In the review, swap the decoder's repair for the shortest, or back | Use `--shortest` |
 | `q` | Quit, and print the score and the line that replays the game | |
 
 A game is a week of seven gardens, from 5×5 with 6% of the edges dug to 9×9 with 12%. A safe garden is worth 3 points, and 1 more if the repair flips fewer edges than the other side's.
 
 A replay's moves are one argument on the command line, so it can have at most 131,071 of them, which is Linux's limit.
+
+## The shortest repair
+The shortest repair clears the hills that a garden began with in the fewest flips that any repair can. It sees only the hills, and the same hills always get the same one. It's judged against the same tunnels as the other two, and earns no points. Finding it takes a few milliseconds at most, even at 32×32 and 50%.
+
+Each garden that's handed in gets the first lesson that fits, in the review and in a replay. N is the shortest repair's flips.
+
+| Your repair | The shortest | The lesson |
+|-|-|-|
+| safe, with N flips | either | Perfect: no repair is shorter than yours. |
+| lost, with N flips | either | Bad luck: no repair is shorter than yours. |
+| safe | safe | Safe, but N flips would have done. |
+| safe | lost | Lucky: a shortest repair, of N flips, loses. |
+| lost | safe | Avoidable: a shortest repair, of N flips, is safe. |
+| lost | lost | Bad luck: a shortest repair, of N flips, loses too. |
+
+Equally short repairs can get different verdicts, and a lesson is about just the one that's shown. Once you've lost a day, the score table counts the lost days by their lessons, as avoidable or bad luck.
 
 ## Practice
 Repeat `--side` and `--moles` to compare. Below about 10% a larger garden is safer, and above that it's worse. This is the decoder's threshold.
@@ -38,16 +56,33 @@ On four cores with AVX-512, the default 50,000 gardens of 9×9 take about 0.01 s
 
 Practice stores gardens with sides up to 64 as bits, and has a faster decoder and judge for them. That decoder grows, merges and peels as the game's does, and makes the same repairs. Larger gardens use the game's own, which take six or seven times as long for each spot.
 
+`--decoder shortest` scores the shortest repair on the very same gardens, at sides up to 32. The default is `--decoder union-find`, which gives up a few wins in a hundred for its speed. These are for 50,000 gardens, on the same four cores.
+
+| Side | Moles | Union-find wins | Shortest wins | Union-find takes | Shortest takes |
+|-:|-:|-:|-:|-:|-:|
+| 9 | 8% | 87.99% | 91.06% | 0.01 s | 0.3 s |
+| 9 | 10% | 73.11% | 77.40% | 0.01 s | 0.4 s |
+| 17 | 8% | 93.00% | 95.33% | 0.04 s | 1.2 s |
+| 17 | 10% | 73.24% | 78.16% | 0.04 s | 1.7 s |
+| 32 | 8% | 97.38% | 98.36% | 0.12 s | 4.7 s |
+| 32 | 50% | 25.10% | 25.27% | 0.19 s | 14 s |
+
 ## What's proved
 **The hills and the verdict**
 - At every point in a game, the board has a hill exactly where an odd number of dug edges meet. So do the gardens that practice gives its decoder, at every side.
 - In a game and in practice, a verdict is "safe" exactly when no hill is left and a plain count of the crossings at each seam is even. Otherwise it says that hills are left, or names the directions whose count is odd. A garden that's stored as bits has the same hills and verdict as it would in a game.
-- In a game, the repair that's judged is the one on the board. It and the decoder's are applied to the same tunnels and get that same verdict.
+- In a game, the repair that's judged is the one on the board. It, the decoder's and the shortest are applied to the same tunnels and get that same verdict.
 - The tunnels that are blamed for a loss are among those left in the ground, and by themselves they get the garden's verdict. A safe garden has none. That harmless rings are left out unless they touch a blamed loop, and that just the blamed tunnels are drawn in red, is only tested.
 
 **The decoder**
-- The game's decoder always ends, never panics and clears every hill, in every garden up to 1024×1024. Practice uses it for sides above 64. In all of its rounds together, it makes at most two visits to a frontier for each spot.
-- Practice never scores a garden that has a hill left, at any side. For sides up to 64, that's because a proved test checks each repair as the program runs, and would hand a field that failed to the game's decoder. Nothing is proved about how the fast decoder finds its repairs, or that it ends without a panic.
+- The game's decoder always ends, never panics and clears every hill, in every garden up to 1024×1024. Practice's union-find uses it for sides above 64. In all of its rounds together, it makes at most two visits to a frontier for each spot.
+- Practice never scores a garden that has a hill left, at any side. For union-find at sides up to 64, that's because a proved test checks each repair as the program runs, and would hand a field that failed to the game's decoder. Nothing is proved about how the fast decoder finds its repairs, or that it ends without a panic.
+
+**The shortest repair**
+- That it clears every hill, and that no repair that clears them has fewer flips, is checked on every call. The search gives its reasons along with its answer, and the check of those is proved: whatever passes has no shorter rival among all sets of edges. If the check failed, the program would panic and not show or score that repair. That the search always ends and passes is only tested.
+- The one that's judged at a hand-in depends only on the garden's side and the hills that it began with.
+- Each garden gets the lesson that the table above gives it. So you're told that no repair is shorter than yours exactly when that's true.
+- Every lost day is counted once, and no safe day is. It's counted as avoidable exactly when the shortest repair is safe and has fewer flips than yours, and otherwise as bad luck. The words of the lessons and of that line are only tested.
 
 **Playing**
 - A step with the spade in flips the edge that was walked along and no other, and a step without it flips none. A flip changes the hills only at that edge's two ends.
@@ -65,7 +100,8 @@ Except for the game's decoder, these proofs are about calls that return, and don
 ## What's only tested
 - **How well the decoder plays.** Its clusters are compared with a plain version's, round by round. Tests check on sampled gardens that it wins when there are fewer tunnels than half the side, and find its threshold between 7% and 13%.
 - **The fast digging and decoder.** Their tunnels and repairs are compared with those of the game's code, edge for edge, on generated gardens, and the repairs at every side and on every pattern of hills at 3×3 and 4×4. These tests don't let the game's decoder step in. A script compares the million-garden table with the one that the game's code gave.
-- **Nearly linear time.** Tests count both decoders' visits and their use of the queue, and the fast one's frontier steps, depth of search and peeling sweeps. Those are on sample gardens, from the emptiest to the fullest. Scripts time the built program at its real sizes, and compare its time for each spot at sides from 9 to 512.
+- **The search for the shortest repair.** Its length is compared with every set of edges at 3×3, and with every way to pair up to a dozen hills at larger sides. It has to pass its check on every pattern of hills at 4×4, and on generated gardens up to 32×32. A script times the default practice and the largest hand-in, and compares a table on one core and on all.
+- **Nearly linear time.** This is for union-find alone. Tests count both decoders' visits and their use of the queue, and the fast one's frontier steps, depth of search and peeling sweeps. Those are on sample gardens, from the emptiest to the fullest. Scripts time the built program at its real sizes, and compare its time for each spot at sides from 9 to 512.
 - **That the screen keeps the secret.** It can't read today's tunnels, which are private to the game's module. A test plays two gardens with the same hills and different tunnels, and compares each screen with its colors, the printed replay and the decoder's film, up to the review.
 - **The rest:** that a replay gives the same game, the spade and the jump to a hill, which move each key makes, the pictures, the words and numbers that are shown, and the command line.
 
@@ -75,9 +111,11 @@ Except for the game's decoder, these proofs are about calls that return, and don
 | torus, tunnels | The grid, the hills and the verdict |
 | decoder | The union-find decoder, which the game uses |
 | clusters, frontiers, size_queue, trees, neighbors | Its parts, each with its own claims |
-| practice, tally | Scoring it on all cores |
+| shortest, moats | The shortest repair, and the proved check on it |
+| pairing, matching | The search for it, by Edmonds's method |
+| practice, tally | Scoring either on all cores |
 | field, digging | Many small gardens as bits, their judge, and digging them with vectors |
-| field_decoder, forest, growth, waiting, marks | The faster decoder for those gardens, and the check on its repairs |
+| field_decoder, forest, growth, waiting, marks | The faster union-find decoder for those gardens, and the check on its repairs |
 | board, outcome, game | The rules of play, which know nothing of the screen |
 | picture, scenes, film, report | Pictures of a garden, the decoder's animation, and the words for a result |
 | view, replay, main | The screen and its keys, replays as text, and the command line |

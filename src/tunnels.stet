@@ -92,8 +92,8 @@ pub fn Tunnels.hills(self) -> List<Spot> {
   hills
 }
 
-// Judges the tunnels that are left after a repair. In a game this is the only judge, for both
-// sides.
+// Judges the tunnels that are left after a repair. In a game this is the only judge, for all
+// three repairs.
 pub fn Tunnels.verdict(self) -> Verdict {
   claim (result == :hills_left)
     == any spot in 0..@torus.spot_count() { tunnels_meeting(self, spot) % 2 == 1 }
