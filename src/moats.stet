@@ -54,9 +54,7 @@ fn edges_around(torus: Torus, spots: [Spot]) -> List<Edge> {
 
   var edges = List<Edge>()
   edges.reserve(4 * spots.size)
-  for done, spot in spots {
-    invariant edges == edges_at(torus, spots[..done])
-
+  for spot in spots {
     edges.extend([
       torus.edge(spot, :east),
       torus.edge(spot, :south),
@@ -84,12 +82,10 @@ fn count_odd_ones(edges: [Edge], edit marks: [Bool], edit counts: [Int]) {
     marks[listed] = not marks[listed]
   }
 
-  for done, listed in edges {
+  for listed in edges {
     invariant every edge, is_marked in marks {
       counts[edge] + Int(is_marked) == (old counts)[edge] + edges.count(each => each == edge) % 2
     }
-
-    invariant every i in 0..done { not marks[edges[i]] }
 
     counts[listed] += Int(marks[listed])
     marks[listed] = false
@@ -100,9 +96,4 @@ pub proof fn shortest_repairs_are_as_long(shortest: Tunnels, other: Tunnels) {
   require is_shortest(shortest), have_the_same_hills(other, shortest)
   claim shortest.dug.count_of(true) <= other.dug.count_of(true)
   claim is_shortest(other) == (other.dug.count_of(true) == shortest.dug.count_of(true))
-
-  prove have_the_same_hills(shortest, other)
-  prove every third: Tunnels {
-    if have_the_same_hills(third, other) { have_the_same_hills(third, shortest) }
-  }
 }

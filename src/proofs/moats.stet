@@ -96,7 +96,6 @@ proof fn every_odd_moat_is_crossed(repair: Tunnels, moats: [List<Spot>]) {
     hills_are_odd_ends(repair, inside)
     repeats_cancel(repair, edges_at(repair.torus, inside))
     a_moat_adds_its_crossings(repair, before, inside, repair.dug.size)
-    prove moats == before + [inside]
   }
 }
 
@@ -113,10 +112,9 @@ proof fn repairs_have_half_as_many_flips(repair: Tunnels, other: Tunnels, moats:
   require every edge in 0..repair.dug.size { moats_crossed(repair.torus, moats, edge) <= 2 }
   claim moats.size <= 2 * other.dug.count_of(true)
 
-  prove every inside in moats { is_odd(other, inside) } by {
-    count_same(inside, spot => is_hill(repair, spot), spot => is_hill(other, spot))
-  }
-
+  // There's at least one crossing for each moat.
   every_odd_moat_is_crossed(other, moats)
+
+  // And there are at most two for each flip.
   a_flip_crosses_at_most_two(other, moats, other.dug.size)
 }
