@@ -27,7 +27,7 @@ A game is a week of seven gardens, from 5×5 with 6% of the edges dug to 9×9 wi
 A replay's moves are one argument on the command line, so it can have at most 131,071 of them, which is Linux's limit.
 
 ## The shortest repair
-The shortest repair clears the hills that a garden began with in the fewest flips that any repair can. It sees only the hills, and the same hills always get the same one. It's judged against the same tunnels as the other two, and earns no points. Finding it takes a few milliseconds at most, even at 32×32 and 50%.
+The shortest repair clears the hills that a garden began with in the fewest flips that any repair can. It sees only the hills, and the same hills always get the same one. It's judged against the same tunnels as the other two, and earns no points. Finding it takes about a millisecond at 32×32 and 50%.
 
 Each garden that's handed in gets the first lesson that fits, in the review and in a replay. N is the shortest repair's flips.
 
