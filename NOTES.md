@@ -1,19 +1,27 @@
 # Notes
 
+## Open question
+Which try should a day's row in the score table show? The ticket for `t` doesn't say. It shows the first, because every later try is dug after the review has shown the tunnels (rule 4). If the last or the best one counted, copying the tunnels would win any day.
+
 ## Rules that must always hold
 1. A molehill stands exactly where an odd number of tunnels meet, before and after each of my moves.
 2. I win exactly when no hill is left and the tunnels cross each seam an even number of times. The decoder is judged in the same way.
 3. The decoder clears every molehill, in every garden.
-4. Nobody peeks. The decoder sees only the hills, and so do I until I hand in my repair.
+4. Nobody peeks. The decoder sees only the hills, and so do I until I hand in the repair that's scored.
 5. The same seed and the same moves give the same game.
 6. Decoding takes nearly linear time, so fifty thousand small gardens are scored in seconds.
 7. The shortest repair clears every hill, and no repair that clears them has fewer flips.
 8. The shortest repair is chosen from the hills alone, and gets its verdict from the same count at the seams as mine and the decoder's.
 9. Every day that I lose is counted once, as either avoidable or bad luck.
+10. Each day is scored once, by its first try. Later tries change neither side's points, nor the lost days.
+11. Every try starts from the very garden that the day was dealt, with nothing left of an earlier try.
+12. Trying again never changes the gardens of later days.
+13. A game in which I never press `t` plays and scores as it would if there were no such key.
 
 ## Other rules
 - Paths start only at a hill, and the spade comes out by itself when two hills meet.
-- A garden can't be handed in while it has hills, and its repair can't be changed afterward.
+- A garden can't be handed in while it has hills, and its repair can't be changed afterward. That goes for every try, so one that's begun has to be handed in before the week goes on.
+- The review of a later try says "Only try 1 scores." in place of the points.
 - A repair's flips are the edges that it leaves changed, so going back over an edge costs nothing.
 - A hand-in takes under a second, even at 32×32 and 50%.
 - The lesson and the shortest repair stay hidden until the film is over or skipped, and `s` does nothing until then. A review opens on the decoder's repair, also when it comes back after `r`.
@@ -21,7 +29,7 @@
 - A loss is drawn in red as whole groups of tunnels that touch, so a harmless ring is red too if it touches the loop.
 - A garden in a game always starts with at least four hills. Practice takes gardens as they come, and one with no hills can still be lost to a loop that the moles dug.
 - A game's side is 3 to 32 and its rate 1% to 50%. In practice they're 3 to 1024, or 3 to 32 with `--decoder shortest`, and 0% to 100%. Rates are whole percents.
-- A garden that's too large for the terminal scrolls with the cursor, or with the arrows once it's handed in. The film starts on its middle, which is the spot where `c` was last pressed that day, if it was.
+- A garden that's too large for the terminal scrolls with the cursor, or with the arrows once it's handed in. The film starts on its middle, which is the spot where `c` was last pressed in that try, if it was. Each try starts with the doughnut unturned.
 - Practice uses seed 1 unless it's given another, and its table is the same on any number of cores. Win rates round down, and the time goes to standard error.
 - Practice prints each row as soon as it and those above it are ready. With the union-find decoder, a side up to 64 is scored at up to eight rates at once, so later rows may come together.
 - A replay ignores a move that does nothing at that point, as the game does, and refuses a letter that isn't a move.
