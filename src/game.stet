@@ -37,16 +37,24 @@ pub table Move | letter: u8 {
   next_hill    | 'n'
   undo         | 'u'
   enter        | 'e'
+  try_again    | 't'
 }
 
 pub type Phase = digging | reviewing | over
 
+// A try that's been handed in. Each day's are numbered from 1.
+pub data Try { day: Day, number: Int, outcome: Outcome }
+
 pub type Game {
   pub readonly setup: Setup,
   pub readonly day: Day = :monday,
+  pub readonly try_number: Int = 1,
   pub readonly phase: Phase = :digging,
   pub readonly board: Board,
-  pub readonly outcomes: List<Outcome> = [],  // One for each day that's been handed in.
+  pub readonly tries: List<Try> = [],
+
+  // The score, which has each day's first try. The later ones are dug with the tunnels known.
+  pub readonly outcomes: List<Outcome> = [],
   pub readonly moves: List<Move> = [],
 
   // Other modules see today's tunnels only in an Outcome, once the repair is handed in.
@@ -54,15 +62,18 @@ pub type Game {
 }
   claim @board.torus() == @secret.torus and @board.first_hills == @secret.hills()
 
+  claim @try_number >= 1
+
   // No day is scored twice or skipped, and none is handed in with hills.
-  claim @outcomes.size == Int(@day) + Int(@phase != :digging)
+  claim @outcomes.size == Int(@day) + Int(@phase != :digging or @try_number > 1)
   claim every day in @outcomes { day.player.verdict != :hills_left }
 
   // What was judged is the garden that was played, and the repair that's on the board.
   claim if @phase == :reviewing {
-    @outcomes.last() is some(today)
-      and today.moles == @secret
-      and today.player.repair == @board.repair
+    @tries.last() is some(latest)
+      and latest.outcome.moles == @secret
+      and latest.outcome.player.repair == @board.repair
+      and (@try_number > 1 or @outcomes.last() == latest.outcome)
   }
 
 pub fn Game.new(setup: Setup) -> Game uses nothing {
@@ -100,15 +111,17 @@ pub fn Game.play(edit self, move: Move) uses nothing {
 
   // The shortest repair is chosen from the hills alone.
   claim if old @phase == :digging and @phase == :reviewing {
-    @outcomes.last() is some(today)
-      and today.shortest.repair == shortest.repair((old @board).torus(), (old @board).first_hills)
+    @tries.last() is some(latest)
+      and latest.outcome.shortest.repair
+        == shortest.repair((old @board).torus(), (old @board).first_hills)
   }
 
   @moves.push(move)
   match @phase {
     :digging => @dig(move)
-    :reviewing => if move == :enter { @start_next_day() }
-    :over => {}
+    :reviewing if move == :enter => @start_next_day()
+    :reviewing if move == :try_again => @start_next_try()
+    :reviewing | :over => {}
   }
 }
 
@@ -123,6 +136,7 @@ fn Game.dig(edit self, move: Move) {
     :spade => @board.toggle_spade()
     :next_hill => @board.jump_to_next_hill()
     :undo => @board.undo()
+    :try_again => {}
     :enter => if @board.hills().is_empty() {
       prove every spot in 0..@secret.torus.spot_count() { not @board.has_hill(spot) }
       prove every spot in 0..@secret.torus.spot_count() {
@@ -130,10 +144,20 @@ fn Game.dig(edit self, move: Move) {
       }
 
       fewest_flips = shortest.repair(@board.torus(), @board.first_hills)
-      @outcomes.push(Outcome(@secret, @board.repair, fewest_flips))
+      outcome = Outcome(@secret, @board.repair, fewest_flips)
+      if @try_number == 1 { @outcomes.push(outcome) }
+      @tries.push(Try { day: @day, number: @try_number, outcome })
       @phase = :reviewing
     }
   }
+}
+
+fn Game.start_next_try(edit self) {
+  require @phase == :reviewing
+
+  @board = Board(@secret.torus, @secret.hills())
+  @try_number += 1
+  @phase = :digging
 }
 
 fn Game.start_next_day(edit self) {
@@ -147,6 +171,7 @@ fn Game.start_next_day(edit self) {
   @secret = @setup.deal(day)
   @board = Board(@secret.torus, @secret.hills())
   @day = day
+  @try_number = 1
   @phase = :digging
 }
 

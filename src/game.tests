@@ -15,7 +15,7 @@ test "a repair can't be changed once the tunnels are shown" {
   clear_hills(edit game)
   game.play(:enter)
   handed_in = game.board
-  game.play(each(Move.all.filter(move => move != :enter)))
+  game.play(each(Move.all.filter(move => move is not :enter | :try_again)))
   expect game.phase == :reviewing and game.board == handed_in
   expect game.outcomes.size == 1 and game.outcomes[0].player.repair == handed_in.repair
 }
@@ -43,6 +43,62 @@ test "a seed and the moves give the same game again" (seed: u64, moves: List<Mov
   }
 
   expect Game.replay(game.setup, game.moves) == game
+}
+
+test "t does nothing while digging, on a first try or a later one" (seed: u64) {
+  var game = Game(Setup { seed })
+  if each(false, true) {
+    clear_hills(edit game)
+    for move in [Move.enter, :try_again] { game.play(move) }
+  }
+
+  for move in [Move.spade, :east] { game.play(move) }
+  before = copy game
+  game.play(:try_again)
+  expect game == Game { ..before, moves: game.moves }
+}
+
+test "every try starts as the day did, and only the first scores" (seed: u64, detour: List<Move>) {
+  set_time_limit(120s)
+  setup = Setup { seed, side: 4, moles: 20 }
+  var game = Game(setup), plain = Game(setup)
+  for day in Day.all {
+    dealt = copy plain
+    clear_hills(edit plain)
+    plain.play(:enter)
+    for number in 1..=3 {
+      expect game.day == day and game.try_number == number and game.phase == :digging
+      expect game.board == dealt.board and game.secret == dealt.secret
+      if number > 1 {
+        for move in [Move.spade] + detour.filter(move => move != :enter) { game.play(move) }
+      }
+
+      clear_hills(edit game)
+      game.play(:enter)
+      latest = game.tries[3 * Int(day) + number - 1]
+      expect latest.day == day and latest.number == number
+      expect latest.outcome.player.repair == game.board.repair
+      expect game.outcomes == plain.outcomes
+      game.play(if number < 3 { :try_again } else { :enter })
+    }
+
+    plain.play(:enter)
+  }
+
+  expect game.phase == :over and game.tries.size == 21
+}
+
+// Two ways to hand in the first garden of seed 8.
+const lost_monday = "sjnsklle"
+const safe_monday = "shhnsle"
+
+test "a later try has its own verdict, and neither wins a lost day nor loses a won one" {
+  (first, second, points, lost) =
+    each((lost_monday, safe_monday, (0, 4), 1), (safe_monday, lost_monday, (3, 3), 0))
+  game = Game.replay(Setup { seed: 8 }, replay.parse_moves("{first}t{second}e"))
+  expect game.tries.map(played => played.outcome.player.verdict == :safe) == [lost == 0, lost == 1]
+  expect (game.player_points(), game.decoder_points()) == points
+  expect game.lost_days() == LostDays { avoidable: lost, bad_luck: 0 }
 }
 
 // If this fails, the games that people have shared no longer replay.

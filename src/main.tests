@@ -131,9 +131,11 @@ test "a replay shows the verdicts and the score" with scenarios {
 }
 
 test "a replay with an unknown move prints nothing" with scenarios {
+  moves = each("skx", "tx")
   with_program(() => {
-    run = run_command("replay --seed 1 skx")
-    expect run.exit_code == 2 and run.stdout == "" and run.stderr.contains("x isn't a move")
+    run = run_command("replay --seed 1 {moves}")
+    expect run.exit_code == 2 and run.stdout == ""
+    expect run.stderr == "moles: x isn't a move; the moves are h, j, k, l, s, n, u, e and t\n"
   })
 }
 
