@@ -1,6 +1,6 @@
 // A game as a command line, and as plain text.
 import extra/tui { Frame, Style }
-import ./game { Day, Game, Move }
+import ./game { Game, Move }
 import ./outcome { Comparison, Outcome }
 import ./picture { Window }
 import ./report
@@ -30,25 +30,27 @@ pub fn arguments(game: Game) -> Text {
   line
 }
 
-// Returns the lines that show each finished garden with its lesson, any that's under way, and the
+// Returns the lines that show each finished try with its lesson, any that's under way, and the
 // score.
 pub fn transcript(game: Game, comparison: Comparison = :decoder) -> List<Text> {
   var lines = List<Text>()
-  for index, day in game.outcomes {
-    lines.append(section(game, Day.all[index], side_by_side(day, comparison)))
-    lines.append([report.lesson_text(day), ""])
+  for played in game.tries {
+    heading = report.day_text(game, played.day, played.number)
+    lines.append(section(heading, side_by_side(played.outcome, comparison)))
+    lines.append([report.lesson_text(played.outcome), ""])
   }
 
   if game.phase == :digging {
-    lines.append(section(game, game.day, scenes.digging(whole(game.board.torus()), game.board)))
+    heading = report.day_text(game, game.day, game.try_number)
+    lines.append(section(heading, scenes.digging(whole(game.board.torus()), game.board)))
     lines.push("")
   }
 
   lines + report.score_lines(game)
 }
 
-fn section(game: Game, day: Day, frame: Frame) -> List<Text> {
-  var lines: List<Text> = [report.day_text(game, day)]
+fn section(heading: Str, frame: Frame) -> List<Text> {
+  var lines: List<Text> = [heading]
   for line in frame.text().trim_end().lines() { lines.push(line) }
   lines
 }

@@ -40,3 +40,19 @@ test "the shortest repair changes only the right-hand pictures and their titles"
     expect usual[row].char_list()[..40] == other[row].char_list()[..40]
   }
 }
+
+test "a try that's under way follows the earlier ones, and shows just the garden that was dealt" {
+  dealt = transcript(Game(Setup { seed: 8 }))
+  first = transcript(Game.replay(Setup { seed: 8 }, parse_moves("sjnsklle")))
+  again = transcript(Game.replay(Setup { seed: 8 }, parse_moves("sjnskllet")))
+  expect again[..15] == first[..15] and again[15] == "Monday, 5×5, 6% moles, try 2"
+  expect again[16..28] == dealt[1..13] and again[28..] == first[15..]
+}
+
+test "a later try is shown as it would be if it were the first, but for its heading" {
+  comparison = each(Comparison.all)
+  (first, second) = each(("sjnsklle", "shhnsle"), ("shhnsle", "sjnsklle"))
+  alone = transcript(Game.replay(Setup { seed: 8 }, parse_moves(second)), comparison)
+  both = transcript(Game.replay(Setup { seed: 8 }, parse_moves("{first}t{second}")), comparison)
+  expect both[15] == "{alone[0]}, try 2" and both[16..30] == alone[1..15]
+}

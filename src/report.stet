@@ -17,9 +17,10 @@ pub fn attempt_text(attempt: Attempt) -> Text {
   "{verdict_text(attempt.verdict)}, {flips_text(attempt)}"
 }
 
-pub fn day_text(game: Game, day: Day) -> Text {
+pub fn day_text(game: Game, day: Day, try_number: Int) -> Text {
   side = game.setup.side_on(day)
-  "{day.title}, {side}×{side}, {game.setup.moles_on(day)}% moles"
+  heading = "{day.title}, {side}×{side}, {game.setup.moles_on(day)}% moles"
+  if try_number == 1 { heading } else { "{heading}, try {try_number}" }
 }
 
 pub fn lesson_text(outcome: Outcome) -> Text {

@@ -78,7 +78,7 @@ fn title_bar(app: App) {
 
   ui.row(gap: 2, style: Style { reverse: true }, () => {
     ui.label(" Moles on a Doughnut", style: bold)
-    ui.label(report.day_text(game, game.day), width: :fill)
+    ui.label(report.day_text(game, game.day, game.try_number), width: :fill)
     ui.label(score, style: bold)
   })
 }
