@@ -172,7 +172,7 @@ test "nothing that's shown before the review tells two gardens with the same hil
 
   expect_the_same_after("\r", edit real, edit imagined, size)
   for choice in choices.first_items(8) {
-    expect_the_same_after("{Char("hjkl \tucrs"[choice % 10])}", edit real, edit imagined, size)
+    expect_the_same_after("{Char("hjkl \tucrst"[choice % 11])}", edit real, edit imagined, size)
   }
 
   var ahead = copy real.game

@@ -1,5 +1,5 @@
 // The words for how a game is going.
-import ./game { Day, Game }
+import ./game { Day, Game, Try }
 import ./outcome { Attempt, Outcome }
 import ./tunnels { Verdict }
 
@@ -35,7 +35,9 @@ pub fn lesson_text(outcome: Outcome) -> Text {
   }
 }
 
-pub fn outcome_text(outcome: Outcome) -> Text {
+pub fn review_text(played: Try) -> Text {
+  outcome = played.outcome
+  if played.number > 1 { return "{lesson_text(outcome)} Only try 1 scores." }
   "{lesson_text(outcome)} You +{outcome.player_points()}, decoder +{outcome.decoder_points()}."
 }
 

@@ -192,16 +192,17 @@ fn film_screen(edit app: App) {
 }
 
 fn review_screen(edit app: App) {
-  outcome = app.game.outcomes.last() else panic("a review follows a garden that was handed in")
+  latest = app.game.tries.last() else panic("a review follows a garden that was handed in")
+  outcome = latest.outcome
   ui.row(() => {
     attempt_pane("You", app.corner, outcome, outcome.player)
     attempt_pane(app.comparison.title, app.corner, outcome, outcome.attempt(app.comparison))
   })
 
   legend(revealed_pens.map(((pen, meaning)) => (pen.across, pen.style, meaning)))
-  ui.label(report.outcome_text(outcome), style: bold)
+  ui.label(report.review_text(latest), style: bold)
   ui.label(
-    "enter go on  arrows turn the doughnut  s shortest  r watch the decoder  q quit",
+    "enter go on  t try again  arrows turn  s shortest  r watch the decoder  q quit",
     style: dim,
   )
 
@@ -211,10 +212,14 @@ fn review_screen(edit app: App) {
   }
 
   if ui.is_pressed(:char('r')) { app.start_film() }
-  if ui.is_pressed(:enter) {
-    app.game.play(:enter)
-    app.corner = 0
-  }
+  if ui.is_pressed(:char('t')) { app.leave_review(:try_again) }
+  if ui.is_pressed(:enter) { app.leave_review(:enter) }
+}
+
+// Every garden starts with the doughnut unturned.
+fn App.leave_review(edit self, move: Move) {
+  @game.play(move)
+  @corner = 0
 }
 
 fn attempt_pane(name: Str, corner: Spot, outcome: Outcome, attempt: Attempt) {

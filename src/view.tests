@@ -105,10 +105,52 @@ test "at 80 by 24, a 9×9 review fits whole, with no line cut short" (seed: u64)
   lines = screen(edit app, keys).lines().map(line => copy line)
   printed = replay.transcript(app.game, comparison)
   for row in 1..=20 { expect lines[row] == " {printed[row]}" }
-  expect lines[21].ends_with("world loop")
-    and lines[22] == report.outcome_text(app.game.outcomes[0])
+  expect lines[21].ends_with("world loop") and lines[22] == report.review_text(app.game.tries[0])
   expect lines[23]
-    == "enter go on  arrows turn the doughnut  s shortest  r watch the decoder  q quit"
+    == "enter go on  t try again  arrows turn  s shortest  r watch the decoder  q quit"
+}
+
+test "t shows the garden as it was dealt, however the last try was turned" (seed: u64) {
+  var app = App { game: Game(Setup { seed, side: each(5, 12) }) }
+  dealt = screen(edit app, "")
+  for number in 2..=3 {
+    clear_hills(edit app.game)
+    again = screen(edit app, "c\r\rsljt")
+    expect again.lines()[0].contains("% moles, try {number}")
+    expect again.lines()[1..] == dealt.lines()[1..]
+  }
+}
+
+test "t does nothing while digging, during the film or once the week is over" {
+  var app = monday()
+  match each(0..5) {
+    0 => _ = screen(edit app, " l")
+    1 => _ = screen(edit app, "{perfect_monday}\r")
+    2 => _ = screen(edit app, "{perfect_monday}\r\rr")
+    3 => _ = screen(edit app, "{perfect_monday}\r\rt l")
+    else => app.game = after_days(Setup { seed: 1 }, 7)
+  }
+
+  before = copy app
+  _ = screen(edit app, "t")
+  expect app == before
+}
+
+test "a later try has the film, and then its own verdict and lesson, with no points" {
+  var app = App { game: Game(Setup { seed: 8 }) }
+  first = screen(edit app, " j\t kll\r\rs")
+  expect first.contains("You: east-west loop, 4 flips") and not first.contains(", try")
+
+  film = screen(edit app, "t hh\t l\r")
+  expect film.contains("The decoder's turn") and film.contains("6% moles, try 2")
+  review = screen(edit app, "\r")
+  expect review.contains("You: safe, 3 flips") and review.contains("Decoder: safe, 3 flips")
+  expect review.lines()[22] == "Perfect: no repair is shorter than yours. Only try 1 scores."
+  expect review.lines()[0] == first.lines()[0].replace("moles       ", "moles, try 2")
+
+  next_day = screen(edit app, "\r")
+  expect next_day.contains("Tuesday") and not next_day.contains(", try")
+  expect replay.arguments(app.game) == "replay --seed 8 sjnsklletshhnslee"
 }
 
 test "c puts the cursor in the middle" {
@@ -219,7 +261,7 @@ test "any keys work on a screen of any size" (columns: u8, rows: u8, choices: Li
   var app = monday()
   if each(false, true) { clear_hills(edit app.game) }
   var keys = "\r"
-  for choice in choices.first_items(12) { keys.push("hjkl \tucrs\r"[choice % 11]) }
+  for choice in choices.first_items(12) { keys.push("hjkl \tucrst\r"[choice % 12]) }
   _ = screen(edit app, keys, (columns % 100, rows % 30))
   expect app.corner < app.game.board.torus().spot_count()
 }

@@ -1,5 +1,5 @@
 #!/usr/bin/env python3
-# Plays a day on a real pseudo-terminal, and checks that the line it ends with replays that game.
+# Plays a day twice on a real pseudo-terminal, and checks that the line it ends with replays that game.
 import fcntl, os, pty, select, struct, subprocess, termios, time
 
 program = os.environ["PROGRAM"]
@@ -22,10 +22,12 @@ def type_and_wait(keys, text):
     return seen.decode(errors="replace")
 
 
-moves = "sknshnsle"
+moves = "sknshnsletsknshnsle"
 try:
     type_and_wait("", "▲")
     type_and_wait(" \x1b[A\t \x1b[D\t \x1b[C\r", "╌╌╌")  # The film has to play to its end.
+    type_and_wait("t", "Press Space")
+    type_and_wait(" k\t h\t l\r", "╌╌╌")
     ending = type_and_wait("q", f"moles replay --seed 1 {moves}\r\n")
     assert game.wait(30) == 0
 finally:
