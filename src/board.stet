@@ -24,6 +24,10 @@ spec fn Step.is_along(self, torus: Torus, edge: Int) -> Bool {
 }
 
 pub fn Board.new(torus: Torus, take hills: List<Spot>) -> Board {
+  claim result.first_hills == old hills and result.torus() == torus
+  claim not result.repair.dug.has(true) and result.trail.is_empty() and not result.is_digging
+  claim if (old hills).first() is some(first) { result.cursor == first }
+
   cursor = hills.first() else 0
   Board { first_hills: hills, repair: Tunnels.new(torus), cursor }
 }

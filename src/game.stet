@@ -71,6 +71,8 @@ pub type Game {
   // What was judged is the garden that was played, and the repair that's on the board.
   claim if @phase == :reviewing {
     @tries.last() is some(latest)
+      and latest.day == @day
+      and latest.number == @try_number
       and latest.outcome.moles == @secret
       and latest.outcome.player.repair == @board.repair
       and (@try_number > 1 or @outcomes.last() == latest.outcome)
@@ -78,6 +80,7 @@ pub type Game {
 
 pub fn Game.new(setup: Setup) -> Game uses nothing {
   claim result.setup == setup and result.moves.is_empty()
+  claim result.try_number == 1 and result.has_a_new_board()
 
   secret = setup.deal(:monday)
   Game { setup, board: Board(secret.torus, secret.hills()), secret }
@@ -86,10 +89,25 @@ pub fn Game.new(setup: Setup) -> Game uses nothing {
 pub fn Game.replay(setup: Setup, moves: [Move]) -> Game uses nothing {
   claim result.setup == setup and result.moves == moves
 
+  // However the week has gone, today's tunnels come from the setup and the day alone.
+  claim result.secret == setup.deal(result.day)
+
+  // Without `t`, every try is a first one, so every try scores.
+  claim moves.has(:try_again) or result.outcomes == result.tries.map(played => played.outcome)
+
   var game = Game(setup)
-  for move in moves { game.play(move) }
+  for done, move in moves {
+    invariant game.secret == setup.deal(game.day)
+    invariant moves[..done].has(:try_again)
+      or (game.try_number == 1 and game.outcomes == game.tries.map(played => played.outcome))
+
+    game.play(move)
+  }
+
   game
 }
+
+spec fn Game.has_a_new_board(self) -> Bool { @board == Board(@secret.torus, @secret.hills()) }
 
 pub fn Setup.side_on(self, day: Day) -> PlaySide { @side else day.side }
 pub fn Setup.moles_on(self, day: Day) -> PlayMoles { @moles else day.moles }
@@ -115,6 +133,31 @@ pub fn Game.play(edit self, move: Move) uses nothing {
       and latest.outcome.shortest.repair
         == shortest.repair((old @board).torus(), (old @board).first_hills)
   }
+
+  // A hand-in adds one try, which goes into the score if it's the day's first. Nothing else does.
+  claim if old @phase == :digging and @phase == :reviewing {
+    @tries.last() is some(latest)
+      and @tries == old @tries + [latest]
+      and @outcomes
+        == if @try_number == 1 { old @outcomes + [latest.outcome] } else { old @outcomes }
+  } else {
+    @tries == old @tries and @outcomes == old @outcomes
+  }
+
+  // `t` starts the day's next try in the review, and does nothing anywhere else.
+  claim if move == :try_again and old @phase == :reviewing {
+    @phase == :digging and @day == old @day and @try_number == old @try_number + 1
+  } else {
+    @try_number == if @day == old @day { old @try_number } else { 1 }
+  }
+
+  claim if move == :try_again and old @phase != :reviewing {
+    @phase == old @phase and @day == old @day and @board == old @board
+  }
+
+  // A day keeps the tunnels that it was dealt, and each try starts on a new board.
+  claim @secret == if @day == old @day { old @secret } else { @setup.deal(@day) }
+  claim if old @phase != :digging and @phase == :digging { @has_a_new_board() }
 
   @moves.push(move)
   match @phase {
