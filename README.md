@@ -17,12 +17,15 @@ A terminal game about quantum error correction. The garden is a toric code: a gr
 | Tab or `n` | Jump to the next hill | `n` |
 | Backspace or `u` | Undo a step of digging | `u` |
 | Enter | Hand in a garden that has no hills, or go on to the next | `e` |
+| `t` | In the review, try the day's garden again | `t` |
 | `c` | Turn the doughnut so that the cursor is in the middle | |
 | `r` | Watch the decoder again | |
 | `s` | In the review, swap the decoder's repair for the shortest, or back | Use `--shortest` |
 | `q` | Quit, and print the score and the line that replays the game | |
 
 A game is a week of seven gardens, from 5×5 with 6% of the edges dug to 9×9 with 12%. A safe garden is worth 3 points, and 1 more if the repair flips fewer edges than the other side's.
+
+You can try a garden again as often as you like, with the same tunnels and hills. Each try gets its film, verdict and lesson, and a replay shows them all. Only the day's first try scores, since you've seen the tunnels by the second.
 
 A replay's moves are one argument on the command line, so it can have at most 131,071 of them, which is Linux's limit.
 
@@ -40,7 +43,7 @@ Each garden that's handed in gets the first lesson that fits, in the review and 
 | lost | safe | Avoidable: a shortest repair, of N flips, is safe. |
 | lost | lost | Bad luck: a shortest repair, of N flips, loses too. |
 
-Equally short repairs can get different verdicts, and a lesson is about just the one that's shown. Once you've lost a day, the score table counts the lost days by their lessons, as avoidable or bad luck.
+Equally short repairs can get different verdicts, and a lesson is about just the one that's shown. Once you've lost a day, the score table counts the lost days by the lessons of their first tries, as avoidable or bad luck.
 
 ## Practice
 Repeat `--side` and `--moles` to compare. Below about 10% a larger garden is safer, and above that it's worse. This is the decoder's threshold.
@@ -87,10 +90,16 @@ Practice stores gardens with sides up to 64 as bits, and has a faster decoder an
 **Playing**
 - A step with the spade in flips the edge that was walked along and no other, and a step without it flips none. A flip changes the hills only at that edge's two ends.
 - Undo puts the board back just as it was before the last step of digging, wherever the cursor has been since. Undoing every step leaves nothing flipped.
-- Enter hands a garden in exactly when it has no hills. Each day is scored once, and its result never changes.
+- Enter hands a garden in exactly when it has no hills. Each day is scored once, by its first try, and its result never changes.
 - A safe garden scores 3 points, or 4 if its repair flips fewer edges than the other side's, and any other scores none. Each side's total is the sum of its days.
 - Until a repair is handed in, a move leaves two games that have the same hills and different tunnels the same in all but those tunnels. The decoder's repair in a game depends only on the hills.
 - A game records every move. The compiler keeps it from using a clock or any randomness but its seed.
+
+**Trying again**
+- Every try has the tunnels that its day was dealt, and starts with their hills, nothing flipped, nothing to undo, the spade out and the cursor on the first hill. That the doughnut is turned back is only tested.
+- A day's tunnels depend only on the seed, the side, the rate and the day, so trying again never changes a later garden.
+- `t` starts the day's next try once a garden is handed in, and does nothing while you dig or once the week is over. That the key does nothing during the film is only tested.
+- Each hand-in is recorded once, in order, with its day and its number. In a game without `t`, every one is scored. That such a game looks as it did before there was a `t` is only tested.
 
 **Practice's table**
 - Each row is made from a tally that has every garden number once, and whose four counts add up to the number of gardens. Each verdict that's counted comes from a judge. Which tunnels a number gets, that the judge is given those tunnels with the decoder's repair, which row a tally goes in, and the row's text are only tested.
@@ -103,7 +112,7 @@ Except for the game's decoder, these proofs are about calls that return, and don
 - **The search for the shortest repair.** Its length is compared with every set of edges at 3×3, and with every way to pair up to a dozen hills at larger sides. It has to pass its check on every pattern of hills at 4×4, and on generated gardens up to 32×32. A script times the default practice and the largest hand-in, and compares a table on one core and on all.
 - **Nearly linear time.** This is for union-find alone. Tests count both decoders' visits and their use of the queue, and the fast one's frontier steps, depth of search and peeling sweeps. Those are on sample gardens, from the emptiest to the fullest. Scripts time the built program at its real sizes, and compare its time for each spot at sides from 9 to 512.
 - **That the screen keeps the secret.** It can't read today's tunnels, which are private to the game's module. A test plays two gardens with the same hills and different tunnels, and compares each screen with its colors, the printed replay and the decoder's film, up to the review.
-- **The rest:** that a replay gives the same game, the spade and the jump to a hill, which move each key makes, the pictures, the words and numbers that are shown, and the command line.
+- **The rest:** that a replay gives the same game and prints every try, the spade and the jump to a hill, which move each key makes, the pictures, the words and numbers that are shown, and the command line.
 
 ## The code
 | In src/ | What it has |
