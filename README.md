@@ -71,15 +71,17 @@ Practice stores gardens with sides up to 64 as bits, and has a faster decoder an
 | 32 | 50% | 25.10% | 25.27% | 0.19 s | 14 s |
 
 ## What's proved
+These proofs are about the answers that the program gives. Except in the game's decoder, they don't rule out a panic (a crash) or a hang.
+
 **The hills and the verdict**
 - At every point in a game, the board has a hill exactly where an odd number of dug edges meet. So do the gardens that practice gives its decoder, at every side.
-- In a game and in practice, a verdict is "safe" exactly when no hill is left and a plain count of the crossings at each seam is even. Otherwise it says that hills are left, or names the directions whose count is odd. A garden that's stored as bits has the same hills and verdict as it would in a game.
+- In a game and in practice, a verdict is "safe" exactly when no hill is left and a plain count of the crossings at each seam is even. Otherwise it says that hills are left, or names the directions whose count is odd. The same tunnels get the same hills and verdict in practice as in a game.
 - In a game, the repair that's judged is the one on the board. It, the decoder's and the shortest are applied to the same tunnels and get that same verdict.
 - The tunnels that are blamed for a loss are among those left in the ground, and by themselves they get the garden's verdict. A safe garden has none. That harmless rings are left out unless they touch a blamed loop, and that just the blamed tunnels are drawn in red, is only tested.
 
 **The decoder**
-- The game's decoder always ends, never panics and clears every hill, in every garden up to 1024×1024. Practice's union-find uses it for sides above 64. In all of its rounds together, it makes at most two visits to a frontier for each spot.
-- Practice never scores a garden that has a hill left, at any side. For union-find at sides up to 64, that's because a proved test checks each repair as the program runs, and would hand a field that failed to the game's decoder. Nothing is proved about how the fast decoder finds its repairs, or that it ends without a panic.
+- The game's decoder always ends, never panics and clears every hill, in every garden up to 1024×1024. Practice's union-find uses it for sides above 64. Its clusters grow from each spot at most twice. That its whole time is nearly linear is only tested.
+- Practice never scores a garden that has a hill left, at any side. For union-find at sides up to 64, that's because each of the fast decoder's repairs is checked as the program runs, and the game's decoder would redo any that left a hill. Nothing is proved about how the fast decoder finds its repairs, or that it ends without a panic.
 
 **The shortest repair**
 - That it clears every hill, and that no repair that clears them has fewer flips, is checked on every call. The search gives its reasons along with its answer, and the check of those is proved: whatever passes has no shorter rival among all sets of edges. If the check failed, the program would panic and not show or score that repair. That the search always ends and passes is only tested.
@@ -90,9 +92,9 @@ Practice stores gardens with sides up to 64 as bits, and has a faster decoder an
 **Playing**
 - A step with the spade in flips the edge that was walked along and no other, and a step without it flips none. A flip changes the hills only at that edge's two ends.
 - Undo puts the board back just as it was before the last step of digging, wherever the cursor has been since. Undoing every step leaves nothing flipped.
-- Enter hands a garden in exactly when it has no hills. Each day is scored once, by its first try, and its result never changes.
-- A safe garden scores 3 points, or 4 if its repair flips fewer edges than the other side's, and any other scores none. Each side's total is the sum of its days.
-- Until a repair is handed in, a move leaves two games that have the same hills and different tunnels the same in all but those tunnels. The decoder's repair in a game depends only on the hills.
+- Enter hands a garden in exactly when it has no hills. A day is scored once, when its first try is handed in, and its result never changes. That Enter then goes on to the next day, and that the week lasts until Sunday, is only tested.
+- A safe garden scores 3 points, or 4 if its repair flips fewer edges than the opponent's, and any other scores none. Your total and the decoder's are the sums of those days.
+- Until you hand in, no move gives the tunnels away: it would do just the same with any other tunnels that make the same hills. The decoder's repair in a game depends only on the hills.
 - A game records every move. The compiler keeps it from using a clock or any randomness but its seed.
 
 **Trying again**
@@ -102,9 +104,7 @@ Practice stores gardens with sides up to 64 as bits, and has a faster decoder an
 - Each hand-in is recorded once, in order, with its day and its number. In a game without `t`, every one is scored. That such a game looks as it did before there was a `t` is only tested.
 
 **Practice's table**
-- Each row is made from a tally that has every garden number once, and whose four counts add up to the number of gardens. Each verdict that's counted comes from a judge. Which tunnels a number gets, that the judge is given those tunnels with the decoder's repair, which row a tally goes in, and the row's text are only tested.
-
-Except for the game's decoder, these proofs are about calls that return, and don't rule out a panic.
+- Each of a row's gardens is counted once, under the verdict that it was given, so the four counts add up to the number of gardens. It's only tested that a garden gets the right tunnels, that its verdict is for those tunnels with the decoder's repair, and that the counts are printed in the right row and columns.
 
 ## What's only tested
 - **How well the decoder plays.** Its clusters are compared with a plain version's, round by round. Tests check on sampled gardens that it wins when there are fewer tunnels than half the side, and find its threshold between 7% and 13%.
