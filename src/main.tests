@@ -610,3 +610,117 @@ test "Sunday can be tried again, until the week is over" with scenarios {
     expected,
   )
 }
+
+test "a loss is a toss-up if the decoder's repair is as short as the shortest, and only it is safe"
+    with scenarios {
+  expected = """
+    Monday, 5×5, 6% moles
+    You: east-west loop, 7 flips            Decoder: safe, 6 flips
+    ┼───────────────────┼                   ┼───────────────────┼
+    │ ·   ·   ▲╌╌╌▲   · │                   │ ·   ·   ▲╌╌╌▲   · │
+    │                   │                   │                   │
+    ██▲   ·   ·   ████▲██                   ━━▲   ·   ·   ╔═══▲━━
+    │ █           █     │                   │ ║           ║     │
+    │ ▲   ·   ████▲   · │                   ━━▲   ·   ·   ▲━━━━━━
+    │ █       █         │                   │                   │
+    │ ▲███▲   █   ·   · │                   │ ▲╌╌╌▲   ·   ·   · │
+    │     █   █         │                   │                   │
+    │ ·   ▲███▲   ·   · │                   │ ·   ▲╌╌╌▲   ·   · │
+    ┼───────────────────┼                   ┼───────────────────┼
+    Toss-up: one repair of 6 flips is safe, and another loses.
+
+    Monday, 5×5, 6% moles, try 2
+    You: safe, 6 flips                      Decoder: safe, 6 flips
+    ┼───────────────────┼                   ┼───────────────────┼
+    │ ·   ·   ▲╌╌╌▲   · │                   │ ·   ·   ▲╌╌╌▲   · │
+    │                   │                   │                   │
+    │ ▲   ·   ·   ╔═══▲ │                   ━━▲   ·   ·   ╔═══▲━━
+    │ ╎           ║   ┃ │                   │ ║           ║     │
+    │ ▲   ·   ·   ▲━━━┛ │                   ━━▲   ·   ·   ▲━━━━━━
+    │                   │                   │                   │
+    │ ▲╌╌╌▲   ·   ·   · │                   │ ▲╌╌╌▲   ·   ·   · │
+    │                   │                   │                   │
+    │ ·   ▲╌╌╌▲   ·   · │                   │ ·   ▲╌╌╌▲   ·   · │
+    ┼───────────────────┼                   ┼───────────────────┼
+    Perfect: no repair is shorter than yours.
+
+              You                               Decoder
+    Monday      0  east-west loop, 7 flips        4  safe, 6 flips
+    Total       0                                 4
+    Lost days: 0 avoidable, 1 bad luck
+    """
+  expect_output("replay --seed 85 slnshnsjnsjnskklethhjsjjsljsljsljjslke", expected)
+}
+
+test "a loss is a toss-up, and bad luck, if only the shortest of the two is safe" with scenarios {
+  expected = """
+    Monday, 5×5, 6% moles
+    You: north-south loop, 8 flips          Shortest: safe, 7 flips
+    ┼─────────────────█─┼                   ┼───────────────────┼
+    ██▲   ·   ▲╌╌╌▲   ███                   │ ▲   ·   ▲╌╌╌▲   · │
+    │ █                 │                   │ ╎                 │
+    │ █   ·   ·   ▲   · │                   │ ·   ·   ·   ▲   · │
+    │ █           ╎     │                   │ ╎           ╎     │
+    ██▲   ·   ·   ▲   ▲██                   │ ▲   ·   ·   ▲   ▲ │
+    │                 █ │                   │                 ╎ │
+    │ ·   ▲   ·   ▲   ▲ │                   │ ·   ▲   ·   ▲   ▲ │
+    │     ╎       ╎   █ │                   │     ╎       ╎     │
+    │ ·   ▲   ·   ▲   █ │                   │ ·   ▲   ·   ▲   · │
+    ┼─────────────────█─┼                   ┼───────────────────┼
+    Toss-up: one repair of 7 flips is safe, and another loses.
+
+              You                               Decoder
+    Monday      0  north-south loop, 8 flips      0  loop both ways, 7 flips
+    Total       0                                 0
+    Lost days: 0 avoidable, 1 bad luck
+    """
+  expect_output("replay --seed 245 --shortest jjshlljsjljsljsjjsjlljshkke", expected)
+}
+
+test "a safe repair gets the toss-up too, and keeps its points" with scenarios {
+  expected = """
+    Monday, 5×5, 6% moles
+    You: safe, 7 flips                      Decoder: safe, 5 flips
+    ┼───────────────────┼                   ┼───────────────────┼
+    │ ·   ·   ·   ·   ▲ │                   │ ·   ·   ·   ·   ▲ │
+    │                 ╎ │                   │                 ╎ │
+    │ ▲╌╌╌▲   ·   ·   ▲ │                   │ ▲╌╌╌▲   ·   ·   ▲ │
+    │                   │                   │                   │
+    │ ·   ·   ▲╌╌╌┏━━━┓ │                   │ ·   ·   ▲╌╌╌·   · │
+    │             ║   ┃ │                   │             ╎     │
+    │ ·   ·   ·   ▲   ┃ │                   │ ·   ·   ·   ▲   · │
+    │             ┃   ┃ │                   │                   │
+    │ ·   ·   ·   ▲═══▲ │                   │ ·   ·   ·   ▲╌╌╌▲ │
+    ┼───────────────────┼                   ┼───────────────────┼
+    Toss-up: one repair of 5 flips is safe, and another loses.
+
+              You                               Decoder
+    Monday      3  safe, 7 flips                  4  safe, 5 flips
+    Total       3                                 4
+    """
+  expect_output("replay --seed 3325 ljsllljjsjljsjhhjslljje", expected)
+}
+
+test "it isn't a toss-up if both of the short repairs lose" with scenarios {
+  expected = """
+    Monday, 5×5, 6% moles
+    You: safe, 6 flips                      Decoder: east-west loop, 5 flips
+    ┼───────────────────┼                   ┼───────────────────┼
+    │ ▲═══════════╗   · │                   │ ▲████████████   · │
+    │ ┃           ║     │                   │ █           █     │
+    ══▲   ·   ·   ▲   ▲══                   ██▲   ·   ·   ▲███▲██
+    │             ┃   ┃ │                   │                   │
+    │ ╔═══▲━━━▲═══▲   ┃ │                   │ ╔═══▲   ▲╌╌╌▲   · │
+    │ ║               ┃ │                   │ ║   ┃             │
+    ━━▲   ·   ·   ·   ┗━━                   │ ▲━━━┛   ·   ·   · │
+    │                   │                   │                   │
+    │ ·   ·   ·   ·   · │                   │ ·   ·   ·   ·   · │
+    ┼───────────────────┼                   ┼───────────────────┼
+    Lucky: a shortest repair, of 5 flips, loses.
+
+              You                               Decoder
+    Monday      3  safe, 6 flips                  0  east-west loop, 5 flips
+    Total       3                                 0
+    """
+  expect_output("replay --seed 6511 sjljsllksjlljshkke", expected)
+}
