@@ -119,6 +119,10 @@ pub fn Outcome.lesson(self) -> Lesson {
     (result is :perfect | :lost_with_fewest_flips) == is_shortest(@player.repair)
   }
 
+  // What a lesson says of a shortest repair is true of each one that the review can show.
+  claim if result is :safe_but_longer | :avoidable { not @shows_a_shortest(is_safe: false) }
+  claim if result is :lucky | :shortest_loses_too { not @shows_a_shortest(is_safe: true) }
+
   claim (result.loss is not none) == (@player.verdict != :safe)
   claim @player.verdict == :hills_left or (result.loss == :avoidable) == @was_avoidable()
 
@@ -131,6 +135,14 @@ pub fn Outcome.lesson(self) -> Lesson {
     @player.verdict == :safe,
     @shortest.verdict == :safe,
   )
+}
+
+// Whether any of the three repairs has the fewest flips and fares that way.
+spec fn Outcome.shows_a_shortest(self, is_safe: Bool) -> Bool {
+  any shown in [@player, @decoder, @shortest] {
+    shown.repair.dug.count_of(true) == @shortest.repair.dug.count_of(true)
+      and (shown.verdict == :safe) == is_safe
+  }
 }
 
 // A loss was avoidable if a repair with fewer flips, the shortest, is safe.
