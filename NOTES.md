@@ -12,7 +12,7 @@ Which try should a day's row in the score table show? The ticket for `t` doesn't
 6. Decoding takes nearly linear time, so fifty thousand small gardens are scored in seconds.
 7. The shortest repair clears every hill, and no repair that clears them has fewer flips.
 8. The shortest repair is chosen from the hills alone, and gets its verdict from the same count at the seams as mine and the decoder's.
-9. Every day that I lose is counted once, as either avoidable or bad luck.
+9. A lesson is true of the repairs that I can see. Every day that I lose is counted once, as either avoidable or bad luck.
 10. Each day is scored once, by its first try. Later tries change neither side's points, nor the lost days.
 11. Every try starts from the very garden that the day was dealt, with nothing left of an earlier try.
 12. Trying again never changes the gardens of later days.

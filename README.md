@@ -38,12 +38,13 @@ Each garden that's handed in gets the first lesson that fits, in the review and 
 |-|-|-|
 | safe, with N flips | either | Perfect: no repair is shorter than yours. |
 | lost, with N flips | either | Bad luck: no repair is shorter than yours. |
+| either | safe while the decoder's loses with N flips, or lost while the decoder's is safe with N | Toss-up: one repair of N flips is safe, and another loses. |
 | safe | safe | Safe, but N flips would have done. |
 | safe | lost | Lucky: a shortest repair, of N flips, loses. |
 | lost | safe | Avoidable: a shortest repair, of N flips, is safe. |
 | lost | lost | Bad luck: a shortest repair, of N flips, loses too. |
 
-Equally short repairs can get different verdicts, and a lesson is about just the one that's shown. Once you've lost a day, the score table counts the lost days by the lessons of their first tries, as avoidable or bad luck.
+Equally short repairs can get different verdicts. A toss-up is such a tie between the shortest and the decoder's. No other ties are looked for, so under any other lesson, a repair of N flips that isn't shown may fare differently. Once you've lost a day, the score table counts the lost days by the lessons of their first tries, as avoidable or bad luck. A lost toss-up is bad luck.
 
 ## Practice
 Repeat `--side` and `--moles` to compare. Below about 10% a larger garden is safer, and above that it's worse. This is the decoder's threshold.
@@ -86,8 +87,8 @@ These proofs are about the answers that the program gives. Except in the game's 
 **The shortest repair**
 - That it clears every hill, and that no repair that clears them has fewer flips, is checked on every call. The search gives its reasons along with its answer, and the check of those is proved: whatever passes has no shorter rival among all sets of edges. If the check failed, the program would panic and not show or score that repair. That the search always ends and passes is only tested.
 - The one that's judged at a hand-in depends only on the garden's side and the hills that it began with.
-- Each garden gets the lesson that the table above gives it. So you're told that no repair is shorter than yours exactly when that's true.
-- Every lost day is counted once, and no safe day is. It's counted as avoidable exactly when the shortest repair is safe and has fewer flips than yours, and otherwise as bad luck. The words of the lessons and of that line are only tested.
+- Each garden gets the lesson that the table above gives it. So you're told that no repair is shorter than yours exactly when that's true. When a lesson says that N flips are safe, or that they lose, none of the three repairs that you can see has N flips and does the opposite.
+- Every lost day is counted once, and no safe day is. It's counted as avoidable exactly when the shortest repair is safe, has fewer flips than yours and isn't in a toss-up, and otherwise as bad luck. The words of the lessons and of that line are only tested.
 
 **Playing**
 - A step with the spade in flips the edge that was walked along and no other, and a step without it flips none. A flip changes the hills only at that edge's two ends.

@@ -97,22 +97,43 @@ pub table Lesson         | loss: Loss? {
   lucky                  | none
   avoidable              | :avoidable
   shortest_loses_too     | :bad_luck
+  safe_toss_up           | none
+  lost_toss_up           | :bad_luck
 }
 
-table lesson_for(has_fewest_flips: Bool, is_safe: Bool, is_shortest_safe: Bool) -> Lesson {
-  true  | true  | _     => :perfect
-  true  | false | _     => :lost_with_fewest_flips
-  false | true  | true  => :safe_but_longer
-  false | true  | false => :lucky
-  false | false | true  => :avoidable
-  false | false | false => :shortest_loses_too
+// How the repairs with the fewest flips fare. No others are looked for than the shortest and the
+// decoder's.
+type ShortWay = safe | loses | toss_up
+
+fn Outcome.short_way(self) -> ShortWay {
+  is_safe = @shortest.verdict == :safe
+  is_tied = @decoder.repair.size() == @shortest.repair.size()
+  if is_tied and (@decoder.verdict == :safe) != is_safe { return :toss_up }
+  if is_safe { :safe } else { :loses }
+}
+
+table lesson_for(has_fewest_flips: Bool, is_safe: Bool, short_way: ShortWay) -> Lesson {
+  true  | true  | _        => :perfect
+  true  | false | _        => :lost_with_fewest_flips
+  false | true  | :safe    => :safe_but_longer
+  false | true  | :loses   => :lucky
+  false | true  | :toss_up => :safe_toss_up
+  false | false | :safe    => :avoidable
+  false | false | :loses   => :shortest_loses_too
+  false | false | :toss_up => :lost_toss_up
 }
 
 pub fn Outcome.lesson(self) -> Lesson {
   spec has_fewest = @player.repair.dug.count_of(true) == @shortest.repair.dug.count_of(true)
   claim (result is :perfect | :lost_with_fewest_flips) == has_fewest
-  claim (result is :perfect | :safe_but_longer | :lucky) == (@player.verdict == :safe)
-  claim has_fewest or (result is :safe_but_longer | :avoidable) == (@shortest.verdict == :safe)
+  claim (result is :perfect | :safe_but_longer | :lucky | :safe_toss_up)
+    == (@player.verdict == :safe)
+
+  spec is_toss_up = @shows_a_shortest(is_safe: true) and @shows_a_shortest(is_safe: false)
+  claim (result is :safe_toss_up | :lost_toss_up) == (not has_fewest and is_toss_up)
+  claim has_fewest
+    or is_toss_up
+    or (result is :safe_but_longer | :avoidable) == (@shortest.verdict == :safe)
 
   // A player who cleared the hills is told that no repair is shorter exactly when that's so.
   claim if @player.verdict != :hills_left {
@@ -133,7 +154,7 @@ pub fn Outcome.lesson(self) -> Lesson {
   lesson_for(
     @player.repair.size() == @shortest.repair.size(),
     @player.verdict == :safe,
-    @shortest.verdict == :safe,
+    @short_way(),
   )
 }
 
@@ -145,11 +166,13 @@ spec fn Outcome.shows_a_shortest(self, is_safe: Bool) -> Bool {
   }
 }
 
-// A loss was avoidable if a repair with fewer flips, the shortest, is safe.
+// A loss was avoidable if a repair with fewer flips, the shortest, is safe, and none that's as
+// short is seen to lose.
 pub spec fn Outcome.was_avoidable(self) -> Bool {
   @player.verdict != :safe
     and @shortest.verdict == :safe
     and @shortest.repair.dug.count_of(true) < @player.repair.dug.count_of(true)
+    and not @shows_a_shortest(is_safe: false)
 }
 
 pub fn Outcome.player_points(self) -> Int {

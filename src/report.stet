@@ -32,6 +32,7 @@ pub fn lesson_text(outcome: Outcome) -> Text {
     :lucky => "Lucky: a shortest repair, of {flips}, loses."
     :avoidable => "Avoidable: a shortest repair, of {flips}, is safe."
     :shortest_loses_too => "Bad luck: a shortest repair, of {flips}, loses too."
+    :safe_toss_up | :lost_toss_up => "Toss-up: one repair of {flips} is safe, and another loses."
   }
 }
 

@@ -5,7 +5,10 @@ test "the line under Total counts the lessons of the lost days, once there is on
   game = after_days(Setup { seed, side: 5, moles: 15 }, each(0, 1, 7))
   lessons = game.outcomes.map(day => lesson_text(day))
   avoidable = lessons.count(lesson => lesson.starts_with("Avoidable: "))
-  bad_luck = lessons.count(lesson => lesson.starts_with("Bad luck: "))
+  lost_toss_ups = game.outcomes.count(
+    day => day.player.verdict != :safe and lesson_text(day).starts_with("Toss-up: ")
+  )
+  bad_luck = lessons.count(lesson => lesson.starts_with("Bad luck: ")) + lost_toss_ups
   expect avoidable + bad_luck == game.outcomes.count(day => day.player.verdict != :safe)
 
   lines = score_lines(game)
