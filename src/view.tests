@@ -153,6 +153,18 @@ test "a later try has the film, and then its own verdict and lesson, with no poi
   expect replay.arguments(app.game) == "replay --seed 8 sjnsklletshhnslee"
 }
 
+test "g goes back to the review of the last try, with no film, and its keys work as before" {
+  var app = App { game: Game(Setup { seed: 8 }) }
+  _ = screen(edit app, each(" j\t kllc\r\r", " j\t kll\r\rt hh\t l\r\rjl"))
+  var stayed = copy app
+  _ = screen(edit app, each("tg", "st lcg", "t hh\t lg"))
+  for keys in ["", "s", "l", "r", "\r", "g", "t", "g", "\r"] {
+    expect screen(edit app, keys) == screen(edit stayed, keys)
+  }
+
+  expect screen(edit app, "").contains("Tuesday")
+}
+
 test "c puts the cursor in the middle" {
   var app = monday()
   expect screen(edit app, "c").lines()[7].starts_with("   ·   · │[▲]  ·   ·")
