@@ -88,6 +88,36 @@ test "every try starts as the day did, and only the first scores" (seed: u64, de
   expect game.phase == :over and game.tries.size == 21
 }
 
+test "however far a later try has got, one move puts the whole game back as it was before t" (
+  seed: u64,
+  detour: List<Move>,
+) {
+  set_time_limit(120s)
+  var game = after_days(Setup { seed, side: 4, moles: 20 }, each(0, 6))
+  for _ in 1..=2 {
+    clear_hills(edit game)
+    game.play(:enter)
+    review = copy game
+    for move in [Move.try_again, :spade] + detour {
+      var next = copy game
+      next.play(move)
+      if next.phase == :digging { game = next }
+    }
+
+    expect game.has_a_move_back_to(review)
+    clear_hills(edit game)
+    expect game.has_a_move_back_to(review)
+  }
+}
+
+fn Game.has_a_move_back_to(self, earlier: Game) -> Bool {
+  Move.all.any(move => {
+    var next = copy self
+    next.play(move)
+    next == Game { ..earlier, moves: next.moves }
+  })
+}
+
 // Two ways to hand in the first garden of seed 8.
 const lost_monday = "sjnsklle"
 const safe_monday = "shhnsle"
