@@ -17,14 +17,15 @@ Which try should a day's row in the score table show? The ticket for `t` doesn't
 11. Every try starts from the very garden that the day was dealt, with nothing left of an earlier try.
 12. Trying again never changes the gardens of later days.
 13. A game in which I never press `t` plays and scores as it would if there were no such key.
+14. Giving up a try leaves the score, the tries that I handed in and the later gardens as they were.
 
 ## Other rules
 - Paths start only at a hill, and the spade comes out by itself when two hills meet.
-- A garden can't be handed in while it has hills, and its repair can't be changed afterward. That goes for every try, so one that's begun has to be handed in before the week goes on.
+- A garden can't be handed in while it has hills, and its repair can't be changed afterward. That goes for every try. A later try has to be handed in or given up before the week goes on.
 - The review of a later try says "Only try 1 scores." in place of the points.
 - A repair's flips are the edges that it leaves changed, so going back over an edge costs nothing.
 - A hand-in takes under a second, even at 32×32 and 50%.
-- The lesson and the shortest repair stay hidden until the film is over or skipped, and `s` does nothing until then. A review opens on the decoder's repair, also when it comes back after `r`.
+- The lesson and the shortest repair stay hidden until the film is over or skipped, and `s` does nothing until then. A review opens on the decoder's repair, also when it comes back after `r` or `g`. After `g` it's turned as it was before `t`.
 - At 80 by 24, the review of a 9×9 garden fits whole, with no line cut short.
 - A loss is drawn in red as whole groups of tunnels that touch, so a harmless ring is red too if it touches the loop.
 - A garden in a game always starts with at least four hills. Practice takes gardens as they come, and one with no hills can still be lost to a loop that the moles dug.

@@ -18,6 +18,7 @@ A terminal game about quantum error correction. The garden is a toric code: a gr
 | Backspace or `u` | Undo a step of digging | `u` |
 | Enter | Hand in a garden that has no hills, or go on to the next | `e` |
 | `t` | In the review, try the day's garden again | `t` |
+| `g` | Give up a second or later try, and go back to the review | `g` |
 | `c` | Turn the doughnut so that the cursor is in the middle | |
 | `r` | Watch the decoder again | |
 | `s` | In the review, swap the decoder's repair for the shortest, or back | Use `--shortest` |
@@ -25,7 +26,7 @@ A terminal game about quantum error correction. The garden is a toric code: a gr
 
 A game is a week of seven gardens, from 5×5 with 6% of the edges dug to 9×9 with 12%. A safe garden is worth 3 points, and 1 more if the repair flips fewer edges than the other side's.
 
-You can try a garden again as often as you like, with the same tunnels and hills. Each try gets its film, verdict and lesson, and a replay shows them all. Only the day's first try scores, since you've seen the tunnels by the second.
+You can try a garden again as often as you like, with the same tunnels and hills. Each try gets its film, verdict and lesson, and a replay shows them all. Only the day's first try scores, since you've seen the tunnels by the second. `g` gives up a later try, with or without hills left. You're back in the review of the last one that you handed in, a replay doesn't show the dropped try, and the next one takes its number.
 
 A replay's moves are one argument on the command line, so it can have at most 131,071 of them, which is Linux's limit.
 
@@ -102,6 +103,7 @@ These proofs are about the answers that the program gives. Except in the game's 
 - Every try has the tunnels that its day was dealt, and starts with their hills, nothing flipped, nothing to undo, the spade out and the cursor on the first hill. That the doughnut is turned back is only tested.
 - A day's tunnels depend only on the seed, the side, the rate and the day, so trying again never changes a later garden.
 - `t` starts the day's next try once a garden is handed in, and does nothing while you dig or once the week is over. That the key does nothing during the film is only tested.
+- `g` takes a later try back to the review, with the board and the try's number as they were before `t`, and does nothing anywhere else. It changes neither the score, the tries that were handed in nor a later garden. What the screen then shows is only tested.
 - Each hand-in is recorded once, in order, with its day and its number. In a game without `t`, every one is scored. That such a game looks as it did before there was a `t` is only tested.
 
 **Practice's table**

@@ -38,6 +38,7 @@ pub table Move | letter: u8 {
   undo         | 'u'
   enter        | 'e'
   try_again    | 't'
+  give_up      | 'g'
 }
 
 pub type Phase = digging | reviewing | over
@@ -59,6 +60,9 @@ pub type Game {
 
   // Other modules see today's tunnels only in an Outcome, once the repair is handed in.
   secret: Tunnels,
+
+  // While a later try is dug, this is the board that was last handed in. Giving up goes back to it.
+  set_aside: Board? = none,
 }
   claim @board.torus() == @secret.torus and @board.first_hills == @secret.hills()
 
@@ -69,14 +73,21 @@ pub type Game {
   claim every day in @outcomes { day.player.verdict != :hills_left }
 
   // What was judged is the garden that was played, and the repair that's on the board.
-  claim if @phase == :reviewing {
-    @tries.last() is some(latest)
-      and latest.day == @day
-      and latest.number == @try_number
-      and latest.outcome.moles == @secret
-      and latest.outcome.player.repair == @board.repair
-      and (@try_number > 1 or @outcomes.last() == latest.outcome)
-  }
+  claim if @phase == :reviewing { @last_handed_in(@try_number, @board) }
+
+  claim (@set_aside is not none) == (@phase == :digging and @try_number > 1)
+  claim if @set_aside is some(earlier) { @last_handed_in(@try_number - 1, earlier) }
+
+spec fn Game.last_handed_in(self, number: Int, board: Board) -> Bool {
+  @tries.last() is some(latest)
+    and latest.day == @day
+    and latest.number == number
+    and latest.outcome.moles == @secret
+    and latest.outcome.player.repair == board.repair
+    and board.torus() == @secret.torus
+    and board.first_hills == @secret.hills()
+    and (number > 1 or @outcomes.last() == latest.outcome)
+}
 
 pub fn Game.new(setup: Setup) -> Game uses nothing {
   claim result.setup == setup and result.moves.is_empty()
@@ -121,21 +132,21 @@ fn Setup.deal(self, day: Day) -> Tunnels {
 }
 
 pub fn Game.play(edit self, move: Move) uses nothing {
+  spec hands_in = (old @phase) == :digging and move == :enter and (old @board).hills().is_empty()
+  spec gives_up = (old @phase) == :digging and move == :give_up and (old @try_number) > 1
   claim (old @outcomes).is_prefix_of(@outcomes)
   claim @setup == old @setup and @moves == old @moves + [move]
-  claim if old @phase == :digging {
-    (@phase == :reviewing) == (move == :enter and (old @board).hills().is_empty())
-  }
+  claim if old @phase == :digging { (@phase == :reviewing) == (hands_in or gives_up) }
 
   // The shortest repair is chosen from the hills alone.
-  claim if old @phase == :digging and @phase == :reviewing {
+  claim if hands_in {
     @tries.last() is some(latest)
       and latest.outcome.shortest.repair
         == shortest.repair((old @board).torus(), (old @board).first_hills)
   }
 
   // A hand-in adds one try, which goes into the score if it's the day's first. Nothing else does.
-  claim if old @phase == :digging and @phase == :reviewing {
+  claim if hands_in {
     @tries.last() is some(latest)
       and @tries == old @tries + [latest]
       and @outcomes
@@ -147,11 +158,19 @@ pub fn Game.play(edit self, move: Move) uses nothing {
   // `t` starts the day's next try in the review, and does nothing anywhere else.
   claim if move == :try_again and old @phase == :reviewing {
     @phase == :digging and @day == old @day and @try_number == old @try_number + 1
-  } else {
+  } else if not gives_up {
     @try_number == if @day == old @day { old @try_number } else { 1 }
   }
 
   claim if move == :try_again and old @phase != :reviewing {
+    @phase == old @phase and @day == old @day and @board == old @board
+  }
+
+  // `g` takes a later try back to the board that `t` set aside, and does nothing anywhere else.
+  claim if @set_aside is some(earlier) { earlier == ((old @set_aside) else old @board) }
+  claim if gives_up {
+    @day == old @day and @try_number == old @try_number - 1 and old @set_aside == @board
+  } else if move == :give_up {
     @phase == old @phase and @day == old @day and @board == old @board
   }
 
@@ -180,6 +199,11 @@ fn Game.dig(edit self, move: Move) {
     :next_hill => @board.jump_to_next_hill()
     :undo => @board.undo()
     :try_again => {}
+    :give_up => if @set_aside.take() is some(earlier) {
+      @board = earlier
+      @try_number -= 1
+      @phase = :reviewing
+    }
     :enter => if @board.hills().is_empty() {
       prove every spot in 0..@secret.torus.spot_count() { not @board.has_hill(spot) }
       prove every spot in 0..@secret.torus.spot_count() {
@@ -190,6 +214,7 @@ fn Game.dig(edit self, move: Move) {
       outcome = Outcome(@secret, @board.repair, fewest_flips)
       if @try_number == 1 { @outcomes.push(outcome) }
       @tries.push(Try { day: @day, number: @try_number, outcome })
+      @set_aside = none
       @phase = :reviewing
     }
   }
@@ -198,7 +223,7 @@ fn Game.dig(edit self, move: Move) {
 fn Game.start_next_try(edit self) {
   require @phase == :reviewing
 
-  @board = Board(@secret.torus, @secret.hills())
+  @set_aside = replace(edit @board, Board(@secret.torus, @secret.hills()))
   @try_number += 1
   @phase = :digging
 }
@@ -282,16 +307,25 @@ pub fn steps_and_undo_reach_the_board(game: Game, step: Move, way: Direction) ->
 }
 
 // Say that the moles had dug other tunnels, with the same hills. Until the repair is handed in, a
-// move leaves the two games the same in everything but those tunnels.
-pub fn moves_ignore_the_tunnels(game: Game, other: Tunnels, move: Move) -> Bool {
-  require game.phase == :digging,
-    other.torus == game.secret.torus,
-    other.hills() == game.secret.hills()
+// move leaves the two games the same in everything but those tunnels, and the earlier tries that
+// were judged against them.
+pub fn moves_ignore_the_tunnels(game: Game, other: Game, move: Move) -> ProofOnly<Bool> {
+  require game.phase == :digging
   claim result
 
-  var real = copy game, imagined = Game { ..game, secret: other }
+  var real = copy game, imagined = copy other
   real.play(move)
   imagined.play(move)
-  real.phase == imagined.phase
-    and (real.phase != :digging or imagined == Game { ..real, secret: other })
+  proof_only(
+    not game.is_played_like(other)
+      or (real.phase == imagined.phase
+        and (real.phase != :digging or real.is_played_like(imagined)))
+  )
+}
+
+spec fn Game.is_played_like(self, other: Game) -> Bool {
+  (@setup, @day, @try_number, @phase) == (other.setup, other.day, other.try_number, other.phase)
+    and @board == other.board
+    and @set_aside == other.set_aside
+    and @moves == other.moves
 }

@@ -70,7 +70,10 @@ test "every try starts as the day did, and only the first scores" (seed: u64, de
       expect game.day == day and game.try_number == number and game.phase == :digging
       expect game.board == dealt.board and game.secret == dealt.secret
       if number > 1 {
-        for move in [Move.spade] + detour.filter(move => move != :enter) { game.play(move) }
+        for move in [Move.spade] + detour.filter(move => move != :enter) {
+          game.play(move)
+          if move == :give_up { game.play(:try_again) }
+        }
       }
 
       clear_hills(edit game)
@@ -202,7 +205,7 @@ test "nothing that's shown before the review tells two gardens with the same hil
 
   expect_the_same_after("\r", edit real, edit imagined, size)
   for choice in choices.first_items(8) {
-    expect_the_same_after("{Char("hjkl \tucrst"[choice % 11])}", edit real, edit imagined, size)
+    expect_the_same_after("{Char("hjkl \tucrstg"[choice % 12])}", edit real, edit imagined, size)
   }
 
   var ahead = copy real.game

@@ -94,7 +94,10 @@ fn run_game(options: Play) -> u8 {
 fn run_replay(letters: Str, options: Replay) -> u8 {
   moves = replay.parse_moves(letters) catch e {
     letter = "{e.letter}"
-    return io.report(2, "moles: {letter} isn't a move; the moves are h, j, k, l, s, n, u, e and t")
+    return io.report(
+      2,
+      "moles: {letter} isn't a move; the moves are h, j, k, l, s, n, u, e, t and g",
+    )
   }
 
   setup = Setup { seed: options.seed, side: options.side, moles: options.moles }

@@ -135,7 +135,7 @@ test "a replay with an unknown move prints nothing" with scenarios {
   with_program(() => {
     run = run_command("replay --seed 1 {moves}")
     expect run.exit_code == 2 and run.stdout == ""
-    expect run.stderr == "moles: x isn't a move; the moves are h, j, k, l, s, n, u, e and t\n"
+    expect run.stderr == "moles: x isn't a move; the moves are h, j, k, l, s, n, u, e, t and g\n"
   })
 }
 

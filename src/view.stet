@@ -13,6 +13,7 @@ import ./torus { Direction, Spot, Torus }
 pub data App {
   game: Game,
   corner: Spot = 0,  // The top left of the picture. A doughnut has no edge, so it can be any spot.
+  review_corner: Spot = 0,  // How the last review was turned, for going back to it.
   shots_to_show: List<Shot> = [],  // What's left of the decoder's film, while that's playing.
   comparison: Comparison = :decoder,  // The review's right-hand picture.
 }
@@ -103,6 +104,7 @@ fn digging_screen(edit app: App) {
     if app.game.phase == :reviewing { app.start_film() }
   }
 
+  if app.game.try_number > 1 and ui.is_pressed(:char('g')) { app.give_up() }
   if ui.is_pressed(:char('c')) {
     (torus, cursor) = (app.game.board.torus(), app.game.board.cursor)
     half = torus.side / 2
@@ -115,6 +117,11 @@ fn draw_digging(edit frame: Frame, app: App) {
   board = app.game.board
   window = Window.fit(board.torus(), app.corner, board.cursor, frame.columns - 1, frame.rows - 1)
   frame.put_frame(1, 1, scenes.digging(window, board))
+
+  // The line of keys has no room for another, but the row above the garden is always free.
+  if app.game.try_number > 1 {
+    frame.put(1, 0, "g give up this try and go back to the review", dim)
+  }
 
   left = window.width() + 4
   if left + guide_width > frame.columns { return }
@@ -141,7 +148,7 @@ fn advice(game: Game) -> Text {
   "{hills} hills left, {flips}. {hint}"
 }
 
-// Every review follows the film, and opens on the repair that it showed.
+// The review that follows the film opens on the repair that it showed.
 fn App.start_film(edit self) {
   @comparison = :decoder
   @shots_to_show = film.record(@game.board.torus(), @game.board.first_hills)
@@ -219,7 +226,13 @@ fn review_screen(edit app: App) {
 // Every garden starts with the doughnut unturned.
 fn App.leave_review(edit self, move: Move) {
   @game.play(move)
-  @corner = 0
+  @review_corner = replace(edit @corner, 0)
+}
+
+fn App.give_up(edit self) {
+  @game.play(:give_up)
+  @corner = @review_corner
+  @comparison = :decoder
 }
 
 fn attempt_pane(name: Str, corner: Spot, outcome: Outcome, attempt: Attempt) {

@@ -113,11 +113,13 @@ test "at 80 by 24, a 9×9 review fits whole, with no line cut short" (seed: u64)
 test "t shows the garden as it was dealt, however the last try was turned" (seed: u64) {
   var app = App { game: Game(Setup { seed, side: each(5, 12) }) }
   dealt = screen(edit app, "")
+  expect dealt.lines()[1] == ""
   for number in 2..=3 {
     clear_hills(edit app.game)
     again = screen(edit app, "c\r\rsljt")
     expect again.lines()[0].contains("% moles, try {number}")
-    expect again.lines()[1..] == dealt.lines()[1..]
+    expect again.lines()[1] == " g give up this try and go back to the review"
+    expect again.lines()[2..] == dealt.lines()[2..]
   }
 }
 
@@ -163,6 +165,25 @@ test "g goes back to the review of the last try, with no film, and its keys work
   }
 
   expect screen(edit app, "").contains("Tuesday")
+}
+
+test "g does nothing on a first try, in a film or a review, or once the week is over" {
+  var app = monday()
+  match each(0..5) {
+    0 => _ = screen(edit app, " lc")
+    1 => _ = screen(edit app, "{perfect_monday}\r\rt{perfect_monday}\r")
+    2 => _ = screen(edit app, "{perfect_monday}\r\rt{perfect_monday}\r\rsl")
+    3 => _ = screen(edit app, "{perfect_monday}\r\rt{perfect_monday}\r\r\r l")
+    else => app.game = after_days(Setup { seed: 1 }, 7)
+  }
+
+  before = copy app
+  expect not screen(edit app, "g").contains("give up") and app == before
+}
+
+test "a later try names g at every side" {
+  var app = cleared_garden(1, each(3, 9, 10, 19, 32))
+  expect screen(edit app, "\r\rt").contains(" g give up this try and go back to the review\n")
 }
 
 test "c puts the cursor in the middle" {
@@ -273,7 +294,7 @@ test "any keys work on a screen of any size" (columns: u8, rows: u8, choices: Li
   var app = monday()
   if each(false, true) { clear_hills(edit app.game) }
   var keys = "\r"
-  for choice in choices.first_items(12) { keys.push("hjkl \tucrst\r"[choice % 12]) }
+  for choice in choices.first_items(12) { keys.push("hjkl \tucrstg\r"[choice % 13]) }
   _ = screen(edit app, keys, (columns % 100, rows % 30))
   expect app.corner < app.game.board.torus().spot_count()
 }
