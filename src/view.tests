@@ -283,6 +283,15 @@ test "the film and the review show the true hills around the spot that c put in 
   }
 }
 
+test "the review of a 12×12 garden opens on the loop, and says how much it shows" {
+  moves = replay.parse_moves("sllnsknsjnsjnsjnslnshnsljnsknsknslllnsll")
+  var app = App { game: Game.replay(Setup { seed: 295, side: 12, moles: 6 }, moves) }
+  review = screen(edit app, "\r\r")
+  expect review.contains("You: east-west loop")
+  expect review.lines()[2..21].any(line => line.char_list().first_items(40).has('█'))
+  expect review.contains("9×9 of 12×12") and not review.contains("…")
+}
+
 test "the last screen has the score" {
   var app = App { game: after_days(Setup { seed: 1 }, 7) }
   text = screen(edit app, "")
