@@ -292,6 +292,92 @@ test "the review of a 12×12 garden opens on the loop, and says how much it show
   expect review.contains("9×9 of 12×12") and not review.contains("…")
 }
 
+// Returns the rows of the review's two pictures. Each starts under its title.
+fn pictures(review: Str) -> List<List<List<Char>>> {
+  lines = review.lines()
+  (yours, _) = lines[1].cut('D')
+  rows = lines[2..lines.size - 3].map(line => line.pad_end(200).char_list())
+  [rows.map(row => copy row[1..yours.size]), rows.map(row => copy row[yours.size..])]
+}
+
+// Returns whether there's a hill, for each spot that a picture has, row by row.
+fn hills_in(picture: [List<Char>]) -> List<List<Bool>> {
+  rows = picture.chunks(2).filter_map(pair => pair.get(1).map(row => {
+    row.chunks(4)
+      .filter_map(cell => cell.get(2))
+      .filter(mark => mark != ' ')
+      .map(mark => mark == '▲')
+  }))
+
+  rows.filter(row => not row.is_empty())
+}
+
+// Gives the film the time to play to its end, and returns the screen after it.
+fn after_the_film(edit app: App, size: (Int, Int)) -> Text {
+  var session = ui.Session.new(size)
+  app.shots_to_show = app.shots_to_show.last_items(1)
+  _ = session.render((edit provider) => with ui.View = edit provider { show(edit app) })
+  session.advance(1s)
+  session.render((edit provider) => with ui.View = edit provider { show(edit app) }).text()
+}
+
+// On these screens, a picture has room for 2 to 5 columns and 1 to 5 rows, so it's easy to miss a
+// loop.
+type FewColumns = Int where 20 <= it <= 47
+type FewRows = Int where 8 <= it <= 17
+
+test "however a review opens, it shows some of my loop, or else some of the decoder's" (
+  seed: u64,
+  side: PaneSide,
+  columns: FewColumns,
+  rows: FewRows,
+  turns: List<Arrow>,
+) {
+  set_time_limit(120s)
+  var app = cleared_garden(seed, side), keys = ""
+  for arrow in turns.first_items(6) { keys.push_char(arrow.letter) }
+  size = (columns, rows)
+  _ = screen(edit app, "c\r{keys}", size)
+  outcome = app.game.outcomes[0]
+  for way in ["\r", "{keys}sr\r", "{keys}stg", "{keys}sr"] {
+    var review = screen(edit app, way, size)
+    if not app.shots_to_show.is_empty() { review = after_the_film(edit app, size) }
+    has_red = pictures(review).map(picture => picture.any(row => row.has('█')))
+    if outcome.player.verdict != :safe {
+      expect has_red[0]
+    } else {
+      expect has_red[1] == (outcome.decoder.verdict != :safe)
+    }
+  }
+}
+
+type ManyColumns = Int where 80 <= it <= 120
+type ManyRows = Int where 24 <= it <= 35
+
+test "a review shows one part of the garden twice, and gives its size unless it's the whole" (
+  seed: u64,
+  side: PaneSide,
+  columns: ManyColumns,
+  rows: ManyRows,
+) {
+  set_time_limit(120s)
+  var app = cleared_garden(seed, side)
+  _ = screen(edit app, "\r\r")
+
+  // At 83 columns, one half of the screen has room for a tenth spot and the other hasn't.
+  for size in [(columns, rows), (80, rows), (83, 24), (80, 24)] {
+    review = screen(edit app, "", size)
+    shown = pictures(review).map(picture => hills_in(picture))
+    expect shown[0] == shown[1] and not review.contains("…")
+    (across, down) = (shown[0][0].size, shown[0].size)
+    if across == side and down == side {
+      expect not review.contains(" of {side}×{side}")
+    } else {
+      expect review.contains(" {across}×{down} of {side}×{side}")
+    }
+  }
+}
+
 test "the last screen has the score" {
   var app = App { game: after_days(Setup { seed: 1 }, 7) }
   text = screen(edit app, "")
