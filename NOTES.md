@@ -18,6 +18,7 @@ Which try should a day's row in the score table show? The ticket for `t` doesn't
 12. Trying again never changes the gardens of later days.
 13. A game in which I never press `t` plays and scores as it would if there were no such key.
 14. Giving up a try leaves the score, the tries that I handed in and the later gardens as they were.
+15. When I lose, the review opens with some of my loop in view.
 
 ## Other rules
 - Paths start only at a hill, and the spade comes out by itself when two hills meet.
@@ -25,8 +26,8 @@ Which try should a day's row in the score table show? The ticket for `t` doesn't
 - The review of a later try says "Only try 1 scores." in place of the points.
 - A repair's flips are the edges that it leaves changed, so going back over an edge costs nothing.
 - A hand-in takes under a second, even at 32×32 and 50%.
-- The lesson and the shortest repair stay hidden until the film is over or skipped, and `s` does nothing until then. A review opens on the decoder's repair, also when it comes back after `r` or `g`. After `g` it's turned as it was before `t`.
-- At 80 by 24, the review of a 9×9 garden fits whole, with no line cut short.
+- The lesson and the shortest repair stay hidden until the film is over or skipped, and `s` does nothing until then. A review opens on the decoder's repair, also when it comes back after `r` or `g`. It's turned as the film left it, or after `g` as it was before `t`. Only if that would hide all of the loop does it turn to put a spot of the loop in the middle.
+- At 80 by 24, the review of a 9×9 garden fits whole. No review has a line cut short at that size.
 - A loss is drawn in red as whole groups of tunnels that touch, so a harmless ring is red too if it touches the loop.
 - A garden in a game always starts with at least four hills. Practice takes gardens as they come, and one with no hills can still be lost to a loop that the moles dug.
 - A game's side is 3 to 32 and its rate 1% to 50%. In practice they're 3 to 1024, or 3 to 32 with `--decoder shortest`, and 0% to 100%. Rates are whole percents.

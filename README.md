@@ -26,6 +26,8 @@ A terminal game about quantum error correction. The garden is a toric code: a gr
 
 A game is a week of seven gardens, from 5×5 with 6% of the edges dug to 9×9 with 12%. A safe garden is worth 3 points, and 1 more if the repair flips fewer edges than the other side's.
 
+When a garden doesn't fit on the screen, the review says how many columns and rows it shows, as in "9×9 of 12×12". It always opens with some of your red loop in view, or some of the decoder's if only the decoder lost. Both pictures show the same part, and the arrows turn them from there.
+
 You can try a garden again as often as you like, with the same tunnels and hills. Each try gets its film, verdict and lesson, and a replay shows them all. Only the day's first try scores, since you've seen the tunnels by the second. `g` gives up a later try, with or without hills left. You're back in the review of the last one that you handed in, a replay doesn't show the dropped try, and the next one takes its number.
 
 A replay's moves are one argument on the command line, so it can have at most 131,071 of them, which is Linux's limit.

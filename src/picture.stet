@@ -39,6 +39,11 @@ pub fn Window.fit(torus: Torus, corner: Spot, focus: Spot, width: Int, height: I
 pub fn Window.width(self) -> Size { spot_width * @columns + 1 }
 pub fn Window.height(self) -> Size { spot_height * @rows + 1 }
 
+pub fn Window.shows(self, spot: Spot) -> Bool {
+  (@torus.column(spot) - @torus.column(@corner)).floor_mod(@torus.side) < @columns
+    and (@torus.row(spot) - @torus.row(@corner)).floor_mod(@torus.side) < @rows
+}
+
 // Calls `visit` with each spot that's shown, and its column and row in the frame.
 fn Window.each_spot(self, visit: fn(Spot, Int, Int)) {
   for row in 0..@rows {

@@ -61,6 +61,13 @@ pub inline fn Tunnels.leaves(self, spot: Spot, direction: Direction) -> Bool {
   @dug[@torus.edge(spot, direction)]
 }
 
+// Returns the spots that a tunnel touches, in order.
+pub fn Tunnels.spots(self) -> List<Spot> {
+  List
+    .filled_by(@torus.spot_count(), spot => Spot(spot))
+    .filter(spot => Direction.all.any(way => @leaves(spot, way)))
+}
+
 // Returns the spots that have a molehill, in order.
 pub fn Tunnels.hills(self) -> List<Spot> {
   claim every spot in result {

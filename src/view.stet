@@ -3,7 +3,7 @@
 import extra/term_ui as ui
 import extra/tui { Frame, Key, Run, Style }
 import ./film { Shot }
-import ./game { Game, Move }
+import ./game { Game, Move, Try }
 import ./outcome { Attempt, Comparison, Outcome, points_for_safe, points_for_shorter }
 import ./picture { Pen, Window }
 import ./report
@@ -17,6 +17,8 @@ pub data App {
   shots_to_show: List<Shot> = [],  // What's left of the decoder's film, while that's playing.
   comparison: Comparison = :decoder,  // The review's right-hand picture.
 }
+
+data Screen { columns: Size, rows: Size }
 
 const bold = Style { bold: true }
 const dim = Style { dim: true }
@@ -57,13 +59,16 @@ table Arrow | key: Key | letter: Char | move: Move | direction: Direction {
 fn Arrow.is_pressed(self) -> Bool { ui.is_pressed(@key) or ui.is_pressed(:char(@letter)) }
 
 pub fn show(edit app: App) {
-  title_bar(app)
-  match app.game.phase {
-    :digging => digging_screen(edit app)
-    :reviewing if not app.shots_to_show.is_empty() => film_screen(edit app)
-    :reviewing => review_screen(edit app)
-    :over => final_screen(app.game)
-  }
+  ui.with_size((columns, rows) => {
+    screen = Screen { columns, rows }
+    title_bar(app)
+    match app.game.phase {
+      :digging => digging_screen(edit app, screen)
+      :reviewing if not app.shots_to_show.is_empty() => film_screen(edit app, screen)
+      :reviewing => review_screen(edit app, screen)
+      :over => final_screen(app.game)
+    }
+  })
 
   if ui.is_pressed(:char('q')) { ui.quit() }
 }
@@ -84,7 +89,7 @@ fn title_bar(app: App) {
   })
 }
 
-fn digging_screen(edit app: App) {
+fn digging_screen(edit app: App, screen: Screen) {
   ui.canvas((edit frame) => draw_digging(edit frame, app))
   ui.label(advice(app.game), style: bold)
   ui.label(
@@ -104,12 +109,23 @@ fn digging_screen(edit app: App) {
     if app.game.phase == :reviewing { app.start_film() }
   }
 
-  if app.game.try_number > 1 and ui.is_pressed(:char('g')) { app.give_up() }
-  if ui.is_pressed(:char('c')) {
-    (torus, cursor) = (app.game.board.torus(), app.game.board.cursor)
-    half = torus.side / 2
-    app.corner = torus.spot_at(torus.column(cursor) - half, torus.row(cursor) - half)
-  }
+  if app.game.try_number > 1 and ui.is_pressed(:char('g')) { app.give_up(screen) }
+  if ui.is_pressed(:char('c')) { app.center_on(app.game.board.cursor) }
+}
+
+fn App.center_on(edit self, spot: Spot) {
+  torus = @game.board.torus()
+  half = torus.side / 2
+  @corner = torus.spot_at(torus.column(spot) - half, torus.row(spot) - half)
+}
+
+// What a picture of this size shows once the garden is handed in. If it doesn't fit, that's the
+// middle.
+fn App.window(self, width: Int, height: Int) -> Window {
+  torus = @game.board.torus()
+  half = torus.side / 2
+  middle = torus.spot_at(torus.column(@corner) + half, torus.row(@corner) + half)
+  Window.fit(torus, @corner, middle, width, height)
 }
 
 // The garden comes first, and the guide gets what room is left.
@@ -148,9 +164,7 @@ fn advice(game: Game) -> Text {
   "{hills} hills left, {flips}. {hint}"
 }
 
-// The review that follows the film opens on the repair that it showed.
 fn App.start_film(edit self) {
-  @comparison = :decoder
   @shots_to_show = film.record(@game.board.torus(), @game.board.first_hills)
 }
 
@@ -160,24 +174,12 @@ fn App.turn_with_arrows(edit self) {
   }
 }
 
-fn film_screen(edit app: App) {
+fn film_screen(edit app: App, screen: Screen) {
   board = app.game.board
   shot = app.shots_to_show[0]
   ui.row(() => {
-    garden_pane(
-      "Your repair",
-      bold,
-      board.torus(),
-      app.corner,
-      window => scenes.paths(window, board.repair, board.first_hills),
-    )
-    garden_pane(
-      "The decoder's turn",
-      bold,
-      board.torus(),
-      app.corner,
-      window => scenes.decoding(window, shot, board.first_hills),
-    )
+    film_pane("Your repair", app, window => scenes.paths(window, board.repair, board.first_hills))
+    film_pane("The decoder's turn", app, window => scenes.decoding(window, shot, board.first_hills))
   })
 
   (caption, time) = match shot {
@@ -196,17 +198,50 @@ fn film_screen(edit app: App) {
   app.turn_with_arrows()
   if ui.after("shot {app.shots_to_show.size}", time) { app.shots_to_show.remove(0) }
   if ui.is_pressed(:enter) { app.shots_to_show.clear() }
+  if app.shots_to_show.is_empty() { app.open_review(screen) }
 }
 
-fn review_screen(edit app: App) {
-  latest = app.game.tries.last() else panic("a review follows a garden that was handed in")
+// Takes half of a row, for a picture with a title.
+fn film_pane(title: Str, app: App, draw: fn(Window) -> Frame) {
+  ui.canvas((edit frame) => {
+    frame.put(1, 0, title, bold)
+    frame.put_frame(1, 1, draw(app.window(frame.columns - 1, frame.rows - 1)))
+  })
+}
+
+fn App.latest_try(self) -> read Try {
+  @game.tries.last() else panic("a review follows a garden that was handed in")
+}
+
+// Both pictures show this part. Each has half of the screen but for a margin, with two lines above
+// it and three below.
+fn App.review_window(self, screen: Screen) -> Window {
+  @window(screen.columns / 2 - 1, screen.rows - 5)
+}
+
+// A review opens on the decoder's repair. If the player's loop, or else the decoder's, would be out
+// of sight, the doughnut turns to it.
+fn App.open_review(edit self, screen: Screen) {
+  @comparison = :decoder
+  outcome = @latest_try().outcome
+  attempt = if outcome.player.verdict != :safe { outcome.player } else { outcome.decoder }
+  red_spots = attempt.ground.world_loops().spots()
+  window = @review_window(screen)
+  if red_spots.first() is some(first) and not red_spots.any(spot => window.shows(spot)) {
+    @center_on(first)
+  }
+}
+
+fn review_screen(edit app: App, screen: Screen) {
+  latest = app.latest_try()
   outcome = latest.outcome
+  window = app.review_window(screen)
   ui.row(() => {
-    attempt_pane("You", app.corner, outcome, outcome.player)
-    attempt_pane(app.comparison.title, app.corner, outcome, outcome.attempt(app.comparison))
+    attempt_pane("You", window, outcome, outcome.player)
+    attempt_pane(app.comparison.title, window, outcome, outcome.attempt(app.comparison))
   })
 
-  legend(revealed_pens.map(((pen, meaning)) => (pen.across, pen.style, meaning)))
+  review_legend(window)
   ui.label(report.review_text(latest), style: bold)
   ui.label(
     "enter go on  t try again  arrows turn  s shortest  r watch the decoder  q quit",
@@ -229,31 +264,31 @@ fn App.leave_review(edit self, move: Move) {
   @review_corner = replace(edit @corner, 0)
 }
 
-fn App.give_up(edit self) {
+fn App.give_up(edit self, screen: Screen) {
   @game.play(:give_up)
   @corner = @review_corner
-  @comparison = :decoder
+  @open_review(screen)
 }
 
-fn attempt_pane(name: Str, corner: Spot, outcome: Outcome, attempt: Attempt) {
+fn attempt_pane(name: Str, window: Window, outcome: Outcome, attempt: Attempt) {
   color: tui.Color = if attempt.verdict == :safe { :green } else { :red }
-  garden_pane(
-    "{name}: {report.attempt_text(attempt)}",
-    Style { color, bold: true },
-    outcome.moles.torus,
-    corner,
-    window => { scenes.revealed(window, outcome.moles, attempt) },
-  )
+  ui.canvas((edit frame) => {
+    frame.put(1, 0, "{name}: {report.attempt_text(attempt)}", Style { color, bold: true })
+    frame.put_frame(1, 1, scenes.revealed(window, outcome.moles, attempt))
+  })
 }
 
-// Takes half of a row, for a picture with a title. If the garden doesn't fit, it shows the middle.
-fn garden_pane(title: Str, style: Style, torus: Torus, corner: Spot, draw: fn(Window) -> Frame) {
-  half = torus.side / 2
-  middle = torus.spot_at(torus.column(corner) + half, torus.row(corner) + half)
-  ui.canvas((edit frame) => {
-    frame.put(1, 0, title, style)
-    window = Window.fit(torus, corner, middle, frame.columns - 1, frame.rows - 1)
-    frame.put_frame(1, 1, draw(window))
+// If only a part of the garden is shown, the samples are upright, to make room for saying so.
+fn review_legend(window: Window) {
+  side = window.torus.side
+  if window.columns == side and window.rows == side {
+    legend(revealed_pens.map(((pen, meaning)) => (pen.across, pen.style, meaning)))
+    return
+  }
+
+  ui.row(gap: 2, () => {
+    ui.label("{window.columns}×{window.rows} of {side}×{side}", style: bold, width: :fit)
+    legend(revealed_pens.map(((pen, meaning)) => (pen.down, pen.style, meaning)))
   })
 }
 

@@ -260,7 +260,7 @@ test "after c, a garden that's too large for the screen is still shown around th
     == List.filled_by(9, column => board.first_hills.has(board.torus().spot_at(x + column - 4, y)))
 }
 
-test "the film and the review show the true hills around the spot that c put in the middle" (
+test "the film and the review show the true hills around c's spot, unless that hides the loop" (
   seed: u64,
   side: PaneSide,
 ) {
@@ -269,9 +269,14 @@ test "the film and the review show the true hills around the spot that c put in 
   var app = cleared_garden(seed, side)
   (board, torus) = (app.game.board, app.game.board.torus())
   (columns, rows) = (min(side, layout.columns), min(side, layout.rows))
-  (left, top) = (torus.column(board.cursor) - columns / 2, torus.row(board.cursor) - rows / 2)
+  var middle = board.cursor
   for keys in ["c\r", "\r", "s", "r"] {
     text = screen(edit app, keys, layout.size)
+    if keys == "\r" and hides_the_loop(app.game.outcomes[0], middle, columns, rows) {
+      middle = torus.spot_at(torus.column(app.corner) + side / 2, torus.row(app.corner) + side / 2)
+    }
+
+    (left, top) = (torus.column(middle) - columns / 2, torus.row(middle) - rows / 2)
     for pane in 0..2 {
       for row in 0..rows {
         for column in 0..columns {
@@ -281,6 +286,17 @@ test "the film and the review show the true hills around the spot that c put in 
       }
     }
   }
+}
+
+// Whether the player lost, or else the decoder, and nothing around that spot is drawn in red.
+fn hides_the_loop(outcome: Outcome, middle: Spot, columns: Int, rows: Int) -> Bool {
+  attempts: List<Attempt> = [outcome.player, outcome.decoder]
+  loser = attempts.first_where(attempt => attempt.verdict != :safe) else return false
+  torus = outcome.moles.torus
+  corner = torus.spot_at(torus.column(middle) - columns / 2, torus.row(middle) - rows / 2)
+  not scenes.revealed(Window { torus, corner, columns, rows }, outcome.moles, loser)
+    .text()
+    .contains("█")
 }
 
 test "the review of a 12×12 garden opens on the loop, and says how much it shows" {
@@ -373,7 +389,7 @@ test "a review shows one part of the garden twice, and gives its size unless it'
     if across == side and down == side {
       expect not review.contains(" of {side}×{side}")
     } else {
-      expect review.contains(" {across}×{down} of {side}×{side}")
+      expect review.replace("\n", " ").contains(" {across}×{down} of {side}×{side}")
     }
   }
 }
