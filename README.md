@@ -99,6 +99,7 @@ These proofs are about the answers that the program gives. Except in the game's 
 - Enter hands a garden in exactly when it has no hills. A day is scored once, when its first try is handed in, and its result never changes. That Enter then goes on to the next day, and that the week lasts until Sunday, is only tested.
 - A safe garden scores 3 points, or 4 if its repair flips fewer edges than the opponent's, and any other scores none. Your total and the decoder's are the sums of those days.
 - Until you hand in, no move gives the tunnels away: it would do just the same with any other tunnels that make the same hills. The decoder's repair in a game depends only on the hills.
+- Whenever the review is opened, at any size of screen, the part that's chosen for its pictures has some of the tunnels that are blamed for your loss, or for the decoder's if only it lost. That the film's end and `g` both open it in that way, and that this part is then drawn and its size given, is only tested.
 - A game records every move. The compiler keeps it from using a clock or any randomness but its seed.
 
 **Trying again**

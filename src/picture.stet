@@ -4,6 +4,7 @@ import extra/tui { Frame, Style }
 import ./film { Patch }
 import ./frontiers { whole_edge }
 import ./torus { Direction, Edge, Spot, Torus }
+import ./tunnels { Tunnels }
 
 const spot_width = 4
 const spot_height = 2
@@ -29,6 +30,8 @@ pub data Window { torus: Torus, corner: Spot, columns: Size, rows: Size }
 // Shows the whole garden from `corner` if there's room. In a direction where there isn't, it shows
 // as much as it can around `focus`.
 pub fn Window.fit(torus: Torus, corner: Spot, focus: Spot, width: Int, height: Int) -> Window {
+  claim result.shows(focus)
+
   columns = ((width - 1) / spot_width).clamp(1, torus.side)
   rows = ((height - 1) / spot_height).clamp(1, torus.side)
   left = if columns < torus.side { torus.column(focus) - columns / 2 } else { torus.column(corner) }
@@ -42,6 +45,10 @@ pub fn Window.height(self) -> Size { spot_height * @rows + 1 }
 pub fn Window.shows(self, spot: Spot) -> Bool {
   (@torus.column(spot) - @torus.column(@corner)).floor_mod(@torus.side) < @columns
     and (@torus.row(spot) - @torus.row(@corner)).floor_mod(@torus.side) < @rows
+}
+
+pub spec fn Window.shows_some_of(self, tunnels: Tunnels) -> Bool {
+  any spot in 0..tunnels.torus.spot_count() { @shows(spot) and tunnels.touches(spot) }
 }
 
 // Calls `visit` with each spot that's shown, and its column and row in the frame.

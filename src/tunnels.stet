@@ -61,11 +61,28 @@ pub inline fn Tunnels.leaves(self, spot: Spot, direction: Direction) -> Bool {
   @dug[@torus.edge(spot, direction)]
 }
 
+pub fn Tunnels.touches(self, spot: Spot) -> Bool {
+  require spot < @torus.spot_count()
+
+  Direction.all.any(way => @leaves(spot, way))
+}
+
 // Returns the spots that a tunnel touches, in order.
 pub fn Tunnels.spots(self) -> List<Spot> {
-  List
-    .filled_by(@torus.spot_count(), spot => Spot(spot))
-    .filter(spot => Direction.all.any(way => @leaves(spot, way)))
+  claim every spot in result { spot < @torus.spot_count() and @touches(spot) }
+  claim every spot in 0..@torus.spot_count() {
+    if @touches(spot) { result.has(spot) }
+  }
+
+  claim if result.is_empty() { @verdict() == :safe }
+
+  spots = List.filled_by(@torus.spot_count(), spot => Spot(spot)).filter(spot => @touches(spot))
+  prove every spot in 0..@torus.spot_count() {
+    if @touches(spot) { spots.has(spot) }
+  }
+
+  proof if spots.is_empty() { untouched_ground_is_safe(self) }
+  spots
 }
 
 // Returns the spots that have a molehill, in order.

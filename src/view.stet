@@ -114,18 +114,23 @@ fn digging_screen(edit app: App, screen: Screen) {
 }
 
 fn App.center_on(edit self, spot: Spot) {
+  require spot < @game.board.torus().spot_count()
+  claim @game == old @game and @middle() == spot
+
   torus = @game.board.torus()
   half = torus.side / 2
   @corner = torus.spot_at(torus.column(spot) - half, torus.row(spot) - half)
 }
 
-// What a picture of this size shows once the garden is handed in. If it doesn't fit, that's the
-// middle.
-fn App.window(self, width: Int, height: Int) -> Window {
+fn App.middle(self) -> Spot {
   torus = @game.board.torus()
   half = torus.side / 2
-  middle = torus.spot_at(torus.column(@corner) + half, torus.row(@corner) + half)
-  Window.fit(torus, @corner, middle, width, height)
+  torus.spot_at(torus.column(@corner) + half, torus.row(@corner) + half)
+}
+
+// What a picture of this size shows once the garden is handed in.
+fn App.window(self, width: Int, height: Int) -> Window {
+  Window.fit(@game.board.torus(), @corner, @middle(), width, height)
 }
 
 // The garden comes first, and the guide gets what room is left.
@@ -222,6 +227,15 @@ fn App.review_window(self, screen: Screen) -> Window {
 // A review opens on the decoder's repair. If the player's loop, or else the decoder's, would be out
 // of sight, the doughnut turns to it.
 fn App.open_review(edit self, screen: Screen) {
+  require @game.phase == :reviewing
+  claim if @game.tries.last() is some(latest) {
+    if latest.outcome.player.verdict != :safe {
+      @review_window(screen).shows_some_of(latest.outcome.player.ground.world_loops())
+    } else if latest.outcome.decoder.verdict != :safe {
+      @review_window(screen).shows_some_of(latest.outcome.decoder.ground.world_loops())
+    }
+  }
+
   @comparison = :decoder
   outcome = @latest_try().outcome
   attempt = if outcome.player.verdict != :safe { outcome.player } else { outcome.decoder }

@@ -98,6 +98,20 @@ proof fn parities_add_up(size: Int, f: fn(Int) -> Bool, g: fn(Int) -> Bool, h: f
   if size > 0 { parities_add_up(size - 1, f, g, h) }
 }
 
+proof fn untouched_ground_is_safe(tunnels: Tunnels) {
+  require every spot in 0..tunnels.torus.spot_count() { not tunnels.touches(spot) }
+  claim every spot in 0..tunnels.torus.spot_count() { not tunnels.has_hill(spot) }
+  claim east_seam_crossings(tunnels) == 0 and south_seam_crossings(tunnels) == 0
+
+  prove every row in 0..tunnels.torus.side {
+    not tunnels.touches(tunnels.torus.spot_at(-1, row)) and not crosses_east(tunnels, row)
+  }
+
+  prove every column in 0..tunnels.torus.side {
+    not tunnels.touches(tunnels.torus.spot_at(column, -1)) and not crosses_south(tunnels, column)
+  }
+}
+
 proof fn no_tunnels_are_safe(tunnels: Tunnels) {
   require every is_dug in tunnels.dug { not is_dug }
   claim every spot in 0..tunnels.torus.spot_count() { not tunnels.has_hill(spot) }
