@@ -155,6 +155,12 @@ test "a later try has the film, and then its own verdict and lesson, with no poi
   expect replay.arguments(app.game) == "replay --seed 8 sjnsklletshhnslee"
 }
 
+test "the guide gives the points on the first try, and then says that only that one scores" {
+  var app = App { game: Game(Setup { seed: 8 }) }
+  expect screen(edit app, "").lines()[19].trim() == "Safe: 3 points. Shorter too: 1 more."
+  expect screen(edit app, " j\t kll\r\rt").lines()[19].trim() == "Only try 1 scores."
+}
+
 test "g goes back to the review of the last try, with no film, and its keys work as before" {
   var app = App { game: Game(Setup { seed: 8 }) }
   _ = screen(edit app, each(" j\t kllc\r\r", " j\t kll\r\rt hh\t l\r\rjl"))
