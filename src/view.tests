@@ -161,6 +161,29 @@ test "the guide gives the points on the first try, and then says that only that 
   expect screen(edit app, " j\t kll\r\rt").lines()[19].trim() == "Only try 1 scores."
 }
 
+test "a try's screens offer or award points exactly when it goes into the score" (
+  seed: u64,
+  gives_up: [Bool; 4],
+) {
+  set_time_limit(120s)
+  var app = App { game: after_days(Setup { seed, side: 5 }, each(0, 1)) }
+  for is_given_up in gives_up {
+    dealt = screen(edit app, "")
+    if is_given_up { _ = screen(edit app, "gt") }
+    scored_before = app.game.outcomes.size
+    clear_hills(edit app.game)
+    cleared = screen(edit app, "")
+    review = screen(edit app, "\r\r")
+    scores = app.game.outcomes.size > scored_before
+    for text in [dealt, cleared, review] {
+      expect (text.contains("points") or text.contains("You +")) == scores
+      expect text.contains("Only try 1 scores.") != scores
+    }
+
+    _ = screen(edit app, "t")
+  }
+}
+
 test "g goes back to the review of the last try, with no film, and its keys work as before" {
   var app = App { game: Game(Setup { seed: 8 }) }
   _ = screen(edit app, each(" j\t kllc\r\r", " j\t kll\r\rt hh\t l\r\rjl"))
