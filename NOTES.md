@@ -1,8 +1,5 @@
 # Notes
 
-## Open question
-Which try should a day's row in the score table show? The ticket for `t` doesn't say. It shows the first, because every later try is dug after the review has shown the tunnels (rule 4). If the last or the best one counted, copying the tunnels would win any day.
-
 ## Rules that must always hold
 1. A molehill stands exactly where an odd number of tunnels meet, before and after each of my moves.
 2. I win exactly when no hill is left and the tunnels cross each seam an even number of times. The decoder is judged in the same way.
@@ -23,7 +20,7 @@ Which try should a day's row in the score table show? The ticket for `t` doesn't
 ## Other rules
 - Paths start only at a hill, and the spade comes out by itself when two hills meet.
 - A garden can't be handed in while it has hills, and its repair can't be changed afterward. That goes for every try. A later try has to be handed in or given up before the week goes on.
-- The review of a later try says "Only try 1 scores." in place of the points.
+- On a later try, both the guide and the review say "Only try 1 scores." in place of the points.
 - A repair's flips are the edges that it leaves changed, so going back over an edge costs nothing.
 - A hand-in takes under a second, even at 32×32 and 50%.
 - The lesson and the shortest repair stay hidden until the film is over or skipped, and `s` does nothing until then. A review opens on the decoder's repair, also when it comes back after `r` or `g`. It's turned as the film left it, or after `g` as it was before `t`. Only if that would hide all of the loop does it turn to put a spot of the loop in the middle.

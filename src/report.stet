@@ -1,6 +1,6 @@
 // The words for how a game is going.
 import ./game { Day, Game, Try }
-import ./outcome { Attempt, Outcome }
+import ./outcome { Attempt, Outcome, points_for_safe, points_for_shorter }
 import ./tunnels { Verdict }
 
 table verdict_text(verdict: Verdict) -> Str {
@@ -36,9 +36,17 @@ pub fn lesson_text(outcome: Outcome) -> Text {
   }
 }
 
+const no_points = "Only try 1 scores."
+
+// Says what a try can earn.
+pub fn scoring_text(try_number: Int) -> Text {
+  if try_number > 1 { return no_points }
+  "Safe: {points_for_safe} points. Shorter too: {points_for_shorter} more."
+}
+
 pub fn review_text(played: Try) -> Text {
   outcome = played.outcome
-  if played.number > 1 { return "{lesson_text(outcome)} Only try 1 scores." }
+  if played.number > 1 { return "{lesson_text(outcome)} {no_points}" }
   "{lesson_text(outcome)} You +{outcome.player_points()}, decoder +{outcome.decoder_points()}."
 }
 

@@ -4,7 +4,7 @@ import extra/term_ui as ui
 import extra/tui { Frame, Key, Run, Style }
 import ./film { Shot }
 import ./game { Game, Move, Try }
-import ./outcome { Attempt, Comparison, Outcome, points_for_safe, points_for_shorter }
+import ./outcome { Attempt, Comparison, Outcome }
 import ./picture { Pen, Window }
 import ./report
 import ./scenes
@@ -146,7 +146,7 @@ fn draw_digging(edit frame: Frame, app: App) {
 
   left = window.width() + 4
   if left + guide_width > frame.columns { return }
-  scoring = "Safe: {points_for_safe} points. Shorter too: {points_for_shorter} more."
+  scoring = report.scoring_text(app.game.try_number)
   for row, line in guide.lines() + ["", scoring[..]] { frame.put(left, row + 2, line, Style {}) }
 }
 

@@ -119,7 +119,8 @@ test "t shows the garden as it was dealt, however the last try was turned" (seed
     again = screen(edit app, "c\r\rsljt")
     expect again.lines()[0].contains("% moles, try {number}")
     expect again.lines()[1] == " g give up this try and go back to the review"
-    expect again.lines()[2..] == dealt.lines()[2..]
+    expect again.lines()[2..]
+      == dealt.replace("Safe: 3 points. Shorter too: 1 more.", "Only try 1 scores.").lines()[2..]
   }
 }
 
