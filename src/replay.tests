@@ -7,6 +7,26 @@ test "the moves that are printed read back the same" (moves: List<Move>) {
   expect parse_moves(letters.trim()) == moves
 }
 
+test "a game of any length is printed with as many of its first moves as fit in an argument" (
+  pattern: List<Move>,
+) {
+  set_time_limit(120s)
+  count = each(1, 131_070, 131_071, 131_072, 300_000)
+
+  // Once the week is over, a move costs little.
+  var game = after_days(Setup { seed: 7, side: 3, moles: 1 }, 7)
+  while game.moves.size < count {
+    for move in (pattern + [Move.east]).first_items(count - game.moves.size) { game.play(move) }
+  }
+
+  line = arguments(game)
+  letters = line.words().last() else panic("it printed nothing")
+
+  // Linux allows an argument 128 KiB, with the zero that ends it.
+  expect letters.size == min(game.moves.size, 128 * 1024 - 1)
+  expect letters.bytes == game.moves[..letters.size].map(move => move.letter)
+}
+
 test "a letter that isn't a move is refused" {
   expect parse_moves("hjé") fails UnknownMove { letter: 'é' }
 }
