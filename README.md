@@ -30,7 +30,7 @@ When a garden doesn't fit on the screen, the review says how many columns and ro
 
 You can try a garden again as often as you like, with the same tunnels and hills. Each try gets its film, verdict and lesson, and a replay shows them all. Only the day's first try scores, since you've seen the tunnels by the second. `g` gives up a later try, with or without hills left. You're back in the review of the last one that you handed in, a replay doesn't show the dropped try, and the next one takes its number.
 
-A replay's moves are one argument on the command line, so it can have at most 131,071 of them, which is Linux's limit.
+A replay's moves are one argument on the command line, so it can have at most 131,071 of them, which is Linux's limit. A longer game ends with a line that has just the first 131,071, and a warning above it. Its score is still the whole game's.
 
 ## The shortest repair
 The shortest repair clears the hills that a garden began with in the fewest flips that any repair can. It sees only the hills, and the same hills always get the same one. It's judged against the same tunnels as the other two, and earns no points. Finding it takes about a millisecond at 32×32 and 50%.
@@ -118,6 +118,7 @@ These proofs are about the answers that the program gives. Except in the game's 
 - **The search for the shortest repair.** Its length is compared with every set of edges at 3×3, and with every way to pair up to a dozen hills at larger sides. It has to pass its check on every pattern of hills at 4×4, and on generated gardens up to 32×32. A script times the default practice and the largest hand-in, and compares a table on one core and on all.
 - **Nearly linear time.** This is for union-find alone. Tests count both decoders' visits and their use of the queue, and the fast one's frontier steps, depth of search and peeling sweeps. Those are on sample gardens, from the emptiest to the fullest. Scripts time the built program at its real sizes, and compare its time for each spot at sides from 9 to 512.
 - **That the screen keeps the secret.** It can't read today's tunnels, which are private to the game's module. A test plays two gardens with the same hills and different tunnels, and compares each screen with its colors, the printed replay and the decoder's film, up to the review.
+- **A very long game.** Tests print the line that replays a game on both sides of the limit, and a script plays past it on a terminal and runs that line.
 - **The rest:** that a replay gives the same game and prints every try, the spade and the jump to a hill, which move each key makes, the pictures, the words and numbers that are shown, and the command line.
 
 ## The code

@@ -84,7 +84,8 @@ fn run_game(options: Play) -> u8 {
   if received is some(signal) { Signals.exit_with_signal(signal) }
 
   for line in report.score_lines(app.game) { Console.print(line) }
-  Console.print("\nTo see this game again: moles {replay.arguments(app.game)}")
+  Console.print("")
+  for line in replay.instructions(app.game) { Console.print(line) }
   match ending {
     :quit => 0
     :interrupted => 130  // as a shell reports Ctrl-C

@@ -20,13 +20,23 @@ pub fn parse_moves(letters: Str) -> List<Move> {
   moves
 }
 
-// Returns the arguments that replay this game.
+// The moves are one argument, and Linux allows none to be longer.
+const max_moves = 131_071
+
+// Returns the lines that tell a player how to see this game again.
+pub fn instructions(game: Game) -> List<Text> {
+  line = "To see this game again: moles {arguments(game)}"
+  if game.moves.size <= max_moves { return [line] }
+  ["Only the first {max_moves.with_commas()} moves fit in a replay.", line]
+}
+
+// Returns the arguments that replay this game, or as much of it as fits.
 pub fn arguments(game: Game) -> Text {
   var line = "replay --seed {game.setup.seed}"
   if game.setup.side is some(side) { line += " --side {side}" }
   if game.setup.moles is some(moles) { line += " --moles {moles}" }
   if not game.moves.is_empty() { line += " " }
-  for move in game.moves { line.push_char(Char(move.letter)) }
+  for move in game.moves.first_items(max_moves) { line.push_char(Char(move.letter)) }
   line
 }
 

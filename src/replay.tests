@@ -25,6 +25,14 @@ test "a game of any length is printed with as many of its first moves as fit in 
   // Linux allows an argument 128 KiB, with the zero that ends it.
   expect letters.size == min(game.moves.size, 128 * 1024 - 1)
   expect letters.bytes == game.moves[..letters.size].map(move => move.letter)
+
+  // The player is warned exactly when some are left out.
+  var expected: List<Text> = ["To see this game again: moles {line}"]
+  if letters.size < game.moves.size {
+    expected.insert(0, "Only the first 131,071 moves fit in a replay.")
+  }
+
+  expect instructions(game) == expected
 }
 
 test "a letter that isn't a move is refused" {
