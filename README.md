@@ -118,7 +118,7 @@ These proofs are about the answers that the program gives. Except in the game's 
 - **The search for the shortest repair.** Its length is compared with every set of edges at 3×3, and with every way to pair up to a dozen hills at larger sides. It has to pass its check on every pattern of hills at 4×4, and on generated gardens up to 32×32. A script times the default practice and the largest hand-in, and compares a table on one core and on all.
 - **Nearly linear time.** This is for union-find alone. Tests count both decoders' visits and their use of the queue, and the fast one's frontier steps, depth of search and peeling sweeps. Those are on sample gardens, from the emptiest to the fullest. Scripts time the built program at its real sizes, and compare its time for each spot at sides from 9 to 512.
 - **That the screen keeps the secret.** It can't read today's tunnels, which are private to the game's module. A test plays two gardens with the same hills and different tunnels, and compares each screen with its colors, the printed replay and the decoder's film, up to the review.
-- **A very long game.** Tests print the line that replays a game on both sides of the limit, and a script plays past it on a terminal and runs that line.
+- **A very long game.** Tests print the line that replays a game on both sides of the limit. `PROGRAM=tmp/main slow/long_game.py` plays past it on a terminal and runs that line. It's too slow for `stet test`, so run it by hand after `stet build`.
 - **The rest:** that a replay gives the same game and prints every try, the spade and the jump to a hill, which move each key makes, the pictures, the words and numbers that are shown, and the command line.
 
 ## The code
