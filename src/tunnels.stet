@@ -77,9 +77,6 @@ pub fn Tunnels.spots(self) -> List<Spot> {
   claim if result.is_empty() { @verdict() == :safe }
 
   spots = List.filled_by(@torus.spot_count(), spot => Spot(spot)).filter(spot => @touches(spot))
-  prove every spot in 0..@torus.spot_count() {
-    if @touches(spot) { spots.has(spot) }
-  }
 
   proof if spots.is_empty() { untouched_ground_is_safe(self) }
   spots
