@@ -2,20 +2,16 @@
 
 ## Rules that must always hold
 1. A molehill stands exactly where an odd number of tunnels meet, before and after each of my moves.
-2. I win exactly when no hill is left and the tunnels cross each seam an even number of times. The decoder is judged in the same way.
+2. I win exactly when no hill is left and the tunnels cross each seam an even number of times. The decoder and the shortest repair are judged by the same count.
 3. The decoder clears every molehill, in every garden.
-4. Nobody peeks. The decoder sees only the hills, and so do I until I hand in the repair that's scored.
-5. The same seed and the same moves give the same game.
-6. Decoding takes nearly linear time, so fifty thousand small gardens are scored in seconds.
-7. The shortest repair clears every hill, and no repair that clears them has fewer flips.
-8. The shortest repair is chosen from the hills alone, and gets its verdict from the same count at the seams as mine and the decoder's.
-9. A lesson is true of the repairs that I can see. Every day that I lose is counted once, as either avoidable or bad luck.
-10. Each day is scored once, by its first try. Later tries change neither side's points, nor the lost days.
-11. Every try starts from the very garden that the day was dealt, with nothing left of an earlier try.
-12. Trying again never changes the gardens of later days.
-13. A game in which I never press `t` plays and scores as it would if there were no such key.
-14. Giving up a try leaves the score, the tries that I handed in and the later gardens as they were.
-15. When I lose, the review opens with some of my loop in view.
+4. The shortest repair clears every hill, and no repair that clears them has fewer flips.
+5. Nobody peeks. The decoder and the shortest repair see only the hills, and so do I until I hand in the repair that's scored.
+6. The same seed and the same moves give the same game.
+7. Decoding takes nearly linear time, so fifty thousand small gardens are scored in seconds.
+8. A lesson is true of the repairs that I can see. Every day that I lose is counted once, as either avoidable or bad luck.
+9. Every try starts from the very garden that the day was dealt, with nothing left of an earlier try.
+10. Each day is scored once, by its first try. A later try, whether I hand it in or give it up, never changes either side's points, the lost days, the tries that I already handed in or the gardens of later days.
+11. When I lose, the review opens with some of my loop in view.
 
 ## Other rules
 - Paths start only at a hill, and the spade comes out by itself when two hills meet.
