@@ -141,6 +141,13 @@ test "a number that's out of range is refused" with scenarios {
   })
 }
 
+test "a side above 1024 is refused with its limit, before any row is printed" with scenarios {
+  with_program(() => {
+    run = run_command("practice --side 9 --side 1025")
+    expect run.exit_code == 2 and run.stdout == "" and run.stderr.contains("1024")
+  })
+}
+
 test "a side above 32 for the shortest repair, or an unknown decoder, is refused" with scenarios {
   (options, named) = each(
     ("--decoder shortest --side 9 --side 33", "32"),
