@@ -1,5 +1,5 @@
 import random
-import ./decoder { Decoder }
+import ./plain_decoder/decoder { Decoder }
 import ./gardens { as_edges, plain_garden, spots_in }
 import ./tunnels { Percent }
 

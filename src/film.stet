@@ -1,6 +1,6 @@
 // A recording of the decoder at work, for the player to watch.
-import ./decoder { Decoder }
-import ./frontiers { Reach }
+import ./plain_decoder/decoder { Decoder }
+import ./plain_decoder/frontiers { Reach }
 import ./torus { Edge, Spot, Torus }
 import ./tunnels { Tunnels }
 

@@ -1,5 +1,5 @@
 // How a garden ended: the three repairs, the verdict on each, the lesson and the points.
-import ./decoder { Decoder }
+import ./plain_decoder/decoder { Decoder }
 import ./moats { have_the_same_hills, is_shortest, shortest_repairs_are_as_long }
 import ./torus { Spot, Torus }
 import ./tunnels { Tunnels, Verdict }

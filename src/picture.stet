@@ -2,7 +2,7 @@
 // about square. An edge that leaves one side of the picture is drawn again on the other.
 import extra/tui { Frame, Style }
 import ./film { Patch }
-import ./frontiers { whole_edge }
+import ./plain_decoder/frontiers { whole_edge }
 import ./torus { Direction, Edge, Spot, Torus }
 import ./tunnels { Tunnels }
 

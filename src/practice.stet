@@ -1,13 +1,13 @@
 // Scores a decoder on many random gardens, on all cores.
 import parallel
 import random
-import ./decoder { Decoder }
+import ./plain_decoder/decoder { Decoder }
 import ./digging { Dig }
 import ./field {
   BedSide, Edges, Field, bed_width, empty_plane, gardens_per_field, has_room, hills_cancel,
   small_room,
 }
-import ./field_decoder { FieldDecoder }
+import ./fast_decoder/field_decoder { FieldDecoder }
 import ./shortest
 import ./tally { Number, Tally }
 import ./torus { Side, Torus }

@@ -1,6 +1,6 @@
 // `repair` panics unless its answer is a shortest, so these look for hills that defeat the search.
 import random
-import ./decoder { Decoder }
+import ./plain_decoder/decoder { Decoder }
 import ./gardens { extreme_gardens, plain_garden }
 import ./tunnels { Percent }
 

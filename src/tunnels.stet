@@ -2,7 +2,7 @@
 part proofs/tunnels
 
 import random { Rng }
-import ./labels { count_differs_at_two }
+import ./plain_decoder/labels { count_differs_at_two }
 import ./torus { Direction, Edge, Spot, Torus, east_edge, south_edge }
 
 pub type Percent = Int where 0 <= it <= 100

@@ -3,8 +3,8 @@ part proofs/trees
 
 import ./labels { count_differs_at_two, hills_in, lone_spot_has_its_own_hill, merged }
 import ./neighbors { Neighbors }
-import ./torus { Direction, Edge, Torus, beside_goes_both_ways }
-import ./tunnels { Tunnels, flip_moves_hills }
+import ../torus { Direction, Edge, Torus, beside_goes_both_ways }
+import ../tunnels { Tunnels, flip_moves_hills }
 
 // A bit for each Direction.
 type Ways = u8 where it < 16

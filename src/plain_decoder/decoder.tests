@@ -1,5 +1,5 @@
 import random
-import ./tunnels { Percent }
+import ../tunnels { Percent }
 
 type SmallSide = Int where 3 <= it <= 12
 
