@@ -1,10 +1,10 @@
 // Makes plain gardens, and takes them out of a field, so that tests can compare the two.
 import random
-import ./field { Edges, Field, Plane, beds, empty_plane }
-import ./outcome { Outcome }
-import ./shortest
-import ./torus { Spot, Torus, east_edge, south_edge }
-import ./tunnels { Percent, Tunnels }
+import ./game/outcome { Outcome }
+import ./garden/torus { Spot, Torus, east_edge, south_edge }
+import ./garden/tunnels { Percent, Tunnels }
+import ./practice/field { Edges, Field, Plane, beds, empty_plane }
+import ./shortest/shortest
 
 pub fn plain_garden(side: Int, moles: Percent, seed: u64, number: Int) -> Tunnels {
   var tunnels = Tunnels.new(Torus { side }), rng = random.stream(seed, number)

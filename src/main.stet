@@ -3,14 +3,14 @@ import io
 import screen_io { ScreenIo }
 import terminal
 import extra/term_ui as ui
-import ./game { Game, PlayMoles, PlaySide, Setup }
-import ./outcome { Comparison }
-import ./practice { GardenCount, Method }
-import ./replay
-import ./report
-import ./torus { Side }
-import ./tunnels { Percent }
-import ./view { App }
+import ./display/replay
+import ./display/report
+import ./display/view { App }
+import ./game/game { Game, PlayMoles, PlaySide, Setup }
+import ./game/outcome { Comparison }
+import ./garden/torus { Side }
+import ./garden/tunnels { Percent }
+import ./practice/practice { GardenCount, Method }
 
 // Moles on a Doughnut: close hidden mole tunnels from their ends alone, and beat the decoder.
 data Options { command: Command? }

@@ -1,5 +1,5 @@
 // A simple player for tests, which sees only the board.
-import ./game { Game, Move, Setup }
+import ./game/game { Game, Move, Setup }
 
 // Pushes a hill to another by the short way in each direction, until none is left.
 pub fn clear_hills(edit game: Game) {

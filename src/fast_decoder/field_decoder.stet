@@ -3,12 +3,12 @@
 //
 // Nothing is proved about how it finds a repair. Instead, a proved test decides whether that clears
 // the hills, and if it ever didn't, Decoder would do the field again.
+import ../garden/torus { Torus }
+import ../garden/tunnels { Tunnels }
 import ../plain_decoder/decoder { Decoder }
-import ../field { Edges, Field, Plane, beds, empty_plane, plain_repair_has_the_hills }
+import ../practice/field { Edges, Field, Plane, beds, empty_plane, plain_repair_has_the_hills }
 import ./forest { Forest }
 import ./growth { BedGrowth, Growth }
-import ../torus { Torus }
-import ../tunnels { Tunnels }
 
 // One FieldDecoder can be used for many fields, and keeps its memory between them.
 pub type FieldDecoder<room> {

@@ -1,6 +1,6 @@
-import ../field { BedSide, bed_width, has_room, small_room }
+import ../garden/tunnels { Percent }
 import ../gardens { as_edges, extreme_gardens, plain_garden, tunnels_in }
-import ../tunnels { Percent }
+import ../practice/field { BedSide, bed_width, has_room, small_room }
 
 fn FieldDecoder.expect_plain_repairs(edit self, gardens: [Tunnels]) {
   torus = Torus { side: @field.side }

@@ -1,6 +1,6 @@
 // The forests of a whole field, as bits. This has the parts of the decoder that are the same at
 // every spot, and so can be done for all beds at once: planning the first round, and peeling.
-import ../field { Edges, Field, Plane, beds, empty_plane }
+import ../practice/field { Edges, Field, Plane, beds, empty_plane }
 
 // `begin` leaves the planes packed, as by Field.pack. A Growth then completes each bed's edges.
 pub data Forest<room> {

@@ -1,5 +1,5 @@
-import ../field { bed_width }
 import ../gardens { assorted_hills }
+import ../practice/field { bed_width }
 import ./growth { BedGrowth, Growth }
 
 test "peeling sweeps a field about as many times as it has rows, and not once for each spot" {

@@ -7,11 +7,11 @@
 // Many choices here are toss-ups, so they choose between values and take no branch. That's why
 // there are stores whose only effect is to be overwritten.
 import masks
-import ../field { Bed, BedSide, Field, bed_width }
-import ./forest { Forest }
+import ../garden/torus { Direction }
 import ../plain_decoder/frontiers { Reach, whole_edge }
+import ../practice/field { Bed, BedSide, Field, bed_width }
+import ./forest { Forest }
 import ./marks { Marks }
-import ../torus { Direction }
 import ./waiting { Queue, Slot, even, odd }
 
 // A bed's spots are numbered as in a packed plane, from `first_spot` on. A row's margin at each end

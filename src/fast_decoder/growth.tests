@@ -1,9 +1,9 @@
-import ../plain_decoder/decoder { Decoder }
-import ../digging { Dig, dig }
-import ../field { Edges, Plane, beds, empty_plane }
+import ../garden/torus { Spot, Torus }
+import ../garden/tunnels { Percent, Tunnels }
 import ../gardens { assorted_hills, spots_in, tunnels_in }
-import ../torus { Spot, Torus }
-import ../tunnels { Percent, Tunnels }
+import ../plain_decoder/decoder { Decoder }
+import ../practice/digging { Dig, dig }
+import ../practice/field { Edges, Plane, beds, empty_plane }
 
 fn forest_of(decoder: Decoder, torus: Torus) -> Tunnels {
   var forest = Tunnels.new(torus)

@@ -1,6 +1,6 @@
 // The union-find: which cluster each spot is in, how large it is, and whether it's odd.
+import ../garden/torus { SpotCount, max_spots }
 import ./labels { merged, merging_adds_counts }
-import ../torus { SpotCount, max_spots }
 
 // `size` and `is_odd` describe a whole cluster, at its root.
 type Node { parent: u32, size: u32 = 1, is_odd: Bool = false }

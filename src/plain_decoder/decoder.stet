@@ -9,13 +9,13 @@
 // time.
 part proofs/decoder
 
+import ../garden/torus { Direction, Edge, Spot, Torus, beside_goes_both_ways }
+import ../garden/tunnels { Tunnels }
 import ./clusters { Clusters }
 import ./frontiers { Frontiers, Reach, whole_edge }
 import ./labels { hills_in, lone_spot_has_its_own_hill, merged, merging_adds_hills }
 import ./size_queue { SizeQueue }
-import ../torus { Direction, Edge, Spot, Torus, beside_goes_both_ways }
 import ./trees { Trees }
-import ../tunnels { Tunnels }
 
 // One Decoder can be used for many gardens of the same size, and keeps its memory between them.
 pub type Decoder {

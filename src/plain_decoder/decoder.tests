@@ -1,5 +1,5 @@
 import random
-import ../tunnels { Percent }
+import ../garden/tunnels { Percent }
 
 type SmallSide = Int where 3 <= it <= 12
 

@@ -1,6 +1,6 @@
 // How far each spot has grown, and for each cluster, a linked list of the spots that still can.
+import ../garden/torus { SpotCount }
 import ./labels { merged }
-import ../torus { SpotCount }
 
 // How many half edges a cluster has grown out from a spot, in all four directions. An edge joins
 // its ends when their reaches add up to a whole edge.

@@ -36,20 +36,6 @@ pub proof fn merging_adds_hills(labels: [Int], hills: [Bool], child: Int, root: 
     }
 }
 
-pub proof fn count_differs_at_two(
-  size: Int,
-  a: Int,
-  b: Int,
-  f: fn(Int) -> Bool,
-  g: fn(Int) -> Bool,
-) {
-  require a != b, 0 <= a, 0 <= b, every i in 0..size { i == a or i == b or f(i) == g(i) }
-  claim range_list(0, size).count(f) - Int(a < size and f(a)) - Int(b < size and f(b))
-    == range_list(0, size).count(g) - Int(a < size and g(a)) - Int(b < size and g(b))
-
-  if size > 0 { count_differs_at_two(size - 1, a, b, f, g) }
-}
-
 pub proof fn lone_spot_has_its_own_hill(labels: [Int], hills: [Bool], spot: Int) {
   require 0 <= spot < labels.size, hills.size == labels.size
   require every other, label in labels {

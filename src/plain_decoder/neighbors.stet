@@ -1,5 +1,5 @@
 // Each spot's neighbors as a table, so that a step needs no division.
-import ../torus { Direction, Torus }
+import ../garden/torus { Direction, Torus }
 
 pub type Neighbors { pub readonly torus: Torus, by_spot: List<[u32; 4]> }
   claim @by_spot.size == @torus.spot_count()

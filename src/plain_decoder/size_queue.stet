@@ -2,7 +2,7 @@
 //
 // There's a list of entries for each size of cluster. Clusters never shrink, so one pass over the
 // sizes finds the smallest for all of a garden's rounds.
-import ../torus { SpotCount }
+import ../garden/torus { SpotCount }
 
 // Ends a linked list.
 const end = u32.max_value()

@@ -1,10 +1,11 @@
 // The edges that have merged clusters, which make a tree of each, and the hills on those trees.
 part proofs/trees
 
-import ./labels { count_differs_at_two, hills_in, lone_spot_has_its_own_hill, merged }
+import ../garden/counts { count_differs_at_two }
+import ../garden/torus { Direction, Edge, Torus, beside_goes_both_ways }
+import ../garden/tunnels { Tunnels, flip_moves_hills }
+import ./labels { hills_in, lone_spot_has_its_own_hill, merged }
 import ./neighbors { Neighbors }
-import ../torus { Direction, Edge, Torus, beside_goes_both_ways }
-import ../tunnels { Tunnels, flip_moves_hills }
 
 // A bit for each Direction.
 type Ways = u8 where it < 16

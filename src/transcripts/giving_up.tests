@@ -1,6 +1,6 @@
 // What a replay prints when a later try is given up.
 import server/scenarios
-import /src/main { expect_output }
+import ../main { expect_output }
 
 test "g gives up a stray try, and the week goes on" with scenarios {
   expected = """

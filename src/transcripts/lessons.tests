@@ -1,6 +1,6 @@
 // What a replay prints for each lesson.
 import server/scenarios
-import /src/main { expect_output }
+import ../main { expect_output }
 
 test "a perfect repair is told so, under the pictures" with scenarios {
   expected = """

@@ -1,6 +1,6 @@
 // How a replay draws one garden, before and after it's handed in.
 import server/scenarios
-import /src/main { expect_output }
+import ../main { expect_output }
 
 test "a replay with no moves shows Monday's hills, even for the largest seed" with scenarios {
   expected = """

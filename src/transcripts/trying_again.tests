@@ -1,6 +1,6 @@
 // What a replay prints when a garden is tried again.
 import server/scenarios
-import /src/main { expect_output }
+import ../main { expect_output }
 
 test "a replay shows each try, and the score has one row for the day" with scenarios {
   expected = """

@@ -1,6 +1,6 @@
 // What a replay prints for a whole week.
 import server/scenarios
-import /src/main { expect_output }
+import ../main { expect_output }
 
 test "a week with more points than the decoder's is won" with scenarios {
   expected = """

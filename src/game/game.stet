@@ -1,0 +1,331 @@
+// A game is a week, with a garden for each day. It uses no clock and no randomness but its seed, so
+// the same setup and moves always give the same game.
+import random
+import ../garden/torus { Direction, Spot, Torus, min_side }
+import ../garden/tunnels { Tunnels }
+import ../shortest/shortest
+import ./board { Board }
+import ./outcome { Outcome, points_by_the_rules }
+
+// These keep a garden playable by hand, and make sure that one with hills can be dealt.
+pub type PlaySide = Int where min_side <= it <= 32
+pub type PlayMoles = Int where 1 <= it <= 50
+
+// The week ends a little above 10%, where a larger garden stops helping the decoder.
+pub table Day | title: Str  | side: PlaySide | moles: PlayMoles {
+  monday      | "Monday"    | 5              | 6
+  tuesday     | "Tuesday"   | 5              | 9
+  wednesday   | "Wednesday" | 7              | 7
+  thursday    | "Thursday"  | 7              | 10
+  friday      | "Friday"    | 9              | 8
+  saturday    | "Saturday"  | 9              | 10
+  sunday      | "Sunday"    | 9              | 12
+}
+
+// A garden with fewer hills has nothing to decide.
+const min_hills = 4
+
+// A side or a rate that's given here replaces each day's own.
+pub data Setup { seed: u64, side: PlaySide? = none, moles: PlayMoles? = none }
+
+pub table Move | letter: u8 {
+  west         | 'h'
+  south        | 'j'
+  north        | 'k'
+  east         | 'l'
+  spade        | 's'
+  next_hill    | 'n'
+  undo         | 'u'
+  enter        | 'e'
+  try_again    | 't'
+  give_up      | 'g'
+}
+
+pub type Phase = digging | reviewing | over
+
+// A try that's been handed in. Each day's are numbered from 1.
+pub data Try { day: Day, number: Int, outcome: Outcome }
+
+pub type Game {
+  pub readonly setup: Setup,
+  pub readonly day: Day = :monday,
+  pub readonly try_number: Int = 1,
+  pub readonly phase: Phase = :digging,
+  pub readonly board: Board,
+  pub readonly tries: List<Try> = [],
+
+  // The score, which has each day's first try. The later ones are dug with the tunnels known.
+  pub readonly outcomes: List<Outcome> = [],
+  pub readonly moves: List<Move> = [],
+
+  // Other modules see today's tunnels only in an Outcome, once the repair is handed in.
+  secret: Tunnels,
+
+  // While a later try is dug, this is the board that was last handed in. Giving up goes back to it.
+  set_aside: Board? = none,
+}
+  claim @board.torus() == @secret.torus and @board.first_hills == @secret.hills()
+
+  claim @try_number >= 1
+
+  // No day is scored twice or skipped, and none is handed in with hills.
+  claim @outcomes.size == Int(@day) + Int(@phase != :digging or @try_number > 1)
+  claim every day in @outcomes { day.player.verdict != :hills_left }
+
+  // What was judged is the garden that was played, and the repair that's on the board.
+  claim if @phase == :reviewing { @last_handed_in(@try_number, @board) }
+
+  claim (@set_aside is not none) == (@phase == :digging and @try_number > 1)
+  claim if @set_aside is some(earlier) { @last_handed_in(@try_number - 1, earlier) }
+
+spec fn Game.last_handed_in(self, number: Int, board: Board) -> Bool {
+  @tries.last() is some(latest)
+    and latest.day == @day
+    and latest.number == number
+    and latest.outcome.moles == @secret
+    and latest.outcome.player.repair == board.repair
+    and board.torus() == @secret.torus
+    and board.first_hills == @secret.hills()
+    and (number > 1 or @outcomes.last() == latest.outcome)
+}
+
+pub fn Game.new(setup: Setup) -> Game uses nothing {
+  claim result.setup == setup and result.moves.is_empty()
+  claim result.try_number == 1 and result.has_a_new_board()
+
+  secret = setup.deal(:monday)
+  Game { setup, board: Board(secret.torus, secret.hills()), secret }
+}
+
+pub fn Game.replay(setup: Setup, moves: [Move]) -> Game uses nothing {
+  claim result.setup == setup and result.moves == moves
+
+  // However the week has gone, today's tunnels come from the setup and the day alone.
+  claim result.secret == setup.deal(result.day)
+
+  // Without `t`, every try is a first one, so every try scores.
+  claim moves.has(:try_again) or result.outcomes == result.tries.map(played => played.outcome)
+
+  var game = Game(setup)
+  for done, move in moves {
+    invariant game.secret == setup.deal(game.day)
+    invariant moves[..done].has(:try_again)
+      or (game.try_number == 1 and game.outcomes == game.tries.map(played => played.outcome))
+
+    game.play(move)
+  }
+
+  game
+}
+
+spec fn Game.has_a_new_board(self) -> Bool { @board == Board(@secret.torus, @secret.hills()) }
+
+pub fn Setup.side_on(self, day: Day) -> PlaySide { @side else day.side }
+pub fn Setup.moles_on(self, day: Day) -> PlayMoles { @moles else day.moles }
+
+// Each day has its own stream, so the gardens don't depend on how earlier ones were played.
+fn Setup.deal(self, day: Day) -> Tunnels {
+  var tunnels = Tunnels.new(Torus { side: @side_on(day) })
+  var rng = random.stream(@seed, Int(day))
+  while tunnels.hills().size < min_hills { tunnels.dig_at_random(edit rng, @moles_on(day)) }
+  tunnels
+}
+
+pub fn Game.play(edit self, move: Move) uses nothing {
+  spec hands_in = (old @phase) == :digging and move == :enter and (old @board).hills().is_empty()
+  spec gives_up = (old @phase) == :digging and move == :give_up and (old @try_number) > 1
+  claim (old @outcomes).is_prefix_of(@outcomes)
+  claim @setup == old @setup and @moves == old @moves + [move]
+  claim if old @phase == :digging { (@phase == :reviewing) == (hands_in or gives_up) }
+
+  // The shortest repair is chosen from the hills alone.
+  claim if hands_in {
+    @tries.last() is some(latest)
+      and latest.outcome.shortest.repair
+        == shortest.repair((old @board).torus(), (old @board).first_hills)
+  }
+
+  // A hand-in adds one try, which goes into the score if it's the day's first. Nothing else does.
+  claim if hands_in {
+    @tries.last() is some(latest)
+      and @tries == old @tries + [latest]
+      and @outcomes
+        == if @try_number == 1 { old @outcomes + [latest.outcome] } else { old @outcomes }
+  } else {
+    @tries == old @tries and @outcomes == old @outcomes
+  }
+
+  // `t` starts the day's next try in the review, and does nothing anywhere else.
+  claim if move == :try_again and old @phase == :reviewing {
+    @phase == :digging and @day == old @day and @try_number == old @try_number + 1
+  } else if not gives_up {
+    @try_number == if @day == old @day { old @try_number } else { 1 }
+  }
+
+  claim if move == :try_again and old @phase != :reviewing {
+    @phase == old @phase and @day == old @day and @board == old @board
+  }
+
+  // `g` takes a later try back to the board that `t` set aside, and does nothing anywhere else.
+  claim if @set_aside is some(earlier) { earlier == ((old @set_aside) else old @board) }
+  claim if gives_up {
+    @day == old @day and @try_number == old @try_number - 1 and old @set_aside == @board
+  } else if move == :give_up {
+    @phase == old @phase and @day == old @day and @board == old @board
+  }
+
+  // A day keeps the tunnels that it was dealt, and each try starts on a new board.
+  claim @secret == if @day == old @day { old @secret } else { @setup.deal(@day) }
+  claim if old @phase != :digging and @phase == :digging { @has_a_new_board() }
+
+  @moves.push(move)
+  match @phase {
+    :digging => @dig(move)
+    :reviewing if move == :enter => @start_next_day()
+    :reviewing if move == :try_again => @start_next_try()
+    :reviewing | :over => {}
+  }
+}
+
+fn Game.dig(edit self, move: Move) {
+  require @phase == :digging
+
+  match move {
+    :west => @board.walk(:west)
+    :south => @board.walk(:south)
+    :north => @board.walk(:north)
+    :east => @board.walk(:east)
+    :spade => @board.toggle_spade()
+    :next_hill => @board.jump_to_next_hill()
+    :undo => @board.undo()
+    :try_again => {}
+    :give_up => if @set_aside.take() is some(earlier) {
+      @board = earlier
+      @try_number -= 1
+      @phase = :reviewing
+    }
+    :enter => if @board.hills().is_empty() {
+      prove every spot in 0..@secret.torus.spot_count() { not @board.has_hill(spot) }
+      prove every spot in 0..@secret.torus.spot_count() {
+        @secret.has_hill(spot) == @board.repair.has_hill(spot)
+      }
+
+      fewest_flips = shortest.repair(@board.torus(), @board.first_hills)
+      outcome = Outcome(@secret, @board.repair, fewest_flips)
+      if @try_number == 1 { @outcomes.push(outcome) }
+      @tries.push(Try { day: @day, number: @try_number, outcome })
+      @set_aside = none
+      @phase = :reviewing
+    }
+  }
+}
+
+fn Game.start_next_try(edit self) {
+  require @phase == :reviewing
+
+  @set_aside = replace(edit @board, Board(@secret.torus, @secret.hills()))
+  @try_number += 1
+  @phase = :digging
+}
+
+fn Game.start_next_day(edit self) {
+  require @phase == :reviewing
+
+  day = Day.all.get(Int(@day) + 1) else {
+    @phase = :over
+    return
+  }
+
+  @secret = @setup.deal(day)
+  @board = Board(@secret.torus, @secret.hills())
+  @day = day
+  @try_number = 1
+  @phase = :digging
+}
+
+pub fn Game.player_points(self) -> Int {
+  claim result == @outcomes.sum(day => points_by_the_rules(day.player, day.decoder))
+
+  @outcomes.sum(day => day.player_points())
+}
+
+pub fn Game.decoder_points(self) -> Int {
+  claim result == @outcomes.sum(day => points_by_the_rules(day.decoder, day.player))
+
+  @outcomes.sum(day => day.decoder_points())
+}
+
+pub data LostDays { avoidable: Int, bad_luck: Int }
+
+pub fn Game.lost_days(self) -> LostDays {
+  claim result.avoidable == @outcomes.count(day => day.was_avoidable())
+
+  // Every lost day is counted once, and no other day is.
+  claim result.avoidable + result.bad_luck == @outcomes.count(day => day.player.verdict != :safe)
+
+  var lost = LostDays { avoidable: 0, bad_luck: 0 }
+  for done, day in @outcomes {
+    invariant lost.avoidable == @outcomes[..done].count(each => each.was_avoidable())
+    invariant lost.avoidable + lost.bad_luck
+      == @outcomes[..done].count(each => each.player.verdict != :safe)
+
+    match day.lesson().loss {
+      none => {}
+      some(:avoidable) => lost.avoidable += 1
+      some(:bad_luck) => lost.bad_luck += 1
+    }
+  }
+
+  lost
+}
+
+// The board never sees the tunnels, but at every point in a game, it has just the hills that the
+// tunnels and the repair leave between them.
+pub fn board_has_the_true_hills(game: Game, spot: Spot) -> Bool {
+  require spot < game.board.torus().spot_count()
+  claim result
+
+  var ground = copy game.secret
+  ground.apply(game.board.repair)
+  game.board.has_hill(spot) == ground.has_hill(spot)
+}
+
+// Until the hand-in, every step and every undo reaches the board. So what Board claims of them is
+// true in a game too.
+pub fn steps_and_undo_reach_the_board(game: Game, step: Move, way: Direction) -> Bool {
+  require game.phase == :digging, step.name == way.name
+  claim result
+
+  var after_step = copy game, walked = copy game.board
+  after_step.play(step)
+  walked.walk(way)
+
+  var after_undo = copy game, undone = copy game.board
+  after_undo.play(:undo)
+  undone.undo()
+  after_step.board == walked and after_undo.board == undone
+}
+
+// Say that the moles had dug other tunnels, with the same hills. Until the repair is handed in, a
+// move leaves the two games the same in everything but those tunnels, and the earlier tries that
+// were judged against them.
+pub fn moves_ignore_the_tunnels(game: Game, other: Game, move: Move) -> ProofOnly<Bool> {
+  require game.phase == :digging
+  claim result
+
+  var real = copy game, imagined = copy other
+  real.play(move)
+  imagined.play(move)
+  proof_only(
+    not game.is_played_like(other)
+      or (real.phase == imagined.phase
+        and (real.phase != :digging or real.is_played_like(imagined)))
+  )
+}
+
+spec fn Game.is_played_like(self, other: Game) -> Bool {
+  (@setup, @day, @try_number, @phase) == (other.setup, other.day, other.try_number, other.phase)
+    and @board == other.board
+    and @set_aside == other.set_aside
+    and @moves == other.moves
+}
