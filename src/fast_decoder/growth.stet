@@ -4,8 +4,8 @@
 // So every merge here has to come in the same order as Decoder's. A bed's gardens never touch, so
 // they can share one queue and still each get the rounds that it would have alone.
 //
-// Many choices here are toss-ups, so they choose between values and take no branch. That's why
-// there are stores whose only effect is to be overwritten.
+// A processor couldn't predict many of the choices here, so they choose between values and take no
+// branch. That's why there are stores whose only effect is to be overwritten.
 import masks
 import ../garden/torus { Direction }
 import ../plain_decoder/frontiers { Reach, whole_edge }
@@ -20,7 +20,7 @@ const first_spot = bed_width
 
 type Place<n> = u16 where it < n
 type RowCount<n> = Int where 0 <= it <= n / bed_width - 2
-type SpotCount = u16 where it <= bed_width * bed_width
+type ClusterSize = u16 where it <= bed_width * bed_width
 type Places<n> = [Place<n>; n]
 
 // The parent of a spot that's in no cluster. While a cluster grows, its root is the parent of this.
@@ -56,16 +56,19 @@ pub type Growth<room, n> {
 
   // These describe a whole cluster, and are kept up to date only at its root. Elsewhere size is 0.
   last: Places<n> = [0; n],
-  size: [SpotCount; n] = [0; n],
+  size: [ClusterSize; n] = [0; n],
   slot: [Slot; n] = [even; n],
 
   queue: Queue = Queue(),
   odd_clusters: Size = 0,
 
   // What's to be done in the first round.
-  marked: Marks = Marks(),  // The spots that have joins, and then the odd clusters that they make.
+  spots_with_joins: Marks = Marks(),
   joins: [EdgeNumber<n>; 2 * n] = [0; 2 * n],
+
+  // The odd clusters that the first round leaves, by whether they have one hill or more.
   lone_hills: Marks = Marks(),
+  larger_odd_roots: Marks = Marks(),
 
   // The clusters and the spots that grow in a later round, and where each cluster's spots end.
   roots: Places<n> = [0; n],
@@ -129,7 +132,7 @@ simd fn Growth.start(edit self, forest: Forest<room>, bed: Bed) {
     // These loops are only vectorized if they're kept apart.
     var root = [Place<n>(0); bed_width]
     var last = [Place<n>(0); bed_width]
-    var size = [SpotCount(0); bed_width]
+    var size = [ClusterSize(0); bed_width]
     for k in 0..bed_width {
       spot = u16(spot_at(row, k))
       root[k] = if has(taken_north, k) { spot + u16(width) } else { spot }
@@ -171,7 +174,7 @@ simd fn Growth.start(edit self, forest: Forest<room>, bed: Bed) {
         | bit_if(has(to_north, k), north)
     }
 
-    @marked.add(u16(spot_at(row, 0)), to_east | to_south | to_west | to_north)
+    @spots_with_joins.add(u16(spot_at(row, 0)), to_east | to_south | to_west | to_north)
   }
 }
 
@@ -198,7 +201,7 @@ fn list_ways() -> [[u16; 4]; 16] {
 // Lists the first round's other edges, from the last that's met to the first. Returns their count.
 simd fn Growth.list_joins(edit self) -> Int {
   var count = 0
-  @marked.drain(spot => {
+  @spots_with_joins.drain(spot => {
     ways = @forest_edges[spot]
     for i in 0..4 { @joins[count + i] = 4 * u16(spot) + ways_in[ways][i] }
     count += ways.count_ones()
@@ -265,11 +268,11 @@ simd fn Growth.extend_lone_hills(edit self) -> Int {
     for k in 0..bed_width { sizes[k] = @size[spot_at(row, k)] }
     lone = masks.bitmask_x64(k => sizes[k] == 1)
     @lone_hills.add(u16(spot_at(row, 0)), lone)
-    @marked.add(u16(spot_at(row, 0)), masks.bitmask_x64(k => sizes[k] & 1 != 0) ^ lone)
+    @larger_odd_roots.add(u16(spot_at(row, 0)), masks.bitmask_x64(k => sizes[k] & 1 != 0) ^ lone)
   }
 
   var count = 0
-  @marked.drain(root => {
+  @larger_odd_roots.drain(root => {
     @roots[count] = Place<n>(root)
     count += 1
   })
@@ -352,7 +355,7 @@ inline fn Growth.count_taken(edit self, edit grower: Grower<n>, spot: Place<n>) 
 inline fn Growth.close(edit self, grower: Grower<n>) {
   @next[grower.last] = grower.first
   @last[grower.root] = grower.last
-  @size[grower.root] = SpotCount(grower.size)
+  @size[grower.root] = ClusterSize(grower.size)
 }
 
 // Ends a round. Merges each cluster that grew with all that it now meets, and queues the odd ones.

@@ -32,7 +32,8 @@ pub inline fn Queue.reserve(edit self, more: Size) {
   }
 }
 
-// Adds a cluster if its slot is `odd`, and returns its slot. That's a toss-up, so it has no branch.
+// Adds a cluster if its slot is `odd`, and returns its slot. A processor couldn't predict which it
+// is, so this has no branch.
 pub inline fn Queue.offer(edit self, root: u16, size: u16, slot: Slot) -> Slot {
   free_slot = Slot(@count)
   @sizes[free_slot] = if slot == odd { size } else { nothing }

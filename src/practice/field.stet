@@ -35,8 +35,8 @@ pub fn Edges.clear(edit self, field: Field<room>) {
 
 // Flips every edge of the repair.
 pub simd fn Edges.apply(edit self, field: Field<room>, repair: Edges<room>) {
-  claim field.is_either(@east, old @east, repair.east)
-  claim field.is_either(@south, old @south, repair.south)
+  claim field.is_xor_of(@east, old @east, repair.east)
+  claim field.is_xor_of(@south, old @south, repair.south)
 
   for row in 0..field.side {
     // The prover can find these by itself, but takes half a minute.
@@ -320,7 +320,7 @@ pub spec fn Field.are_hills_of(self, tunnels: Edges<room>, hills: Plane<room>) -
 }
 
 // Whether a plane has the marks that are in a or in b, and not in both.
-pub spec fn Field.is_either(self, plane: Plane<room>, a: Plane<room>, b: Plane<room>) -> Bool {
+pub spec fn Field.is_xor_of(self, plane: Plane<room>, a: Plane<room>, b: Plane<room>) -> Bool {
   every row in 0..@side {
     every bed in 0..beds { plane[row][bed] == a[row][bed] ^ b[row][bed] }
   }

@@ -277,8 +277,8 @@ pub proof fn hills_cancel<room>(
   ground: Edges<room>,
 ) {
   require field.are_hills_of(tunnels, hills), field.are_hills_of(repair, hills)
-  require field.is_either(ground.east, tunnels.east, repair.east)
-  require field.is_either(ground.south, tunnels.south, repair.south)
+  require field.is_xor_of(ground.east, tunnels.east, repair.east)
+  require field.is_xor_of(ground.south, tunnels.south, repair.south)
   claim every garden in 0..field.garden_count() { field.is_clear(ground, garden) }
 
   marks_add_up(field, ground.east, tunnels.east, repair.east)
@@ -299,7 +299,7 @@ proof fn marks_add_up<room>(
   a: Plane<room>,
   b: Plane<room>,
 ) {
-  require field.is_either(plane, a, b)
+  require field.is_xor_of(plane, a, b)
   claim every garden in 0..field.garden_count() {
     every row in 0..field.side {
       every column in 0..field.side {
