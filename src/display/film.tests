@@ -4,7 +4,7 @@ import ../players { after_days }
 test "the film goes from odd clusters to even ones, and ends on the repair that's judged" (
   seed: u64,
 ) {
-  outcome = after_days(Setup { seed, side: 6, moles: 15 }, 1).outcomes[0]
+  outcome = after_days(Setup { seed, side: 6, moles: 15 }, 1).scored_tries()[0].outcome
   hills = outcome.moles.hills()
   shots = record(outcome.moles.torus, hills)
   peeling = shots.count(shot => shot is :peeling(_))

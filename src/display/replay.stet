@@ -69,14 +69,14 @@ fn whole(torus: Torus) -> Window {
   Window { torus, corner: 0, columns: torus.side, rows: torus.side }
 }
 
-fn side_by_side(day: Outcome, comparison: Comparison) -> Frame {
-  other = day.attempt(comparison)
-  window = whole(day.moles.torus)
+fn side_by_side(outcome: Outcome, comparison: Comparison) -> Frame {
+  other = outcome.attempt(comparison)
+  window = whole(outcome.moles.torus)
   pane_width = max(window.width() + 3, 40)  // The longest title has to fit too.
   var frame = Frame.new((2 * pane_width, window.height() + 1))
-  frame.put(0, 0, "You: {report.attempt_text(day.player)}", Style {})
+  frame.put(0, 0, "You: {report.attempt_text(outcome.player)}", Style {})
   frame.put(pane_width, 0, "{comparison.title}: {report.attempt_text(other)}", Style {})
-  frame.put_frame(0, 1, scenes.revealed(window, day.moles, day.player))
-  frame.put_frame(pane_width, 1, scenes.revealed(window, day.moles, other))
+  frame.put_frame(0, 1, scenes.revealed(window, outcome.moles, outcome.player))
+  frame.put_frame(pane_width, 1, scenes.revealed(window, outcome.moles, other))
   frame
 }

@@ -62,7 +62,9 @@ test "a garden that's under way shows its hills, and not its tunnels" {
 test "the shortest repair changes only the right-hand pictures and their titles" (seed: u64) {
   game = after_days(Setup { seed, side: 5, moles: 20 }, 1)
   (usual, other) = (transcript(game, :decoder), transcript(game, :shortest))
-  expect other[1].ends_with("Shortest: {report.attempt_text(game.outcomes[0].shortest)}")
+  expect other[1].ends_with(
+    "Shortest: {report.attempt_text(game.scored_tries()[0].outcome.shortest)}"
+  )
   expect usual[0] == other[0] and usual[13..] == other[13..]
   for row in 1..13 {
     expect usual[row].char_list()[..40] == other[row].char_list()[..40]

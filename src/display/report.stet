@@ -1,5 +1,5 @@
 // The words for how a game is going.
-import ../game/game { Day, Game, Try }
+import ../game/game { Day, Game, Try, is_first_try }
 import ../game/outcome { Attempt, Outcome, points_for_safe, points_for_shorter }
 import ../garden/tunnels { Verdict }
 
@@ -20,7 +20,7 @@ pub fn attempt_text(attempt: Attempt) -> Text {
 pub fn day_text(game: Game, day: Day, try_number: Int) -> Text {
   side = game.setup.side_on(day)
   heading = "{day.title}, {side}×{side}, {game.setup.moles_on(day)}% moles"
-  if try_number == 1 { heading } else { "{heading}, try {try_number}" }
+  if is_first_try(try_number) { heading } else { "{heading}, try {try_number}" }
 }
 
 pub fn lesson_text(outcome: Outcome) -> Text {
@@ -40,13 +40,13 @@ const no_points = "Only try 1 scores."
 
 // Says what a try can earn.
 pub fn scoring_text(try_number: Int) -> Text {
-  if try_number > 1 { return no_points }
+  if not is_first_try(try_number) { return no_points }
   "Safe: {points_for_safe} points. Shorter too: {points_for_shorter} more."
 }
 
 pub fn review_text(played: Try) -> Text {
   outcome = played.outcome
-  if played.number > 1 { return "{lesson_text(outcome)} {no_points}" }
+  if not is_first_try(played.number) { return "{lesson_text(outcome)} {no_points}" }
   "{lesson_text(outcome)} You +{outcome.player_points()}, decoder +{outcome.decoder_points()}."
 }
 
@@ -54,12 +54,13 @@ pub fn review_text(played: Try) -> Text {
 // is over.
 pub fn score_lines(game: Game) -> List<Text> {
   var lines: List<Text> = [score_row("", "You", "Decoder")]
-  for index, day in game.outcomes {
+  for scored in game.scored_tries() {
+    outcome = scored.outcome
     lines.push(
       score_row(
-        Day.all[index].title,
-        "{points_text(day.player_points())}  {attempt_text(day.player)}",
-        "{points_text(day.decoder_points())}  {attempt_text(day.decoder)}",
+        scored.day.title,
+        "{points_text(outcome.player_points())}  {attempt_text(outcome.player)}",
+        "{points_text(outcome.decoder_points())}  {attempt_text(outcome.decoder)}",
       )
     )
   }

@@ -171,11 +171,11 @@ test "a try's screens offer or award points exactly when it goes into the score"
   for is_given_up in gives_up {
     dealt = screen(edit app, "")
     if is_given_up { _ = screen(edit app, "gt") }
-    scored_before = app.game.outcomes.size
+    scored_before = app.game.scored_tries().size
     clear_hills(edit app.game)
     cleared = screen(edit app, "")
     review = screen(edit app, "\r\r")
-    scores = app.game.outcomes.size > scored_before
+    scores = app.game.scored_tries().size > scored_before
     for text in [dealt, cleared, review] {
       expect (text.contains("points") or text.contains("You +")) == scores
       expect text.contains("Only try 1 scores.") != scores
@@ -302,7 +302,7 @@ test "the film and the review show the true hills around c's spot, unless that h
   var middle = board.cursor
   for keys in ["c\r", "\r", "s", "r"] {
     text = screen(edit app, keys, layout.size)
-    if keys == "\r" and hides_the_loop(app.game.outcomes[0], middle, columns, rows) {
+    if keys == "\r" and hides_the_loop(app.game.scored_tries()[0].outcome, middle, columns, rows) {
       middle = torus.spot_at(torus.column(app.corner) + side / 2, torus.row(app.corner) + side / 2)
     }
 
@@ -384,7 +384,7 @@ test "however a review opens, it shows some of my loop, or else some of the deco
   for arrow in turns.first_items(6) { keys.push_char(arrow.letter) }
   size = (columns, rows)
   _ = screen(edit app, "c\r{keys}", size)
-  outcome = app.game.outcomes[0]
+  outcome = app.game.scored_tries()[0].outcome
   for way in ["\r", "{keys}sr\r", "{keys}stg", "{keys}sr"] {
     var review = screen(edit app, way, size)
     if not app.shots_to_show.is_empty() { review = after_the_film(edit app, size) }

@@ -46,6 +46,9 @@ pub type Phase = digging | reviewing | over
 // A try that's been handed in. Each day's are numbered from 1.
 pub data Try { day: Day, number: Int, outcome: Outcome }
 
+// Only a day's first try scores, since the later ones are dug with the tunnels known.
+pub fn is_first_try(number: Int) -> Bool { number == 1 }
+
 pub type Game {
   pub readonly setup: Setup,
   pub readonly day: Day = :monday,
@@ -53,9 +56,6 @@ pub type Game {
   pub readonly phase: Phase = :digging,
   pub readonly board: Board,
   pub readonly tries: List<Try> = [],
-
-  // The score, which has each day's first try. The later ones are dug with the tunnels known.
-  pub readonly outcomes: List<Outcome> = [],
   pub readonly moves: List<Move> = [],
 
   // Other modules see today's tunnels only in an Outcome, once the repair is handed in.
@@ -69,8 +69,9 @@ pub type Game {
   claim @try_number >= 1
 
   // No day is scored twice or skipped, and none is handed in with hills.
-  claim @outcomes.size == Int(@day) + Int(@phase != :digging or @try_number > 1)
-  claim every day in @outcomes { day.player.verdict != :hills_left }
+  claim @scored_tries().size == Int(@day) + Int(@phase != :digging or @try_number > 1)
+  claim every index, scored in @scored_tries() { Int(scored.day) == index }
+  claim every played in @tries { played.outcome.player.verdict != :hills_left }
 
   // What was judged is the garden that was played, and the repair that's on the board.
   claim if @phase == :reviewing { @last_handed_in(@try_number, @board) }
@@ -86,7 +87,7 @@ spec fn Game.last_handed_in(self, number: Int, board: Board) -> Bool {
     and latest.outcome.player.repair == board.repair
     and board.torus() == @secret.torus
     and board.first_hills == @secret.hills()
-    and (number > 1 or @outcomes.last() == latest.outcome)
+    and (number > 1 or @scored_tries().last() == latest)
 }
 
 pub fn Game.new(setup: Setup) -> Game uses nothing {
@@ -104,13 +105,13 @@ pub fn Game.replay(setup: Setup, moves: [Move]) -> Game uses nothing {
   claim result.secret == setup.deal(result.day)
 
   // Without `t`, every try is a first one, so every try scores.
-  claim moves.has(:try_again) or result.outcomes == result.tries.map(played => played.outcome)
+  claim moves.has(:try_again) or result.scored_tries() == result.tries
 
   var game = Game(setup)
   for done, move in moves {
     invariant game.secret == setup.deal(game.day)
     invariant moves[..done].has(:try_again)
-      or (game.try_number == 1 and game.outcomes == game.tries.map(played => played.outcome))
+      or (game.try_number == 1 and game.scored_tries() == game.tries)
 
     game.play(move)
   }
@@ -134,7 +135,7 @@ fn Setup.deal(self, day: Day) -> Tunnels {
 pub fn Game.play(edit self, move: Move) uses nothing {
   spec hands_in = (old @phase) == :digging and move == :enter and (old @board).hills().is_empty()
   spec gives_up = (old @phase) == :digging and move == :give_up and (old @try_number) > 1
-  claim (old @outcomes).is_prefix_of(@outcomes)
+  claim (old self).scored_tries().is_prefix_of(@scored_tries())
   claim @setup == old @setup and @moves == old @moves + [move]
   claim if old @phase == :digging { (@phase == :reviewing) == (hands_in or gives_up) }
 
@@ -149,10 +150,10 @@ pub fn Game.play(edit self, move: Move) uses nothing {
   claim if hands_in {
     @tries.last() is some(latest)
       and @tries == old @tries + [latest]
-      and @outcomes
-        == if @try_number == 1 { old @outcomes + [latest.outcome] } else { old @outcomes }
+      and @scored_tries()
+        == (old self).scored_tries() + if @try_number == 1 { [latest] } else { [] }
   } else {
-    @tries == old @tries and @outcomes == old @outcomes
+    @tries == old @tries
   }
 
   // `t` starts the day's next try in the review, and does nothing anywhere else.
@@ -212,7 +213,6 @@ fn Game.dig(edit self, move: Move) {
 
       fewest_flips = shortest.repair(@board.torus(), @board.first_hills)
       outcome = Outcome(@secret, @board.repair, fewest_flips)
-      if @try_number == 1 { @outcomes.push(outcome) }
       @tries.push(Try { day: @day, number: @try_number, outcome })
       @set_aside = none
       @phase = :reviewing
@@ -243,33 +243,51 @@ fn Game.start_next_day(edit self) {
   @phase = :digging
 }
 
-pub fn Game.player_points(self) -> Int {
-  claim result == @outcomes.sum(day => points_by_the_rules(day.player, day.decoder))
+// Returns the tries that make up the score, which are one for each day so far.
+pub fn Game.scored_tries(self) -> List<Try> {
+  claim result == @tries.filter(played => played.number == 1)
 
-  @outcomes.sum(day => day.player_points())
+  @tries.filter(played => is_first_try(played.number))
+}
+
+pub fn Game.player_points(self) -> Int {
+  claim result == @scored_tries().sum(scored => {
+    points_by_the_rules(scored.outcome.player, scored.outcome.decoder)
+  })
+
+  @total(outcome => outcome.player_points())
 }
 
 pub fn Game.decoder_points(self) -> Int {
-  claim result == @outcomes.sum(day => points_by_the_rules(day.decoder, day.player))
+  claim result == @scored_tries().sum(scored => {
+    points_by_the_rules(scored.outcome.decoder, scored.outcome.player)
+  })
 
-  @outcomes.sum(day => day.decoder_points())
+  @total(outcome => outcome.decoder_points())
+}
+
+// The title bar asks for the totals after every key, so this doesn't copy the scored tries.
+inline fn Game.total(self, points: fn(Outcome) -> Int) -> Int {
+  @tries.sum(played => if is_first_try(played.number) { points(played.outcome) } else { 0 })
 }
 
 pub data LostDays { avoidable: Int, bad_luck: Int }
 
 pub fn Game.lost_days(self) -> LostDays {
-  claim result.avoidable == @outcomes.count(day => day.was_avoidable())
+  claim result.avoidable == @scored_tries().count(scored => scored.outcome.was_avoidable())
 
   // Every lost day is counted once, and no other day is.
-  claim result.avoidable + result.bad_luck == @outcomes.count(day => day.player.verdict != :safe)
+  claim result.avoidable + result.bad_luck
+    == @scored_tries().count(scored => scored.outcome.player.verdict != :safe)
 
+  scored_tries = @scored_tries()
   var lost = LostDays { avoidable: 0, bad_luck: 0 }
-  for done, day in @outcomes {
-    invariant lost.avoidable == @outcomes[..done].count(each => each.was_avoidable())
+  for done, scored in scored_tries {
+    invariant lost.avoidable == scored_tries[..done].count(each => each.outcome.was_avoidable())
     invariant lost.avoidable + lost.bad_luck
-      == @outcomes[..done].count(each => each.player.verdict != :safe)
+      == scored_tries[..done].count(each => each.outcome.player.verdict != :safe)
 
-    match day.lesson().loss {
+    match scored.outcome.lesson().loss {
       none => {}
       some(:avoidable) => lost.avoidable += 1
       some(:bad_luck) => lost.bad_luck += 1

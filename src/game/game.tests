@@ -7,7 +7,7 @@ import ../players { after_days, clear_hills }
 
 test "a garden can't be handed in while it has hills" {
   game = Game.replay(Setup { seed: 1 }, [:enter])
-  expect game.phase == :digging and game.outcomes.is_empty()
+  expect game.phase == :digging and game.scored_tries().is_empty()
 }
 
 test "a repair can't be changed once the tunnels are shown" {
@@ -17,14 +17,15 @@ test "a repair can't be changed once the tunnels are shown" {
   handed_in = game.board
   game.play(each(Move.all.filter(move => move is not :enter | :try_again)))
   expect game.phase == :reviewing and game.board == handed_in
-  expect game.outcomes.size == 1 and game.outcomes[0].player.repair == handed_in.repair
+  expect game.scored_tries().size == 1
+    and game.scored_tries()[0].outcome.player.repair == handed_in.repair
 }
 
 test "a week has seven gardens, and then nothing changes" {
   var game = after_days(Setup { seed: 1 }, 7)
   game.play(each(Move.all))
   expect game.phase == :over
-  expect game.outcomes.map(day => day.moles.torus.side) == [5, 5, 7, 7, 9, 9, 9]
+  expect game.scored_tries().map(scored => scored.outcome.moles.torus.side) == [5, 5, 7, 7, 9, 9, 9]
 }
 
 test "any setup deals a garden with hills to join" (seed: u64) {
@@ -81,7 +82,7 @@ test "every try starts as the day did, and only the first scores" (seed: u64, de
       latest = game.tries[3 * Int(day) + number - 1]
       expect latest.day == day and latest.number == number
       expect latest.outcome.player.repair == game.board.repair
-      expect game.outcomes == plain.outcomes
+      expect game.scored_tries() == plain.scored_tries()
       game.play(if number < 3 { :try_again } else { :enter })
     }
 
@@ -137,8 +138,8 @@ test "a later try has its own verdict, and neither wins a lost day nor loses a w
 // If this fails, the games that people have shared no longer replay.
 test "a seed keeps its gardens from one release to the next" {
   game = after_days(Setup { seed: 1 }, 7)
-  expect game.outcomes[0].moles.hills() == [0, 5, 9, 15, 16, 20]
-  expect game.outcomes.map(day => day.moles.size()) == [3, 5, 9, 5, 14, 9, 17]
+  expect game.scored_tries()[0].outcome.moles.hills() == [0, 5, 9, 15, 16, 20]
+  expect game.scored_tries().map(scored => scored.outcome.moles.size()) == [3, 5, 9, 5, 14, 9, 17]
   expect (game.player_points(), game.decoder_points()) == (9, 24)
 }
 
@@ -218,8 +219,10 @@ test "nothing that's shown before the review tells two gardens with the same hil
   // Nor does the film, which shows that the decoder is told no more.
   expect_the_same_after("\r", edit real, edit imagined, size)
   expect real.game.phase == :reviewing and real.shots_to_show == imagined.shots_to_show
-  expect real.game.outcomes[days].decoder.repair == imagined.game.outcomes[days].decoder.repair
-  expect real.game.outcomes[days].shortest.repair == imagined.game.outcomes[days].shortest.repair
+  expect real.game.scored_tries()[days].outcome.decoder.repair
+    == imagined.game.scored_tries()[days].outcome.decoder.repair
+  expect real.game.scored_tries()[days].outcome.shortest.repair
+    == imagined.game.scored_tries()[days].outcome.shortest.repair
 
   // The review does.
   expect press("\r", edit real, (80, 24)) != press("\r", edit imagined, (80, 24))
