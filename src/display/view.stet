@@ -109,7 +109,7 @@ fn digging_screen(edit app: App, screen: Screen) {
     if app.game.phase == :reviewing { app.start_film() }
   }
 
-  if app.game.try_number > 1 and ui.is_pressed(:char('g')) { app.give_up(screen) }
+  if app.game.can_give_up() and ui.is_pressed(:char('g')) { app.give_up(screen) }
   if ui.is_pressed(:char('c')) { app.center_on(app.game.board.cursor) }
 }
 
@@ -140,7 +140,7 @@ fn draw_digging(edit frame: Frame, app: App) {
   frame.put_frame(1, 1, scenes.digging(window, board))
 
   // The line of keys has no room for another, but the row above the garden is always free.
-  if app.game.try_number > 1 {
+  if app.game.can_give_up() {
     frame.put(1, 0, "g give up this try and go back to the review", dim)
   }
 

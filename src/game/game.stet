@@ -132,92 +132,110 @@ fn Setup.deal(self, day: Day) -> Tunnels {
   tunnels
 }
 
+pub fn Game.can_give_up(self) -> Bool {
+  claim result == (@phase == :digging and @try_number > 1)
+
+  @set_aside is not none
+}
+
 pub fn Game.play(edit self, move: Move) uses nothing {
-  spec hands_in = (old @phase) == :digging and move == :enter and (old @board).hills().is_empty()
-  spec gives_up = (old @phase) == :digging and move == :give_up and (old @try_number) > 1
-  claim (old self).scored_tries().is_prefix_of(@scored_tries())
+  // Every move is recorded, and none changes a result that's in the score.
   claim @setup == old @setup and @moves == old @moves + [move]
-  claim if old @phase == :digging { (@phase == :reviewing) == (hands_in or gives_up) }
+  claim (old self).scored_tries().is_prefix_of(@scored_tries())
 
-  // The shortest repair is chosen from the hills alone.
-  claim if hands_in {
-    @tries.last() is some(latest)
-      and latest.outcome.shortest.repair
-        == shortest.repair((old @board).torus(), (old @board).first_hills)
-  }
-
-  // A hand-in adds one try, which goes into the score if it's the day's first. Nothing else does.
-  claim if hands_in {
-    @tries.last() is some(latest)
-      and @tries == old @tries + [latest]
-      and @scored_tries()
-        == (old self).scored_tries() + if @try_number == 1 { [latest] } else { [] }
-  } else {
-    @tries == old @tries
-  }
-
-  // `t` starts the day's next try in the review, and does nothing anywhere else.
-  claim if move == :try_again and old @phase == :reviewing {
-    @phase == :digging and @day == old @day and @try_number == old @try_number + 1
-  } else if not gives_up {
-    @try_number == if @day == old @day { old @try_number } else { 1 }
-  }
-
-  claim if move == :try_again and old @phase != :reviewing {
-    @phase == old @phase and @day == old @day and @board == old @board
-  }
-
-  // `g` takes a later try back to the board that `t` set aside, and does nothing anywhere else.
-  claim if @set_aside is some(earlier) { earlier == ((old @set_aside) else old @board) }
-  claim if gives_up {
-    @day == old @day and @try_number == old @try_number - 1 and old @set_aside == @board
-  } else if move == :give_up {
-    @phase == old @phase and @day == old @day and @board == old @board
-  }
-
-  // A day keeps the tunnels that it was dealt, and each try starts on a new board.
+  // A day keeps the tunnels that it was dealt.
   claim @secret == if @day == old @day { old @secret } else { @setup.deal(@day) }
-  claim if old @phase != :digging and @phase == :digging { @has_a_new_board() }
+
+  // This is what each move does, and when. At any other time it does nothing.
+  spec before = old self
+  claim match (move, before.phase) {
+    (:enter, :digging) if before.board.hills().is_empty() => @has_handed_in(before)
+    (:enter, :reviewing) => @has_left_the_day(before)
+    (:try_again, :reviewing) => @has_started_the_next_try(before)
+    (:give_up, :digging) if before.try_number > 1 => @has_given_up(before)
+    (:west | :south | :north | :east | :spade | :next_hill | :undo, :digging) =>
+      identical(self, Game { ..before, board: @board, moves: @moves })
+    else => identical(self, Game { ..before, moves: @moves })
+  }
 
   @moves.push(move)
-  match @phase {
-    :digging => @dig(move)
-    :reviewing if move == :enter => @start_next_day()
-    :reviewing if move == :try_again => @start_next_try()
-    :reviewing | :over => {}
+  match (move, @phase) {
+    (:west, :digging) => @board.walk(:west)
+    (:south, :digging) => @board.walk(:south)
+    (:north, :digging) => @board.walk(:north)
+    (:east, :digging) => @board.walk(:east)
+    (:spade, :digging) => @board.toggle_spade()
+    (:next_hill, :digging) => @board.jump_to_next_hill()
+    (:undo, :digging) => @board.undo()
+    (:enter, :digging) if @board.hills().is_empty() => @hand_in()
+    (:enter, :reviewing) => @start_next_day()
+    (:try_again, :reviewing) => @start_next_try()
+    (:give_up, :digging) if @can_give_up() => @give_up()
+    else => {}
   }
 }
 
-fn Game.dig(edit self, move: Move) {
-  require @phase == :digging
+// A hand-in adds one try, which goes into the score if it's the day's first. Its shortest repair is
+// chosen from the hills alone.
+spec fn Game.has_handed_in(self, before: Game) -> Bool {
+  (@day, @try_number, @phase) == (before.day, before.try_number, Phase.reviewing)
+    and @board == before.board
+    and @tries.last() is some(latest)
+    and @tries == before.tries + [latest]
+    and @scored_tries() == before.scored_tries() + (if @try_number == 1 { [latest] } else { [] })
+    and latest.outcome.shortest.repair
+      == shortest.repair(before.board.torus(), before.board.first_hills)
+}
 
-  match move {
-    :west => @board.walk(:west)
-    :south => @board.walk(:south)
-    :north => @board.walk(:north)
-    :east => @board.walk(:east)
-    :spade => @board.toggle_spade()
-    :next_hill => @board.jump_to_next_hill()
-    :undo => @board.undo()
-    :try_again => {}
-    :give_up => if @set_aside.take() is some(earlier) {
-      @board = earlier
-      @try_number -= 1
-      @phase = :reviewing
-    }
-    :enter => if @board.hills().is_empty() {
-      prove every spot in 0..@secret.torus.spot_count() { not @board.has_hill(spot) }
-      prove every spot in 0..@secret.torus.spot_count() {
-        @secret.has_hill(spot) == @board.repair.has_hill(spot)
-      }
-
-      fewest_flips = shortest.repair(@board.torus(), @board.first_hills)
-      outcome = Outcome(@secret, @board.repair, fewest_flips)
-      @tries.push(Try { day: @day, number: @try_number, outcome })
-      @set_aside = none
-      @phase = :reviewing
-    }
+// The next day starts on a new board. After Sunday, the week is over.
+spec fn Game.has_left_the_day(self, before: Game) -> Bool {
+  if before.day == :sunday {
+    return identical(self, Game { ..before, phase: :over, moves: @moves })
   }
+
+  (Int(@day), @try_number, @phase) == (Int(before.day) + 1, 1, Phase.digging)
+    and @has_a_new_board()
+    and @tries == before.tries
+}
+
+// The next try starts on a new board, and the one that was handed in is set aside.
+spec fn Game.has_started_the_next_try(self, before: Game) -> Bool {
+  (@day, @try_number, @phase) == (before.day, before.try_number + 1, Phase.digging)
+    and @has_a_new_board()
+    and @set_aside == before.board
+    and @tries == before.tries
+}
+
+// Giving up goes back to the review of the board that was set aside.
+spec fn Game.has_given_up(self, before: Game) -> Bool {
+  (@day, @try_number, @phase) == (before.day, before.try_number - 1, Phase.reviewing)
+    and before.set_aside == @board
+    and @tries == before.tries
+}
+
+fn Game.hand_in(edit self) {
+  require @phase == :digging
+  proved require @board.hills().is_empty()
+
+  prove every spot in 0..@secret.torus.spot_count() { not @board.has_hill(spot) }
+  prove every spot in 0..@secret.torus.spot_count() {
+    @secret.has_hill(spot) == @board.repair.has_hill(spot)
+  }
+
+  fewest_flips = shortest.repair(@board.torus(), @board.first_hills)
+  outcome = Outcome(@secret, @board.repair, fewest_flips)
+  @tries.push(Try { day: @day, number: @try_number, outcome })
+  @set_aside = none
+  @phase = :reviewing
+}
+
+fn Game.give_up(edit self) {
+  require @can_give_up()
+  claim never panics
+
+  @board = @set_aside.take() else panic("a later try has a board set aside")
+  @try_number -= 1
+  @phase = :reviewing
 }
 
 fn Game.start_next_try(edit self) {
