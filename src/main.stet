@@ -5,12 +5,13 @@ import terminal
 import extra/term_ui as ui
 import ./display/replay
 import ./display/report
-import ./display/view { App }
 import ./game/game { Game, PlayMoles, PlaySide, Setup }
 import ./game/outcome { Comparison }
 import ./garden/torus { Side }
 import ./garden/tunnels { Percent }
 import ./practice/practice { GardenCount, Method }
+import ./screens/app { App }
+import ./screens/view
 
 // Moles on a Doughnut: close hidden mole tunnels from their ends alone, and beat the decoder.
 data Options { command: Command? }

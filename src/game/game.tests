@@ -1,9 +1,10 @@
 import extra/term_ui as ui
 import extra/tui { Run }
 import ../display/replay
-import ../display/view { App }
 import ../garden/torus { Direction }
 import ../players { after_days, clear_hills }
+import ../screens/app { App }
+import ../screens/view
 
 test "a garden can't be handed in while it has hills" {
   game = Game.replay(Setup { seed: 1 }, [:enter])
@@ -218,7 +219,7 @@ test "nothing that's shown before the review tells two gardens with the same hil
 
   // Nor does the film, which shows that the decoder is told no more.
   expect_the_same_after("\r", edit real, edit imagined, size)
-  expect real.game.phase == :reviewing and real.shots_to_show == imagined.shots_to_show
+  expect real.game.phase == :reviewing and real.film == imagined.film
   expect real.game.scored_tries()[days].outcome.decoder.repair
     == imagined.game.scored_tries()[days].outcome.decoder.repair
   expect real.game.scored_tries()[days].outcome.shortest.repair

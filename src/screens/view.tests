@@ -1,7 +1,10 @@
 // A Session runs the view with no terminal.
+import ../display/film { Shot }
+import ../display/replay
 import ../game/game { Setup }
+import ../game/outcome { Comparison }
+import ../garden/torus { Spot }
 import ../players { after_days, clear_hills }
-import ./replay
 
 fn screen(edit app: App, keys: Str, size: (Int, Int) = (80, 24)) -> Text {
   var session = ui.Session.new(size)
@@ -253,6 +256,12 @@ fn Layout.shows_hill(self, text: Str, pane: Int, column: Int, row: Int) -> Bool 
   text.lines()[3 + 2 * row].char_list().get(pane * @size.0 / 2 + 3 + 4 * column) == '▲'
 }
 
+fn keep_last_shots(edit app: App, count: Int) {
+  playing = app.film else panic("the film isn't playing")
+  shots: List<Shot> = [playing.shot]
+  app.film = Film.from_shots((shots + playing.later_shots).last_items(count))
+}
+
 test "at any point after a hand-in, an arrow moves both pictures by one spot" (
   seed: u64,
   side: PaneSide,
@@ -265,8 +274,8 @@ test "at any point after a hand-in, an arrow moves both pictures by one spot" (
   _ = screen(edit app, "\r")
 
   // With no shots left, it's the review.
-  app.shots_to_show = app.shots_to_show.last_items(each(0, shots_left % 32 + 1))
-  if app.shots_to_show.is_empty() { app.comparison = each(Comparison.all) }
+  keep_last_shots(edit app, each(0, shots_left % 32 + 1))
+  if app.film is none { app.comparison = each(Comparison.all) }
   unturned = copy app
   before = screen(edit app, "", layout.size)
   after = screen(edit app, "{arrow.letter}", layout.size)
@@ -361,7 +370,7 @@ fn hills_in(picture: [List<Char>]) -> List<List<Bool>> {
 // Gives the film the time to play to its end, and returns the screen after it.
 fn after_the_film(edit app: App, size: (Int, Int)) -> Text {
   var session = ui.Session.new(size)
-  app.shots_to_show = app.shots_to_show.last_items(1)
+  keep_last_shots(edit app, 1)
   _ = session.render((edit provider) => with ui.View = edit provider { show(edit app) })
   session.advance(1s)
   session.render((edit provider) => with ui.View = edit provider { show(edit app) }).text()
@@ -387,7 +396,7 @@ test "however a review opens, it shows some of my loop, or else some of the deco
   outcome = app.game.scored_tries()[0].outcome
   for way in ["\r", "{keys}sr\r", "{keys}stg", "{keys}sr"] {
     var review = screen(edit app, way, size)
-    if not app.shots_to_show.is_empty() { review = after_the_film(edit app, size) }
+    if app.film is not none { review = after_the_film(edit app, size) }
     has_red = pictures(review).map(picture => picture.any(row => row.has('█')))
     if outcome.player.verdict != :safe {
       expect has_red[0]

@@ -1,24 +1,13 @@
-// What the screen shows, and what each key does. The game changes only through `Game.play`, so
-// everything else here can differ between a game and its replay.
+// What the screen shows, and what each key does.
 import extra/term_ui as ui
 import extra/tui { Frame, Key, Run, Style }
-import ../game/game { Game, Move, Try }
-import ../game/outcome { Attempt, Comparison, Outcome }
-import ../garden/torus { Direction, Spot, Torus }
-import ./film { Shot }
-import ./picture { Pen, Window }
-import ./report
-import ./scenes
-
-pub data App {
-  game: Game,
-  corner: Spot = 0,  // The top left of the picture. A doughnut has no edge, so it can be any spot.
-  review_corner: Spot = 0,  // How the last review was turned, for going back to it.
-  shots_to_show: List<Shot> = [],  // What's left of the decoder's film, while that's playing.
-  comparison: Comparison = :decoder,  // The review's right-hand picture.
-}
-
-data Screen { columns: Size, rows: Size }
+import ../display/picture { Pen, Window }
+import ../display/report
+import ../display/scenes
+import ../game/game { Game, Move }
+import ../game/outcome { Attempt, Outcome }
+import ../garden/torus { Direction }
+import ./app { App, Film, Screen }
 
 const bold = Style { bold: true }
 const dim = Style { dim: true }
@@ -64,7 +53,7 @@ pub fn show(edit app: App) {
     title_bar(app)
     match app.game.phase {
       :digging => digging_screen(edit app, screen)
-      :reviewing if not app.shots_to_show.is_empty() => film_screen(edit app, screen)
+      :reviewing if app.film is not none => film_screen(edit app, screen)
       :reviewing => review_screen(edit app, screen)
       :over => final_screen(app.game)
     }
@@ -76,7 +65,7 @@ pub fn show(edit app: App) {
 fn title_bar(app: App) {
   // The score would give away the end of the film.
   game = app.game
-  score = if app.shots_to_show.is_empty() {
+  score = if app.film is none {
     "You {game.player_points()}  Decoder {game.decoder_points()} "
   } else {
     ""
@@ -111,26 +100,6 @@ fn digging_screen(edit app: App, screen: Screen) {
 
   if app.game.can_give_up() and ui.is_pressed(:char('g')) { app.give_up(screen) }
   if ui.is_pressed(:char('c')) { app.center_on(app.game.board.cursor) }
-}
-
-fn App.center_on(edit self, spot: Spot) {
-  require spot < @game.board.torus().spot_count()
-  claim @game == old @game and @middle() == spot
-
-  torus = @game.board.torus()
-  half = torus.side / 2
-  @corner = torus.spot_at(torus.column(spot) - half, torus.row(spot) - half)
-}
-
-fn App.middle(self) -> Spot {
-  torus = @game.board.torus()
-  half = torus.side / 2
-  torus.spot_at(torus.column(@corner) + half, torus.row(@corner) + half)
-}
-
-// What a picture of this size shows once the garden is handed in.
-fn App.window(self, width: Int, height: Int) -> Window {
-  Window.fit(@game.board.torus(), @corner, @middle(), width, height)
 }
 
 // The garden comes first, and the guide gets what room is left.
@@ -169,19 +138,16 @@ fn advice(game: Game) -> Text {
   "{hills} hills left, {flips}. {hint}"
 }
 
-fn App.start_film(edit self) {
-  @shots_to_show = film.record(@game.board.torus(), @game.board.first_hills)
-}
-
-fn App.turn_with_arrows(edit self) {
+fn turn_with_arrows(edit app: App) {
   for arrow in Arrow.all {
-    if arrow.is_pressed() { @corner = @game.board.torus().step(@corner, arrow.direction) }
+    if arrow.is_pressed() { app.turn(arrow.direction) }
   }
 }
 
 fn film_screen(edit app: App, screen: Screen) {
+  Film { shot, later_shots } = app.film else panic("this screen is shown while the film plays")
+  timer_name = "shot {later_shots.size}"
   board = app.game.board
-  shot = app.shots_to_show[0]
   ui.row(() => {
     film_pane("Your repair", app, window => scenes.paths(window, board.repair, board.first_hills))
     film_pane("The decoder's turn", app, window => scenes.decoding(window, shot, board.first_hills))
@@ -200,10 +166,9 @@ fn film_screen(edit app: App, screen: Screen) {
   ui.label(caption, style: bold)
   ui.label("enter skip  arrows turn the doughnut  q quit", style: dim)
 
-  app.turn_with_arrows()
-  if ui.after("shot {app.shots_to_show.size}", time) { app.shots_to_show.remove(0) }
-  if ui.is_pressed(:enter) { app.shots_to_show.clear() }
-  if app.shots_to_show.is_empty() { app.open_review(screen) }
+  turn_with_arrows(edit app)
+  if ui.after(timer_name, time) { app.advance_film(screen) }
+  if ui.is_pressed(:enter) { app.skip_film(screen) }
 }
 
 // Takes half of a row, for a picture with a title.
@@ -212,38 +177,6 @@ fn film_pane(title: Str, app: App, draw: fn(Window) -> Frame) {
     frame.put(1, 0, title, bold)
     frame.put_frame(1, 1, draw(app.window(frame.columns - 1, frame.rows - 1)))
   })
-}
-
-fn App.latest_try(self) -> read Try {
-  @game.tries.last() else panic("a review follows a garden that was handed in")
-}
-
-// Both pictures show this part. Each has half of the screen but for a margin, with two lines above
-// it and three below.
-fn App.review_window(self, screen: Screen) -> Window {
-  @window(screen.columns / 2 - 1, screen.rows - 5)
-}
-
-// A review opens on the decoder's repair. If the player's loop, or else the decoder's, would be out
-// of sight, the doughnut turns to it.
-fn App.open_review(edit self, screen: Screen) {
-  require @game.phase == :reviewing
-  claim if @game.tries.last() is some(latest) {
-    if latest.outcome.player.verdict != :safe {
-      @review_window(screen).shows_some_of(latest.outcome.player.ground.world_loops())
-    } else if latest.outcome.decoder.verdict != :safe {
-      @review_window(screen).shows_some_of(latest.outcome.decoder.ground.world_loops())
-    }
-  }
-
-  @comparison = :decoder
-  outcome = @latest_try().outcome
-  attempt = if outcome.player.verdict != :safe { outcome.player } else { outcome.decoder }
-  red_spots = attempt.ground.world_loops().spots()
-  window = @review_window(screen)
-  if red_spots.first() is some(first) and not red_spots.any(spot => window.shows(spot)) {
-    @center_on(first)
-  }
 }
 
 fn review_screen(edit app: App, screen: Screen) {
@@ -262,26 +195,11 @@ fn review_screen(edit app: App, screen: Screen) {
     style: dim,
   )
 
-  app.turn_with_arrows()
-  if ui.is_pressed(:char('s')) {
-    app.comparison = if app.comparison == :decoder { :shortest } else { :decoder }
-  }
-
+  turn_with_arrows(edit app)
+  if ui.is_pressed(:char('s')) { app.swap_comparison() }
   if ui.is_pressed(:char('r')) { app.start_film() }
-  if ui.is_pressed(:char('t')) { app.leave_review(:try_again) }
-  if ui.is_pressed(:enter) { app.leave_review(:enter) }
-}
-
-// Every garden starts with the doughnut unturned.
-fn App.leave_review(edit self, move: Move) {
-  @game.play(move)
-  @review_corner = replace(edit @corner, 0)
-}
-
-fn App.give_up(edit self, screen: Screen) {
-  @game.play(:give_up)
-  @corner = @review_corner
-  @open_review(screen)
+  if ui.is_pressed(:char('t')) { app.try_again() }
+  if ui.is_pressed(:enter) { app.go_on() }
 }
 
 fn attempt_pane(name: Str, window: Window, outcome: Outcome, attempt: Attempt) {
