@@ -1,10 +1,14 @@
 // A Session runs the view with no terminal.
 import ../display/film { Shot }
+import ../display/picture { Window }
 import ../display/replay
+import ../display/scenes
 import ../game/game { Setup }
-import ../game/outcome { Comparison }
+import ../game/outcome { Attempt, Comparison, Outcome }
 import ../garden/torus { Spot }
 import ../players { after_days, clear_hills }
+import ./app { Film }
+import ./keys { Arrow }
 
 fn screen(edit app: App, keys: Str, size: (Int, Int) = (80, 24)) -> Text {
   var session = ui.Session.new(size)
