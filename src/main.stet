@@ -1,6 +1,7 @@
 import cli
 import io
 import screen_io { ScreenIo }
+import system
 import terminal
 import extra/term_ui as ui
 import ./display/replay
@@ -96,10 +97,8 @@ fn run_game(options: Play) -> u8 {
 fn run_replay(letters: Str, options: Replay) -> u8 {
   moves = replay.parse_moves(letters) catch e {
     letter = "{e.letter}"
-    return io.report(
-      2,
-      "moles: {letter} isn't a move; the moves are h, j, k, l, s, n, u, e, t and g",
-    )
+    known = system.unquoted_line(replay.move_letters())
+    return io.report(2, "moles: {letter} isn't a move; the moves are {known}")
   }
 
   setup = Setup { seed: options.seed, side: options.side, moles: options.moles }

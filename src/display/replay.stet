@@ -9,6 +9,13 @@ import ./scenes
 
 pub data UnknownMove { letter: Char }
 
+// Lists the letters in words, as in "a, b and c".
+pub fn move_letters() -> Text {
+  letters = Move.all.map(move => "{Char(move.letter)}")
+  last = letters.size - 1
+  "{letters[..last].join(", ")} and {letters[last]}"
+}
+
 pub fn parse_moves(letters: Str) -> List<Move> {
   var moves = List<Move>()
   for letter in letters.chars {

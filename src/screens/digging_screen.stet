@@ -6,7 +6,7 @@ import ../display/report
 import ../display/scenes
 import ../game/game { Game }
 import ./app { App, Screen }
-import ./keys { Arrow }
+import ./keys { Arrow, is_letter_pressed }
 import ./widgets { bold, dim }
 
 const guide_width = 39
@@ -41,14 +41,14 @@ pub fn show(edit app: App, screen: Screen) {
   }
 
   if ui.is_pressed(:char(' ')) { app.game.play(:spade) }
-  if ui.is_pressed(:tab) or ui.is_pressed(:char('n')) { app.game.play(:next_hill) }
-  if ui.is_pressed(:backspace) or ui.is_pressed(:char('u')) { app.game.play(:undo) }
+  if ui.is_pressed(:tab) or is_letter_pressed(:next_hill) { app.game.play(:next_hill) }
+  if ui.is_pressed(:backspace) or is_letter_pressed(:undo) { app.game.play(:undo) }
   if ui.is_pressed(:enter) {
     app.game.play(:enter)
     if app.game.phase == :reviewing { app.start_film() }
   }
 
-  if app.game.can_give_up() and ui.is_pressed(:char('g')) { app.give_up(screen) }
+  if app.game.can_give_up() and is_letter_pressed(:give_up) { app.give_up(screen) }
   if ui.is_pressed(:char('c')) { app.center_on(app.game.board.cursor) }
 }
 

@@ -6,7 +6,7 @@ import ../display/report
 import ../display/scenes
 import ../game/outcome { Attempt, Outcome }
 import ./app { App, Screen }
-import ./keys { turn_with_arrows }
+import ./keys { is_letter_pressed, turn_with_arrows }
 import ./widgets { bold, dim, legend }
 
 const revealed_pens: [(Pen, Str)] = [
@@ -35,7 +35,7 @@ pub fn show(edit app: App, screen: Screen) {
   turn_with_arrows(edit app)
   if ui.is_pressed(:char('s')) { app.swap_comparison() }
   if ui.is_pressed(:char('r')) { app.start_film() }
-  if ui.is_pressed(:char('t')) { app.try_again() }
+  if is_letter_pressed(:try_again) { app.try_again() }
   if ui.is_pressed(:enter) { app.go_on() }
 }
 

@@ -282,7 +282,7 @@ test "at any point after a hand-in, an arrow moves both pictures by one spot" (
   if app.film is none { app.comparison = each(Comparison.all) }
   unturned = copy app
   before = screen(edit app, "", layout.size)
-  after = screen(edit app, "{arrow.letter}", layout.size)
+  after = screen(edit app, "{Char(arrow.move.letter)}", layout.size)
   expect app == App { ..unturned, corner: app.corner }
   for pane in 0..2 {
     for row in 1..min(side, layout.rows) - 1 {
@@ -394,7 +394,7 @@ test "however a review opens, it shows some of my loop, or else some of the deco
 ) {
   set_time_limit(120s)
   var app = cleared_garden(seed, side), keys = ""
-  for arrow in turns.first_items(6) { keys.push_char(arrow.letter) }
+  for arrow in turns.first_items(6) { keys.push(arrow.move.letter) }
   size = (columns, rows)
   _ = screen(edit app, "c\r{keys}", size)
   outcome = app.game.scored_tries()[0].outcome
