@@ -2,7 +2,7 @@
 import parallel
 import random
 import ../fast_decoder/field_decoder { FieldDecoder }
-import ../garden/torus { Side, Torus }
+import ../garden/torus { Side, Spot, Torus }
 import ../garden/tunnels { Percent, Tunnels, Verdict }
 import ../plain_decoder/decoder { Decoder }
 import ../shortest/shortest
@@ -63,25 +63,33 @@ spec fn covers(tally: Tally, first: Int, end: Int) -> Bool {
 fn Trial.run_ahead(self, later_rates: [Percent]) -> List<Tally> {
   claim every tally in result { covers(tally, 0, @gardens) }
 
-  // Only the union-find decoder has a version for fields.
-  (:union_find, some(side)) = (@method, BedSide.of(@torus.side)) else {
-    starts = @batch_starts(1)
-    by_batch = parallel.filled_by(starts.size - 1, i => match @method {
-      :union_find => @run_one_by_one(starts[i], starts[i + 1])
-      :shortest => @run_shortest(starts[i], starts[i + 1])
-    })
-
-    return [total(by_batch)]
+  // Only the union-find decoder has a version for fields, and only if the gardens fit in a bed.
+  match (@method, BedSide.of(@torus.side)) {
+    (:union_find, some(side)) => @share_out_fields(side, later_rates)
+    (:union_find, none) => [@share_out_gardens((first, end) => @run_plain_decoder(first, end))]
+    (:shortest, _) => [@share_out_gardens((first, end) => @run_shortest(first, end))]
   }
+}
+
+// Gives the cores batches of single gardens, and adds up their tallies.
+inline fn Trial.share_out_gardens(self, run_batch: pure fn(Number, Number) -> Tally) -> Tally {
+  starts = @batch_starts(1)
+  total(parallel.filled_by(starts.size - 1, i => run_batch(starts[i], starts[i + 1])))
+}
+
+// Gives the cores batches of whole fields. Returns a tally for this trial's rate, and for each
+// later one that shares its draws.
+fn Trial.share_out_fields(self, side: BedSide, later_rates: [Percent]) -> List<Tally> {
+  claim every tally in result { covers(tally, 0, @gardens) }
 
   var rates: List<Percent> = [@moles]
   rates.extend(later_rates.first_items(max_shared_rates - 1))
   starts = @batch_starts(gardens_per_field(side))
   by_batch = parallel.filled_by(starts.size - 1, i => {
     if has_room(small_room, side) {
-      @run_in_fields<small_room>(side, rates, starts[i], starts[i + 1])
+      @run_fast_decoder<small_room>(side, rates, starts[i], starts[i + 1])
     } else {
-      @run_in_fields<bed_width>(side, rates, starts[i], starts[i + 1])
+      @run_fast_decoder<bed_width>(side, rates, starts[i], starts[i + 1])
     }
   })
 
@@ -119,8 +127,7 @@ fn total(tallies: [Tally]) -> Tally {
   all
 }
 
-// Each garden has its own stream, so the score doesn't depend on how the work is shared.
-fn Trial.run_one_by_one(self, first: Number, end: Number) -> Tally {
+fn Trial.run_plain_decoder(self, first: Number, end: Number) -> Tally {
   require first <= end
   claim covers(result, first, end)
   claim never panics
@@ -128,47 +135,58 @@ fn Trial.run_one_by_one(self, first: Number, end: Number) -> Tally {
   // What's counted is what the judge said.
   claim before Tally.add(_, _, verdict) { last Tunnels.verdict returned verdict }
 
-  var decoder = Decoder(@torus), garden = Tunnels.new(@torus), tally = Tally.starting_at(first)
-  for number in first..end {
-    invariant covers(tally, first, number) and decoder.torus == @torus and garden.torus == @torus
+  var decoder = Decoder(@torus)
+  @run_one_by_one(first, end, hills => {
+    invariant decoder.torus == @torus
 
-    var rng = random.stream(@seed, number)
-    garden.dig_at_random(edit rng, @moles)
-    repair = decoder.decode(garden.hills())
-    prove every spot in 0..@torus.spot_count() { repair.has_hill(spot) == garden.has_hill(spot) }
-    garden.apply(repair)
-    prove every spot in 0..@torus.spot_count() { not garden.has_hill(spot) }
-    tally.add(number, garden.verdict())
-  }
-
-  tally
+    decoder.decode(hills)
+  })
 }
 
-// Scores the shortest repair on the same gardens.
 fn Trial.run_shortest(self, first: Number, end: Number) -> Tally {
   require first <= end
   claim covers(result, first, end)
   claim before Tally.add(_, _, verdict) { last Tunnels.verdict returned verdict }
 
+  @run_one_by_one(first, end, hills => shortest.repair(@torus, hills))
+}
+
+// Digs, repairs and judges each garden in turn. Each has its own stream, so the score doesn't
+// depend on how the work is shared.
+inline fn Trial.run_one_by_one(
+  self,
+  first: Number,
+  end: Number,
+  find_repair: fn([Spot]) -> Tunnels,
+) -> Tally {
   var garden = Tunnels.new(@torus), tally = Tally.starting_at(first)
   for number in first..end {
-    invariant covers(tally, first, number) and garden.torus == @torus
-
     var rng = random.stream(@seed, number)
     garden.dig_at_random(edit rng, @moles)
-    repair = shortest.repair(@torus, garden.hills())
-    prove every spot in 0..@torus.spot_count() { repair.has_hill(spot) == garden.has_hill(spot) }
-    garden.apply(repair)
-    prove every spot in 0..@torus.spot_count() { not garden.has_hill(spot) }
-    tally.add(number, garden.verdict())
+    repair = find_repair(garden.hills())
+    tally_garden(edit tally, number, edit garden, repair)
   }
 
   tally
 }
 
+// Makes a repair that has the garden's hills, and judges what's left.
+fn tally_garden(edit tally: Tally, number: Number, edit garden: Tunnels, repair: Tunnels) {
+  proved require number == tally.end, repair.torus == garden.torus
+  proved require every spot in 0..garden.torus.spot_count() {
+    repair.has_hill(spot) == garden.has_hill(spot)
+  }
+
+  claim covers(tally, old tally.first, number + 1) and garden.torus == old garden.torus
+
+  garden.apply(repair)
+  prove every spot in 0..garden.torus.spot_count() { not garden.has_hill(spot) }
+  tally.add(number, garden.verdict())
+}
+
 // Scores the union-find decoder much faster, if the gardens fit in a bed. Returns a tally for each
 // rate.
-fn Trial.run_in_fields<room>(
+fn Trial.run_fast_decoder<room>(
   self,
   side: BedSide,
   rates: [Percent],
