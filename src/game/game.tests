@@ -1,10 +1,8 @@
-import extra/term_ui as ui
-import extra/tui { Run }
 import ../display/replay
 import ../garden/torus { Direction }
 import ../players { after_days, clear_hills }
 import ../screens/app { App }
-import ../screens/view
+import ../sessions { press }
 
 test "a garden can't be handed in while it has hills" {
   game = Game.replay(Setup { seed: 1 }, [:enter])
@@ -182,17 +180,11 @@ fn Game.with_other_tunnels(self, ring_at: Int) -> Game {
 // Presses a key in both games, and compares the screens, with their colors, and what a quit and a
 // replay would print.
 fn expect_the_same_after(key: Str, edit real: App, edit imagined: App, size: (Int, Int)) {
-  expect press(key, edit real, size) == press(key, edit imagined, size)
+  expect press(edit real, key, size).runs() == press(edit imagined, key, size).runs()
   if real.game.phase != :digging { return }
 
   expect replay.transcript(real.game) == replay.transcript(imagined.game)
   expect replay.arguments(real.game) == replay.arguments(imagined.game)
-}
-
-fn press(key: Str, edit app: App, size: (Int, Int)) -> List<List<Run>> {
-  var session = ui.Session.new(size)
-  session.send_keys(key)
-  session.render((edit provider) => with ui.View = edit provider { view.show(edit app) }).runs()
 }
 
 test "nothing that's shown before the review tells two gardens with the same hills apart" (
@@ -226,5 +218,5 @@ test "nothing that's shown before the review tells two gardens with the same hil
     == imagined.game.scored_tries()[days].outcome.shortest.repair
 
   // The review does.
-  expect press("\r", edit real, (80, 24)) != press("\r", edit imagined, (80, 24))
+  expect press(edit real, "\r", (80, 24)).runs() != press(edit imagined, "\r", (80, 24)).runs()
 }

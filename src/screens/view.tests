@@ -1,4 +1,4 @@
-// A Session runs the view with no terminal.
+// These tests press keys and read the screens, through `show`.
 import ../display/film { Shot }
 import ../display/picture { Window }
 import ../display/replay
@@ -7,13 +7,12 @@ import ../game/game { Setup }
 import ../game/outcome { Attempt, Comparison, Outcome }
 import ../garden/torus { Spot }
 import ../players { after_days, clear_hills }
+import ../sessions { press, render }
 import ./app { Film }
 import ./keys { Arrow }
 
 fn screen(edit app: App, keys: Str, size: (Int, Int) = (80, 24)) -> Text {
-  var session = ui.Session.new(size)
-  session.send_keys(keys)
-  session.render((edit provider) => with ui.View = edit provider { show(edit app) }).text()
+  press(edit app, keys, size).text()
 }
 
 fn monday() -> App { App { game: Game(Setup { seed: 1 }) } }
@@ -54,9 +53,7 @@ test "the film plays by itself up to the review, and r plays it again" {
   var app = monday(), session = ui.Session.new((80, 24)), seen = List<Text>()
   session.send_keys("{perfect_monday}\r")
   for _ in 0..20 {
-    seen.push(
-      session.render((edit provider) => with ui.View = edit provider { show(edit app) }).text()
-    )
+    seen.push(render(edit session, edit app).text())
     session.advance(1s)
   }
 
@@ -255,9 +252,31 @@ const layouts = [
   Layout { size: (116, 24), columns: 14, rows: 9 },
 ]
 
-// Whether a hill is drawn at that column and row of a pane's spots.
-fn Layout.shows_hill(self, text: Str, pane: Int, column: Int, row: Int) -> Bool {
-  text.lines()[3 + 2 * row].char_list().get(pane * @size.0 / 2 + 3 + 4 * column) == '▲'
+// Returns the rows of the two pictures in the film or the review. Each has half of the screen's
+// width but for a margin of one column, and the right half gets any odd column. There are two lines
+// above them and three below.
+fn pictures(text: Str, width: Int) -> List<List<List<Char>>> {
+  lines = text.lines()
+  rows = lines[2..lines.size - 3].map(line => line.pad_end(200).char_list())
+  half = width / 2
+  [rows.map(row => copy row[1..=half]), rows.map(row => copy row[half + 1..])]
+}
+
+// Returns whether there's a hill at each spot that's shown, by picture, row and column.
+fn hills_shown(text: Str, width: Int) -> List<List<List<Bool>>> {
+  pictures(text, width).map(picture => {
+    // Spots are two rows and four columns apart, and a blank means that the picture has ended.
+    var rows = List<List<Bool>>()
+    for y in 1..picture.size by 2 {
+      marks = picture[y].chunks(4).filter_map(cell => cell.get(2))
+      count = marks.count(mark => mark != ' ')
+      if count == 0 { continue }
+      expect rows.size == y / 2 and not marks[..count].has(' ')
+      rows.push(marks[..count].map(mark => mark == '▲'))
+    }
+
+    rows
+  })
 }
 
 fn keep_last_shots(edit app: App, count: Int) {
@@ -281,14 +300,14 @@ test "at any point after a hand-in, an arrow moves both pictures by one spot" (
   keep_last_shots(edit app, each(0, shots_left % 32 + 1))
   if app.film is none { app.comparison = each(Comparison.all) }
   unturned = copy app
-  before = screen(edit app, "", layout.size)
-  after = screen(edit app, "{Char(arrow.move.letter)}", layout.size)
+  before = hills_shown(screen(edit app, "", layout.size), layout.size.0)
+  after = hills_shown(screen(edit app, "{Char(arrow.move.letter)}", layout.size), layout.size.0)
   expect app == App { ..unturned, corner: app.corner }
   for pane in 0..2 {
     for row in 1..min(side, layout.rows) - 1 {
       for column in 1..min(side, layout.columns) - 1 {
-        expect layout.shows_hill(after, pane, column, row)
-          == layout.shows_hill(before, pane, column + arrow.direction.dx, row + arrow.direction.dy)
+        expect after[pane][row][column]
+          == before[pane][row + arrow.direction.dy][column + arrow.direction.dx]
       }
     }
   }
@@ -296,10 +315,10 @@ test "at any point after a hand-in, an arrow moves both pictures by one spot" (
 
 test "after c, a garden that's too large for the screen is still shown around the cursor" {
   var app = cleared_garden(5, 20)
-  (board, layout) = (app.game.board, layouts[0])
+  board = app.game.board
   (x, y) = (board.torus().column(board.cursor), board.torus().row(board.cursor))
   review = screen(edit app, "c\r\r")
-  expect List.filled_by(9, column => layout.shows_hill(review, 0, column, 4))
+  expect hills_shown(review, 80)[0][4]
     == List.filled_by(9, column => board.first_hills.has(board.torus().spot_at(x + column - 4, y)))
 }
 
@@ -314,7 +333,7 @@ test "the film and the review show the true hills around c's spot, unless that h
   (columns, rows) = (min(side, layout.columns), min(side, layout.rows))
   var middle = board.cursor
   for keys in ["c\r", "\r", "s", "r"] {
-    text = screen(edit app, keys, layout.size)
+    hills = hills_shown(screen(edit app, keys, layout.size), layout.size.0)
     if keys == "\r" and hides_the_loop(app.game.scored_tries()[0].outcome, middle, columns, rows) {
       middle = torus.spot_at(torus.column(app.corner) + side / 2, torus.row(app.corner) + side / 2)
     }
@@ -323,7 +342,7 @@ test "the film and the review show the true hills around c's spot, unless that h
     for pane in 0..2 {
       for row in 0..rows {
         for column in 0..columns {
-          expect layout.shows_hill(text, pane, column, row)
+          expect hills[pane][row][column]
             == board.first_hills.has(torus.spot_at(left + column, top + row))
         }
       }
@@ -351,33 +370,13 @@ test "the review of a 12×12 garden opens on the loop, and says how much it show
   expect review.contains("9×9 of 12×12") and not review.contains("…")
 }
 
-// Returns the rows of the review's two pictures. Each starts under its title.
-fn pictures(review: Str) -> List<List<List<Char>>> {
-  lines = review.lines()
-  (yours, _) = lines[1].cut('D')
-  rows = lines[2..lines.size - 3].map(line => line.pad_end(200).char_list())
-  [rows.map(row => copy row[1..yours.size]), rows.map(row => copy row[yours.size..])]
-}
-
-// Returns whether there's a hill, for each spot that a picture has, row by row.
-fn hills_in(picture: [List<Char>]) -> List<List<Bool>> {
-  rows = picture.chunks(2).filter_map(pair => pair.get(1).map(row => {
-    row.chunks(4)
-      .filter_map(cell => cell.get(2))
-      .filter(mark => mark != ' ')
-      .map(mark => mark == '▲')
-  }))
-
-  rows.filter(row => not row.is_empty())
-}
-
 // Gives the film the time to play to its end, and returns the screen after it.
 fn after_the_film(edit app: App, size: (Int, Int)) -> Text {
   var session = ui.Session.new(size)
   keep_last_shots(edit app, 1)
-  _ = session.render((edit provider) => with ui.View = edit provider { show(edit app) })
+  _ = render(edit session, edit app)
   session.advance(1s)
-  session.render((edit provider) => with ui.View = edit provider { show(edit app) }).text()
+  render(edit session, edit app).text()
 }
 
 // On these screens, a picture has room for 2 to 5 columns and 1 to 5 rows, so it's easy to miss a
@@ -401,7 +400,7 @@ test "however a review opens, it shows some of my loop, or else some of the deco
   for way in ["\r", "{keys}sr\r", "{keys}stg", "{keys}sr"] {
     var review = screen(edit app, way, size)
     if app.film is not none { review = after_the_film(edit app, size) }
-    has_red = pictures(review).map(picture => picture.any(row => row.has('█')))
+    has_red = pictures(review, columns).map(picture => picture.any(row => row.has('█')))
     if outcome.player.verdict != :safe {
       expect has_red[0]
     } else {
@@ -426,7 +425,7 @@ test "a review shows one part of the garden twice, and gives its size unless it'
   // At 83 columns, one half of the screen has room for a tenth spot and the other hasn't.
   for size in [(columns, rows), (80, rows), (83, 24), (80, 24)] {
     review = screen(edit app, "", size)
-    shown = pictures(review).map(picture => hills_in(picture))
+    shown = hills_shown(review, size.0)
     expect shown[0] == shown[1] and not review.contains("…")
     (across, down) = (shown[0][0].size, shown[0].size)
     if across == side and down == side {
