@@ -6,9 +6,19 @@ import ./garden/tunnels { Percent, Tunnels }
 import ./practice/field { Edges, Field, Plane, beds, empty_plane }
 import ./shortest/shortest
 
+// Every side at which the shortest repair is looked for.
+pub type TestSide = Int where 3 <= it <= 32
+
 pub fn plain_garden(side: Int, moles: Percent, seed: u64, number: Int) -> Tunnels {
   var tunnels = Tunnels.new(Torus { side }), rng = random.stream(seed, number)
   tunnels.dig_at_random(edit rng, moles)
+  tunnels
+}
+
+// Returns the edges that go east from these spots, in a garden of side 5.
+pub fn eastward(spots: [Int]) -> Tunnels {
+  var tunnels = Tunnels.new(Torus { side: 5 })
+  for spot in spots { tunnels.flip(tunnels.torus.edge(spot, :east)) }
   tunnels
 }
 

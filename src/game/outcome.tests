@@ -1,11 +1,4 @@
-import ../gardens { outcome_of }
-
-// Returns the edges that go east from these spots, in a garden of side 5.
-fn eastward(spots: [Int]) -> Tunnels {
-  var tunnels = Tunnels.new(Torus { side: 5 })
-  for spot in spots { tunnels.flip(tunnels.torus.edge(spot, :east)) }
-  tunnels
-}
+import ../gardens { eastward, outcome_of }
 
 fn score(moles: [Int], repair: [Int]) -> (Int, Int) {
   outcome = outcome_of(eastward(moles), eastward(repair))

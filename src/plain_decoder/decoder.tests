@@ -1,13 +1,8 @@
 import random
 import ../garden/tunnels { Percent }
+import ../gardens { plain_garden }
 
 type SmallSide = Int where 3 <= it <= 12
-
-fn random_garden(side: Int, moles: Percent, seed: u64) -> Tunnels {
-  var tunnels = Tunnels.new(Torus { side }), rng = random.new(seed)
-  tunnels.dig_at_random(edit rng, moles)
-  tunnels
-}
 
 // Decodes, and checks that the flips which the film is told of are the repair's, once each.
 fn Decoder.repair(edit self, hills: [Spot]) -> Tunnels {
@@ -30,7 +25,7 @@ test "two hills are joined across the seam if that's the short way" {
 }
 
 test "it clears the hills of any garden" (side: SmallSide, moles: Percent, seed: u64) {
-  garden = random_garden(side, moles, seed)
+  garden = plain_garden(side, moles, seed, 0)
   var decoder = Decoder(garden.torus)
   expect decoder.repair(garden.hills()).hills() == garden.hills()
 }
@@ -74,8 +69,8 @@ test "the last garden makes no difference to the next" (
   seed: u64,
 ) {
   var used = Decoder(Torus { side }), fresh = Decoder(Torus { side })
-  _ = used.repair(random_garden(side, 30, seed ^ 1).hills())
-  hills = random_garden(side, moles, seed).hills()
+  _ = used.repair(plain_garden(side, 30, seed ^ 1, 0).hills())
+  hills = plain_garden(side, moles, seed, 0).hills()
   expect used.repair(hills) == fresh.repair(hills)
 }
 
@@ -133,7 +128,7 @@ test "each round gives the plain version's clusters" (side: SmallSide, moles: Pe
   set_time_limit(120s)
 
   // Sparse gardens take the most rounds.
-  hills = random_garden(side, moles / 4 + 2, seed).hills()
+  hills = plain_garden(side, moles / 4 + 2, seed, 0).hills()
   var decoder = Decoder(Torus { side }), plain = PlainGrowth(side, hills)
   decoder.start(hills)
   while plain.grow() {
@@ -162,8 +157,12 @@ test "growth takes two visits and two queue entries for each spot, at most" {
   torus = Torus { side: 60 }
   far_apart: List<Spot> = [0, torus.spot_at(30, 30)]
   everywhere = List.filled_by(torus.spot_count(), i => Spot(i))
-  hills =
-    each(far_apart, everywhere, random_garden(60, 10, 1).hills(), random_garden(60, 50, 1).hills())
+  hills = each(
+    far_apart,
+    everywhere,
+    plain_garden(60, 10, 1, 0).hills(),
+    plain_garden(60, 50, 1, 0).hills(),
+  )
   (visits, entries) = growth_work(torus, hills)
   expect visits <= 2 * torus.spot_count() and entries <= 2 * torus.spot_count()
 }

@@ -1,10 +1,6 @@
-const garden = Torus { side: 5 }
+import ../gardens { eastward }
 
-fn eastward(spots: [Spot]) -> Tunnels {
-  var tunnels = Tunnels.new(garden)
-  for spot in spots { tunnels.flip(garden.edge(spot, :east)) }
-  tunnels
-}
+const garden = Torus { side: 5 }
 
 // A spot of the first row, and its four neighbors.
 fn cross(spot: Spot) -> List<Spot> { [spot] + Direction.all.map(way => garden.step(spot, way)) }

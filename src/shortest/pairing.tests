@@ -1,6 +1,6 @@
 import random
 import ../garden/tunnels { Percent }
-import ../gardens { extreme_gardens, plain_garden }
+import ../gardens { TestSide, extreme_gardens, plain_garden }
 
 fn distance(side: Int, a: Spot, b: Spot) -> Int {
   (across, down) = ((a % side - b % side).abs(), (a / side - b / side).abs())
@@ -52,8 +52,6 @@ test "at side 3, no set of edges with the same hills is smaller" {
     expect repair.hills() == hills and repair.size() == least
   }
 }
-
-type TestSide = Int where 3 <= it <= 32
 
 test "no way to pair a dozen hills is shorter" (side: TestSide, seed: u64) {
   var spots = List.filled_by(side * side, spot => Spot(spot)), rng = random.new(seed)

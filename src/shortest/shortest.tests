@@ -1,7 +1,7 @@
 // `repair` panics unless its answer is a shortest, so these look for hills that defeat the search.
 import random
 import ../garden/tunnels { Percent }
-import ../gardens { extreme_gardens, plain_garden }
+import ../gardens { TestSide, extreme_gardens, plain_garden }
 import ../plain_decoder/decoder { Decoder }
 
 fn expect_a_shortest_repair(garden: Tunnels) {
@@ -29,8 +29,6 @@ test "so do the fullest gardens and the farthest hills, at every side that can b
     }
   }
 }
-
-type TestSide = Int where 3 <= it <= 32
 
 test "so does any garden" (side: TestSide, moles: Percent, seed: u64) {
   expect_a_shortest_repair(plain_garden(side, moles, seed, 0))
