@@ -1,5 +1,16 @@
-// A simple player for tests, which sees only the board.
+// A simple player for tests, which sees only the board, and a day that many tests play.
 import ./game/game { Game, Move, Setup }
+
+// Two ways to dig and hand in seed 8's Monday, as a replay's letters. One loses in 4 flips, and the
+// other is safe in 3.
+pub const seed_8 = Setup { seed: 8 }
+pub const lost_monday = "sjnsklle"
+pub const safe_monday = "shhnsle"
+
+// Returns the keys that make these moves on the screen.
+pub fn keys_for(letters: Str) -> Text {
+  letters.replace("s", " ").replace("n", "\t").replace("e", "\r")
+}
 
 // Pushes a hill to another by the short way in each direction, until none is left.
 pub fn clear_hills(edit game: Game) {

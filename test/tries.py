@@ -5,6 +5,9 @@ import subprocess
 
 MAX_MOVES = 131_071
 
+# As in src/players.tests, which a script can't import.
+LOST_MONDAY, SAFE_MONDAY = "sjnsklle", "shhnsle"
+
 
 def replay(moves):
     return subprocess.run(
@@ -14,10 +17,9 @@ def replay(moves):
 
 
 # The first try is lost, and all the others are safe.
-lost, safe = "sjnsklle", "shhnsle"
-retries = (MAX_MOVES - len(lost)) // len("t" + safe)
-first, *later, score = replay(lost + ("t" + safe) * retries)
-assert [first, score] == replay(lost), score
+retries = (MAX_MOVES - len(LOST_MONDAY)) // len("t" + SAFE_MONDAY)
+first, *later, score = replay(LOST_MONDAY + ("t" + SAFE_MONDAY) * retries)
+assert [first, score] == replay(LOST_MONDAY), score
 
-heading, review = replay(safe)[0].split("\n", 1)
+heading, review = replay(SAFE_MONDAY)[0].split("\n", 1)
 assert later == [f"{heading}, try {number}\n{review}" for number in range(2, retries + 2)]

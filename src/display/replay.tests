@@ -1,5 +1,5 @@
 import ../game/game { Setup }
-import ../players { after_days }
+import ../players { after_days, lost_monday, safe_monday, seed_8 }
 
 test "the moves that are printed read back the same" (moves: List<Move>) {
   line = arguments(Game.replay(Setup { seed: 7, side: 3, moles: 30 }, moves))
@@ -72,17 +72,17 @@ test "the shortest repair changes only the right-hand pictures and their titles"
 }
 
 test "a try that's under way follows the earlier ones, and shows just the garden that was dealt" {
-  dealt = transcript(Game(Setup { seed: 8 }))
-  first = transcript(Game.replay(Setup { seed: 8 }, parse_moves("sjnsklle")))
-  again = transcript(Game.replay(Setup { seed: 8 }, parse_moves("sjnskllet")))
+  dealt = transcript(Game(seed_8))
+  first = transcript(Game.replay(seed_8, parse_moves(lost_monday)))
+  again = transcript(Game.replay(seed_8, parse_moves("{lost_monday}t")))
   expect again[..15] == first[..15] and again[15] == "Monday, 5×5, 6% moles, try 2"
   expect again[16..28] == dealt[1..13] and again[28..] == first[15..]
 }
 
 test "a later try is shown as it would be if it were the first, but for its heading" {
   comparison = each(Comparison.all)
-  (first, second) = each(("sjnsklle", "shhnsle"), ("shhnsle", "sjnsklle"))
-  alone = transcript(Game.replay(Setup { seed: 8 }, parse_moves(second)), comparison)
-  both = transcript(Game.replay(Setup { seed: 8 }, parse_moves("{first}t{second}")), comparison)
+  (first, second) = each((lost_monday, safe_monday), (safe_monday, lost_monday))
+  alone = transcript(Game.replay(seed_8, parse_moves(second)), comparison)
+  both = transcript(Game.replay(seed_8, parse_moves("{first}t{second}")), comparison)
   expect both[15] == "{alone[0]}, try 2" and both[16..30] == alone[1..15]
 }

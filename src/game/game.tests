@@ -1,6 +1,6 @@
 import ../display/replay
 import ../garden/torus { Direction }
-import ../players { after_days, clear_hills }
+import ../players { after_days, clear_hills, lost_monday, safe_monday, seed_8 }
 import ../screens/app { App }
 import ../sessions { press }
 
@@ -121,14 +121,10 @@ fn Game.has_a_move_back_to(self, earlier: Game) -> Bool {
   })
 }
 
-// Two ways to hand in the first garden of seed 8.
-const lost_monday = "sjnsklle"
-const safe_monday = "shhnsle"
-
 test "a later try has its own verdict, and neither wins a lost day nor loses a won one" {
   (first, second, points, lost) =
     each((lost_monday, safe_monday, (0, 4), 1), (safe_monday, lost_monday, (3, 3), 0))
-  game = Game.replay(Setup { seed: 8 }, replay.parse_moves("{first}t{second}e"))
+  game = Game.replay(seed_8, replay.parse_moves("{first}t{second}e"))
   expect game.tries.map(played => played.outcome.player.verdict == :safe) == [lost == 0, lost == 1]
   expect (game.player_points(), game.decoder_points()) == points
   expect game.lost_days() == LostDays { avoidable: lost, bad_luck: 0 }

@@ -6,7 +6,7 @@ import ../display/scenes
 import ../game/game { Setup }
 import ../game/outcome { Attempt, Comparison, Outcome }
 import ../garden/torus { Spot }
-import ../players { after_days, clear_hills }
+import ../players { after_days, clear_hills, keys_for, lost_monday, safe_monday, seed_8 }
 import ../sessions { press, render }
 import ./app { Film }
 import ./keys { Arrow }
@@ -19,6 +19,10 @@ fn monday() -> App { App { game: Game(Setup { seed: 1 }) } }
 
 // Fills each of the three tunnels that seed 1 has on Monday.
 const perfect_monday = " k\t h\t l"
+
+// These clear the hills of seed 8's Monday, and don't yet hand it in.
+const losing_keys: Text = keys_for(lost_monday.trim_suffix("e"))
+const safe_keys: Text = keys_for(safe_monday.trim_suffix("e"))
 
 test "each key makes its move" {
   var app = monday()
@@ -144,11 +148,11 @@ test "t does nothing while digging, during the film or once the week is over" {
 }
 
 test "a later try has the film, and then its own verdict and lesson, with no points" {
-  var app = App { game: Game(Setup { seed: 8 }) }
-  first = screen(edit app, " j\t kll\r\rs")
+  var app = App { game: Game(seed_8) }
+  first = screen(edit app, "{losing_keys}\r\rs")
   expect first.contains("You: east-west loop, 4 flips") and not first.contains(", try")
 
-  film = screen(edit app, "t hh\t l\r")
+  film = screen(edit app, "t{safe_keys}\r")
   expect film.contains("The decoder's turn") and film.contains("6% moles, try 2")
   review = screen(edit app, "\r")
   expect review.contains("You: safe, 3 flips") and review.contains("Decoder: safe, 3 flips")
@@ -157,13 +161,13 @@ test "a later try has the film, and then its own verdict and lesson, with no poi
 
   next_day = screen(edit app, "\r")
   expect next_day.contains("Tuesday") and not next_day.contains(", try")
-  expect replay.arguments(app.game) == "replay --seed 8 sjnsklletshhnslee"
+  expect replay.arguments(app.game) == "replay --seed 8 {lost_monday}t{safe_monday}e"
 }
 
 test "the guide gives the points on the first try, and then says that only that one scores" {
-  var app = App { game: Game(Setup { seed: 8 }) }
+  var app = App { game: Game(seed_8) }
   expect screen(edit app, "").lines()[19].trim() == "Safe: 3 points. Shorter too: 1 more."
-  expect screen(edit app, " j\t kll\r\rt").lines()[19].trim() == "Only try 1 scores."
+  expect screen(edit app, "{losing_keys}\r\rt").lines()[19].trim() == "Only try 1 scores."
 }
 
 test "a try's screens offer or award points exactly when it goes into the score" (
@@ -190,10 +194,10 @@ test "a try's screens offer or award points exactly when it goes into the score"
 }
 
 test "g goes back to the review of the last try, with no film, and its keys work as before" {
-  var app = App { game: Game(Setup { seed: 8 }) }
-  _ = screen(edit app, each(" j\t kllc\r\r", " j\t kll\r\rt hh\t l\r\rjl"))
+  var app = App { game: Game(seed_8) }
+  _ = screen(edit app, each("{losing_keys}c\r\r", "{losing_keys}\r\rt{safe_keys}\r\rjl"))
   var stayed = copy app
-  _ = screen(edit app, each("tg", "st lcg", "t hh\t lg"))
+  _ = screen(edit app, each("tg", "st lcg", "t{safe_keys}g"))
   for keys in ["", "s", "l", "r", "\r", "g", "t", "g", "\r"] {
     expect screen(edit app, keys) == screen(edit stayed, keys)
   }

@@ -1,6 +1,7 @@
 // What a replay prints when a later try is given up.
 import server/scenarios
 import ../main { expect_output }
+import ../players { lost_monday, safe_monday }
 
 test "g gives up a stray try, and the week goes on" with scenarios {
   expected = """
@@ -37,7 +38,7 @@ test "g gives up a stray try, and the week goes on" with scenarios {
     Total       0                                 4
     Lost days: 1 avoidable, 0 bad luck
     """
-  expect_output("replay --seed 8 sjnsklletege", expected)
+  expect_output("replay --seed 8 {lost_monday}tege", expected)
 }
 
 test "a try that's given up isn't shown, and g does nothing on a first try or in a review"
@@ -78,7 +79,10 @@ test "a try that's given up isn't shown, and g does nothing on a first try or in
     Total       0                                 4
     Lost days: 1 avoidable, 0 bad luck
     """
-  expect_output("replay --seed 8 gsjgnskllegtsjngtshhnsletshgg", expected)
+
+  // The first try is `lost_monday`, with a g before it and another part of the way through.
+  first_try = "g{lost_monday[..2]}g{lost_monday[2..]}"
+  expect_output("replay --seed 8 {first_try}gtsjngt{safe_monday}tshgg", expected)
 }
 
 test "a try with no hills left can be given up, and the next one takes its number" with scenarios {
@@ -116,7 +120,8 @@ test "a try with no hills left can be given up, and the next one takes its numbe
     Total       0                                 4
     Lost days: 1 avoidable, 0 bad luck
     """
-  expect_output("replay --seed 8 sjnsklletsjnskllgtu", expected)
+  not_handed_in = lost_monday.trim_suffix("e")
+  expect_output("replay --seed 8 {lost_monday}t{not_handed_in}gtu", expected)
 }
 
 test "Sunday's try can be given up, and g does nothing once the week is over" with scenarios {

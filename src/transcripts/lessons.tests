@@ -1,6 +1,7 @@
 // What a replay prints for each lesson.
 import server/scenarios
 import ../main { expect_output }
+import ../players { lost_monday }
 
 test "a perfect repair is told so, under the pictures" with scenarios {
   expected = """
@@ -73,7 +74,7 @@ test "a loss that the shortest repair avoids is counted as avoidable" with scena
     Total       0                                 4
     Lost days: 1 avoidable, 0 bad luck
     """
-  expect_output("replay --seed 8 --shortest sjnsklle", expected)
+  expect_output("replay --seed 8 --shortest {lost_monday}", expected)
 }
 
 test "a safe repair is lucky if the shortest loses" with scenarios {
