@@ -1,40 +1,21 @@
 #!/usr/bin/env python3
 """Plays more moves than a command line can hold, and runs the line that the game ends with."""
-import fcntl, os, pty, select, struct, subprocess, termios, time
+import pathlib
+import subprocess
+import sys
 
-PROGRAM = os.environ["PROGRAM"]
-terminal, child_end = pty.openpty()
-fcntl.ioctl(terminal, termios.TIOCSWINSZ, struct.pack("HHHH", 24, 80, 0, 0))
-os.set_blocking(terminal, False)
-game = subprocess.Popen(
-    [PROGRAM, "play", "--seed", "1"],
-    stdin=child_end, stdout=child_end, stderr=child_end,
-    env={**os.environ, "TERM": "xterm-256color"}, start_new_session=True,
-)
-
-
-def type_until(keys, is_done):
-    seen, deadline = bytearray(), time.monotonic() + 600
-    while not is_done(seen):
-        assert time.monotonic() < deadline, seen[-500:]
-        readable, writable, _ = select.select([terminal], [terminal] if keys else [], [], 1)
-        if readable:
-            seen += os.read(terminal, 65536)
-        if writable:
-            keys = keys[os.write(terminal, keys[:1024]):]
-    return seen.decode(errors="replace")
-
+sys.path.insert(0, str(pathlib.Path(__file__).resolve().parent.parent / "test"))
+from pseudo_terminal import PROGRAM, Game
 
 # The walk ends where it began, and then Monday is won with moves that don't fit.
-try:
-    type_until(b"", lambda seen: "▲".encode() in seen)
-    ending = type_until(
-        b"l" * 131_100 + b" k\t h\t l\rq",
+with Game(seed=1) as game:
+    game.type_and_wait("", "▲")
+    ending = game.type_until(
+        "l" * 131_100 + " k\t h\t l\rq",
         lambda seen: seen.endswith(b"\r\n") and b"moles replay" in seen[-200_000:],
+        seconds=600,
     )
-    assert game.wait(30) == 0
-finally:
-    game.kill()
+    assert game.exit_code() == 0
 
 *_, total, _, warning, line = ending.splitlines()
 arguments = line.removeprefix("To see this game again: moles ").split()
