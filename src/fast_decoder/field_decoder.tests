@@ -44,7 +44,7 @@ fn garden_with_hills(torus: Torus, pattern: Int) -> Tunnels {
   garden
 }
 
-test "so does every pattern of hills on the two smallest gardens" {
+test "every pattern of hills on the two smallest gardens gets Decoder's repair" {
   set_time_limit(120s)
   field = Field.new<small_room>(each(3, 4))
   torus = Torus { side: field.side }
@@ -56,7 +56,7 @@ test "so does every pattern of hills on the two smallest gardens" {
 }
 
 // In a full field, the other gardens could hide a peel that stops too soon.
-test "so does a garden that's alone in its field" {
+test "a garden that's alone in its field gets Decoder's repair" {
   set_time_limit(120s)
   var decoder = FieldDecoder(Field.new<small_room>(5))
   for number in 0..2000 {
@@ -71,12 +71,12 @@ fn expect_extremes<room>(side: BedSide) {
   decoder.expect_plain_repairs([everywhere, far_apart, Tunnels.new(torus)])
 }
 
-test "so do the fullest and the emptiest gardens that fit in a bed" {
+test "the fullest and the emptiest gardens that fit in a bed get Decoder's repairs" {
   set_time_limit(120s)
   expect_extremes<bed_width>(each(bed_width / 2, bed_width))
 }
 
-test "and those that just fit in the small room" {
+test "the fullest and the emptiest gardens that just fit in the small room get Decoder's repairs" {
   set_time_limit(120s)
   expect has_room(small_room, 24) and not has_room(small_room, 26)
   expect_extremes<small_room>(each(20, 24, small_room))

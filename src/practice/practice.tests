@@ -29,13 +29,16 @@ test "the score is that of the gardens taken one at a time" (moles: Percent, see
   expect_plain_score(Trial { torus: Torus { side: 3 }, moles, gardens: each(1, 259), seed })
 }
 
-test "so it is when a batch has several turns, in fields or in gardens too wide for a bed" {
+test "a batch of several turns gets the plain score, in fields or in gardens too wide for a bed" {
   set_time_limit(120s)
   (side, gardens) = each((33, 8 * batch_count + 3), (64, 9), (65, batch_count + 3))
   expect_plain_score(Trial { torus: Torus { side }, moles: 10, gardens, seed: 2 })
 }
 
-test "so it is for the shortest repair" (moles: Percent, seed: u64) {
+test "the shortest repair's score is that of the gardens taken one at a time" (
+  moles: Percent,
+  seed: u64,
+) {
   (side, gardens) = each((3, batch_count + 3), (8, 5))
   expect_plain_score(Trial { torus: Torus { side }, moles, gardens, seed, method: :shortest })
 }

@@ -70,7 +70,9 @@ test "every graph of five nodes gets a largest matching, and the right roles" {
   }
 }
 
-test "so does a larger one, which may have a link twice" (seed: u64) {
+test "a larger graph, which may have a link twice, gets a largest matching and the right roles" (
+  seed: u64,
+) {
   var rng = random.new(seed)
   count = 2 + rng.below(11)
   links = List.filled_by(rng.below(2 * count), _ => {

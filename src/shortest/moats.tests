@@ -12,7 +12,7 @@ test "two moats for each flip show a repair to be a shortest" {
   expect show_to_be_shortest([[0], [0], cross(0), [2]], eastward([0, 1]))
 }
 
-test "no moats show it of the long way around" {
+test "no moats show the long way around to be a shortest repair" {
   moats: List<List<Spot>> = match each(0..5) {
     0 => [[0], [0], [2], [2]]                      // Too few.
     1 => [[0], [0], [0], [2], [2], [2]]            // Three on an edge.

@@ -20,7 +20,7 @@ test "every pattern of hills at 4×4 gets a shortest repair" {
   }
 }
 
-test "so do the fullest gardens and the farthest hills, at every side that can be played" {
+test "the fullest gardens and the farthest hills get a shortest repair, at every playable side" {
   set_time_limit(120s)
   for side in 3..=32 {
     (everywhere, far_apart) = extreme_gardens(Torus { side })
@@ -30,12 +30,12 @@ test "so do the fullest gardens and the farthest hills, at every side that can b
   }
 }
 
-test "so does any garden" (side: TestSide, moles: Percent, seed: u64) {
+test "any garden gets a shortest repair" (side: TestSide, moles: Percent, seed: u64) {
   expect_a_shortest_repair(plain_garden(side, moles, seed, 0))
 }
 
 // Long tunnels leave hills far apart, and so need many rounds and moats inside moats.
-test "so do hills that are scattered thinly" (side: TestSide, seed: u64) {
+test "hills that are scattered thinly get a shortest repair" (side: TestSide, seed: u64) {
   var spots = List.filled_by(side * side, spot => Spot(spot)), rng = random.new(seed)
   rng.shuffle(edit spots)
   hills = spots[..2 * rng.below(side)].sorted()
